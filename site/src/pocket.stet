@@ -1,0 +1,43 @@
+// What it means for a pocket to be sealed. Only claims use this file.
+// A pocket is any set of cells, of any shape, and is given as a Bool for each place in the grid.
+import ./cell { Cell }
+import ./grid { count, width }
+
+// Whether water could pass between these two cells, from outside the pocket to inside or back.
+pub spec fn leaks(cells: [Cell], pocket: [Bool], a: Int, b: Int) -> Bool {
+  pocket[a] != pocket[b] and cells[a].pores > 0 and cells[b].pores > 0
+}
+
+// A pocket is sealed if it's all inside the specimen, and there's a cell with no pores left on one
+// side or the other of its whole border.
+pub spec fn is_sealed(cells: [Cell], pocket: [Bool]) -> Bool {
+  cells.size == count and pocket.size == count and every at in 0..count {
+    (if pocket[at] { cells[at].fabric != :sediment })
+      and (if at % width < width - 1 { not leaks(cells, pocket, at, at + 1) })
+      and (if at < count - width { not leaks(cells, pocket, at, at + width) })
+  }
+}
+
+// The sum of the amounts in a pocket's cells.
+pub spec fn total(amounts: [Size], pocket: [Bool]) -> Int {
+  range_list(0, count).sum(at => part(amounts, pocket, at))
+}
+
+spec fn part(amounts: [Size], pocket: [Bool], at: Int) -> Int {
+  if pocket.get(at) == true { amounts.get(at) else 0 } else { 0 }
+}
+
+// Changing one amount changes the total of just those pockets that it's in.
+pub proof fn one_changes(before: [Size], after: [Size], at: Int, pocket: [Bool]) {
+  require before.size == count and after.size == count and 0 <= at < count
+  require every other in 0..count { other == at or after[other] == before[other] }
+  claim total(after, pocket) - total(before, pocket)
+    == if pocket.get(at) == true { after[at] - before[at] } else { 0 }
+
+  sum_differs_at(
+    range_list(0, count),
+    at,
+    k => part(before, pocket, k),
+    k => part(after, pocket, k),
+  )
+}
