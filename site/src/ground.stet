@@ -1,0 +1,110 @@
+// The buried specimen and the sediment around it, with every mineral that's in them. Other modules
+// can only change a Ground through these methods, so its rules hold whatever they ask for.
+import ./cell { Cell, follows }
+import ./grid { Place, count }
+import ./mineral { Mineral, Rate, mineral_count }
+import ./pocket { is_sealed }
+import ./stock { Outflow, Stock }
+
+// There's a Stock for each mineral, in the order of `Mineral.all`.
+pub type Ground { pub readonly cells: List<Cell>, pub readonly stocks: List<Stock> }
+  where cells.size == count and stocks.size == mineral_count
+  // The stone in each cell is just what the books say was deposited there.
+  claim every at in 0..count {
+    @cells[at].stone() == @stocks.sum(stock => stock.deposited[at])
+  }
+  // No cell's fate is ever undone.
+  claim every method {
+    every at in 0..count { follows((old self).cells[at], @cells[at]) }
+  }
+  // A sealed pocket stays sealed, and never gains or loses any of any mineral.
+  claim every method { keeps_pockets(old self, self) }
+
+spec fn keeps_pockets(before: Ground, after: Ground) -> Bool {
+  every pocket: List<Bool> {
+    if is_sealed(before.cells, pocket) {
+      is_sealed(after.cells, pocket) and every k in 0..mineral_count {
+        after.stocks[k].held_in(pocket) == before.stocks[k].held_in(pocket)
+      }
+    }
+  }
+}
+
+pub fn Ground.new(take cells: List<Cell>) -> Ground {
+  require cells.size == count and cells.all(cell => cell.stone() == 0)
+
+  Ground { cells, stocks: List.filled(mineral_count, Stock()) }
+}
+
+// One mineral's line in the ledger.
+pub data Account { supplied: Int, dissolved: Int, deposited: Int, carried_away: Int }
+
+pub fn Ground.account(self, mineral: Mineral) -> Account {
+  claim result.supplied == result.dissolved + result.deposited + result.carried_away
+
+  stock = @stocks[Int(mineral)]
+  Account {
+    supplied: stock.supplied,
+    dissolved: stock.dissolved.sum(),
+    deposited: stock.deposited.sum(),
+    carried_away: stock.carried_away,
+  }
+}
+
+// Water from outside only ever enters the sediment, and has to seep into the specimen from there.
+pub fn Ground.pour(edit self, mineral: Mineral, at: Place, amount: Size) {
+  claim @stocks[Int(mineral)].supplied
+    == old @stocks[Int(mineral)].supplied + if @cells[at].fabric == :sediment { amount } else { 0 }
+
+  if @cells[at].fabric == :sediment { @stocks[Int(mineral)].pour(at, amount) }
+}
+
+// It only leaves by the sediment too.
+pub fn Ground.drain(edit self, at: Place, share: Rate) {
+  if @cells[at].fabric != :sediment { return }
+  for edit stock in @stocks { stock.drain(at, share) }
+}
+
+pub fn Ground.seep(edit self, mineral: Mineral, outflows: [Outflow]) {
+  require outflows.size == count
+
+  @stocks[Int(mineral)].seep(@cells, outflows)
+}
+
+// Runs one tick of the race in a cell, which loses `loss` of its freshness unless its water
+// protects it.
+pub fn Ground.react(edit self, at: Place, loss: Size) {
+  (strength, growth) = (@strength_at(at), @growth_at(at))
+  @cells[at].decay(loss * (1000 - @protection_at(at)) / 1000)
+  for mineral in Mineral.all { @deposit(mineral, at, strength, growth) }
+}
+
+fn Ground.deposit(edit self, mineral: Mineral, at: Place, strength: Size, growth: Rate) {
+  edit stock = @stocks[Int(mineral)]
+  if stock.dissolved[at] == 0 { return }
+  stock.deposit(at, @cells[at].absorb(mineral, stock.dissolved[at], strength, growth))
+}
+
+// All the mineral that's in a cell's water.
+pub fn Ground.strength_at(self, at: Place) -> Size { @stocks.sum(stock => stock.dissolved[at]) }
+
+const growth_per_wall = 8
+
+// Crystals grow inward from the walls of a hollow, which is what gives agate its bands.
+fn Ground.growth_at(self, at: Place) -> Rate {
+  if @cells[at].hollow == 0 { return 0 }
+  grid.neighbors(at).count(next => @cells[next].is_solid()) * growth_per_wall
+}
+
+// A mineral holds back decay as well as it can once there's this much of it in a cell's water.
+const full_dose = 3000
+
+fn Ground.protection_at(self, at: Place) -> Rate {
+  var best: Rate = 0
+  for mineral in Mineral.all {
+    dose = min(@stocks[Int(mineral)].dissolved[at], full_dose)
+    best = max(best, mineral.preserves * dose / full_dose)
+  }
+
+  best
+}

@@ -1,0 +1,62 @@
+const middle = grid.place(10, 10)
+const spreading = Outflow { left: 200, right: 200, up: 200, down: 200 }
+
+// A square of fresh tissue, five cells on a side, with a cavity in its middle.
+fn small_specimen() -> Ground {
+  var cells = List.filled(count, Cell.sediment())
+  for at in square(2) { cells[at] = Cell.fresh() }
+  cells[middle] = Cell.cavity()
+  Ground(cells)
+}
+
+fn square(reach: Int) -> List<Place> {
+  side = reach * 2 + 1
+  List.filled_by(side * side, k => grid.place(10 - reach + k % side, 10 - reach + k / side))
+}
+
+// Tops up the water all around the specimen to one strength, for some ticks.
+fn bathe(edit ground: Ground, mineral: Mineral, strength: Size, ticks: Int, loss: Size = 0) {
+  outflows = List.filled(count, spreading)
+  for _ in 0..ticks {
+    for at in square(3) {
+      ground.pour(mineral, at, max(strength - ground.stocks[Int(mineral)].dissolved[at], 0))
+    }
+
+    ground.seep(mineral, outflows)
+    for at in square(2) { ground.react(at, loss) }
+  }
+}
+
+test "gentle water copies every cell, and then fills the cavity" {
+  var ground = small_specimen()
+  bathe(edit ground, :iron, 20_000, 100, loss: 5000)
+  expect square(2).count(at => ground.cells[at].fabric == :copied) == 24
+  expect ground.cells[middle].filling == cell.body_size
+}
+
+test "once brine has sealed the outside, later water never reaches the middle" {
+  var ground = small_specimen()
+  bathe(edit ground, :calcite, 3_000_000, 3)
+  bathe(edit ground, :silica, 20_000, 60, loss: 20_000)
+  expect ground.cells[middle - 2].is_sealed() and ground.cells[middle - 2].fabric == :copied
+  expect square(1).all(at => ground.stocks[0].dissolved[at] + ground.stocks[0].deposited[at] == 0)
+  expect ground.account(:silica).supplied > 0
+}
+
+test "copper in the water slows decay, and iron doesn't" {
+  var with_copper = small_specimen(), with_iron = small_specimen()
+  bathe(edit with_copper, :copper, 30_000, 10, loss: 1000)
+  bathe(edit with_iron, :iron, 30_000, 10, loss: 1000)
+  expect with_copper.cells[middle - 2].freshness == cell.full_freshness - 4000
+  expect with_iron.cells[middle - 2].freshness == cell.full_freshness - 10_000
+}
+
+test "nothing can be poured straight into the specimen" {
+  var ground = small_specimen()
+  ground.pour(:iron, middle, 500)
+  ground.pour(:iron, 0, 800)
+  ground.drain(0, 250)
+  expect ground.account(:iron)
+    == Account { supplied: 800, dissolved: 600, deposited: 0, carried_away: 200 }
+  expect ground.account(:copper).supplied == 0
+}
