@@ -1,0 +1,71 @@
+import test_tabs { BrowserTab, TestColor, css, open_blank_tab, open_tab, wait }
+
+with test_tabs
+
+// The GPU is drawn in software, so these tabs only draw when they're looked at.
+fn open_exhibit() -> BrowserTab {
+  tab = open_blank_tab()
+  tab.add_gpu()
+  tab.resize(800, 464)
+  tab.set_frame_rate(10)
+  tab.set_gpu_drawing(false)
+  tab.visit("/")
+  wait(300ms)
+  tab
+}
+
+fn look(tab: BrowserTab) {
+  tab.set_gpu_drawing(true)
+  wait(200ms)
+  tab.set_gpu_drawing(false)
+}
+
+// Where a place in the grid is on the canvas, which shows 116 cells from top to bottom.
+fn pixel(tab: BrowserTab, x: F64, y: F64) -> (F64, F64) {
+  canvas = tab.bounding_box(css("canvas"))
+  scale = canvas.height / 116.0
+  (canvas.width / 2.0 + (x - 72.0) * scale, (y + 23.0) * scale)
+}
+
+fn color(tab: BrowserTab, x: F64, y: F64) -> TestColor {
+  (left, top) = pixel(tab, x, y)
+  tab.color_at(css("canvas"), left, top)
+}
+
+fn press_at(tab: BrowserTab, x: F64, y: F64) {
+  (left, top) = pixel(tab, x, y)
+  tab.point_at(css("canvas"), left, top)
+  tab.pointer_down()
+}
+
+fn is_lake(color: TestColor) -> Bool { color.b > color.r + 40 and color.g > color.r + 30 }
+
+fn is_sand(color: TestColor) -> Bool { color.r > color.g > color.b and color.r > color.b + 35 }
+
+fn is_clay(color: TestColor) -> Bool { 40 < color.g < 120 and (color.r - color.b).abs() < 20 }
+
+test "sand falls through the lake under the pointer, and heaps up there" {
+  set_time_limit(3m)
+  tab = open_exhibit()
+  look(tab)
+  expect color(tab, 60.0, -20.0).b > 170
+  expect is_lake(color(tab, 8.0, 55.0))
+  expect is_clay(color(tab, 8.0, 78.0)) and is_sand(color(tab, 8.0, 88.0))
+
+  press_at(tab, 8.0, 30.0)
+  wait(1s)
+  look(tab)
+  expect is_sand(color(tab, 8.0, 10.0)) and is_lake(color(tab, 30.0, 10.0))
+
+  tab.pointer_up()
+  wait(1s)
+  look(tab)
+  expect is_lake(color(tab, 8.0, 10.0))
+  expect is_sand(color(tab, 8.0, 55.0)) and is_lake(color(tab, 138.0, 55.0))
+}
+
+test "without a GPU, the page says what it needs" {
+  tab = open_tab("/")
+  wait(100ms)
+  expect tab.is_visible("This page needs WebGPU.")
+}

@@ -1,0 +1,24 @@
+// Draws the exhibit on a canvas. Everything here is on the GPU, and is made again if that's lost.
+import browser
+import graphics as g
+import shading { Camera2d, black }
+import ./cutaway { Cutaway }
+import ./exhibit { Exhibit }
+
+pub type Picture { cutaway: Cutaway }
+
+pub fn Picture.new() -> Picture { Picture { cutaway: Cutaway() } }
+
+// The part of the world that a canvas shows.
+pub fn camera(canvas: HTMLCanvasElement) -> Camera2d {
+  cutaway.camera(F32(max(canvas.width, 1)) / F32(max(canvas.height, 1)))
+}
+
+// `seconds` is the time since the last picture.
+pub fn Picture.draw(edit self, canvas: HTMLCanvasElement, exhibit: Exhibit, seconds: F32) {
+  @cutaway.update(exhibit, seconds)
+  frame = g.Frame.new(canvas)
+  view = camera(canvas)
+  blur = view.size.y / F32(frame.height)
+  frame.render_to_screen(black, (edit pass) => @cutaway.draw(edit pass, view, blur))
+}
