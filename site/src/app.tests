@@ -38,6 +38,10 @@ fn press_at(tab: BrowserTab, x: F64, y: F64) {
   tab.pointer_down()
 }
 
+fn brightness(color: TestColor) -> Int { (color.r + color.g + color.b) / 3 }
+
+fn is_ivory(color: TestColor) -> Bool { color.r > color.b and brightness(color) > 165 }
+
 fn is_lake(color: TestColor) -> Bool { color.b > color.r + 40 and color.g > color.r + 30 }
 
 fn is_sand(color: TestColor) -> Bool { color.r > color.g > color.b and color.r > color.b + 35 }
@@ -68,4 +72,12 @@ test "without a GPU, the page says what it needs" {
   tab = open_tab("/")
   wait(100ms)
   expect tab.is_visible("This page needs WebGPU.")
+}
+
+test "the bone lies on the lake bed, with pale tissue around its dark marrow" {
+  set_time_limit(3m)
+  tab = open_exhibit()
+  look(tab)
+  expect is_ivory(color(tab, 72.0, 60.0)) and brightness(color(tab, 72.0, 50.0)) < 90
+  expect is_lake(color(tab, 72.0, 30.0))
 }

@@ -1,13 +1,17 @@
 // The picture of the ground, cut open to show what's happening in it.
+import gpu
 import graphics as g
-import shading { Camera2d, Rgb, Vec2, exp, mix, saturate, vec2 }
+import shading { Camera2d, Quad, Rgb, Rgba, Vec2, black, smoothstep, exp, mix, saturate, vec2 }
 import ./earth { Earth, Silt }
 import ./exhibit { Exhibit }
 import ./landscape { Landscape }
 import ./shapes { coverage }
+import ./grain { Grain }
+import ./specimen { Specimen }
 
 pub type Cutaway {
   earth: Earth,
+  specimen: Specimen = :bone,
   shown_loads: Int? = none,
   silt: Silt = Silt { color: earth.silt_color(:sand) },
   landscape: Landscape = landscape.lakeside,
@@ -25,6 +29,7 @@ pub fn camera(aspect: F32) -> Camera2d {
 // Catches up with the exhibit, `seconds` after the last time.
 pub fn Cutaway.update(edit self, exhibit: Exhibit, seconds: F32) {
   @time += seconds
+  @specimen = exhibit.specimen
   burial = exhibit.burial
   if @shown_loads != burial.bed.loads { @earth.show(burial.bed) }
   @shown_loads = burial.bed.loads
@@ -44,6 +49,26 @@ pub fn Cutaway.draw(self, edit pass: g.RenderPass, view: Camera2d, blur: F32) {
     at = pixel.position_2d()
     if at.y < 0 { @landscape.color(at, @time, blur) } else { @underground(at, blur) }
   })
+
+  pass.draw_quads(
+    gpu.Buffer.of([@specimen]),
+    :premultiplied,
+    buried => Quad.rectangle(specimen.middle, vec2(buried.reach_x + 4, buried.reach_y + 4) * 2, 0),
+    (pixel, buried) => @specimen_at(buried, pixel.position_2d(), blur),
+  )
+}
+
+// The specimen, and the shadow that sets it off from what's around it.
+fn Cutaway.specimen_at(self, buried: Specimen, at: Vec2, blur: F32) -> Rgba {
+  inside = at - specimen.middle
+  anatomy = buried.anatomy(inside)
+  shadow = black.with_alpha(smoothstep(4.0, -1.0, anatomy.outline).powi(2) * 0.7)
+  if anatomy.outline > blur { return shadow }
+
+  tissue = Grain.of(buried, inside, anatomy, blur).living_color(buried)
+  cavity = shading.srgb(0x4a3028) * (0.25 + smoothstep(0.0, -4.0, anatomy.cavity))
+  color = tissue.mix(cavity, coverage(anatomy.cavity, blur))
+  shadow.mix(color.opaque(), coverage(anatomy.outline, blur))
 }
 
 fn Cutaway.underground(self, at: Vec2, blur: F32) -> Rgb {

@@ -1,6 +1,6 @@
 // Distances and noise, which both the simulation and the shaders build shapes from.
 // A distance is negative inside its shape.
-import shading { Vec2, floor, mix, noise, random, saturate, smoothstep, vec2 }
+import shading { Vec2, floor, fract, mix, noise, random, saturate, smoothstep, vec2 }
 
 pub fn distance_to_line(at: Vec2, from: Vec2, to: Vec2) -> F32 {
   along = saturate((at - from).dot(to - from) / (to - from).length_squared())
@@ -35,4 +35,26 @@ pub fn speckle(at: Vec2) -> F32 {
   random(
     floor(at.x).to_int_clamped(-99_999, 99_999) * 7919 + floor(at.y).to_int_clamped(-99_999, 99_999)
   )
+}
+
+// The nearest of a scatter of points, about one to each unit square. `to_wall` is the distance to
+// where another point is as near, and `luck` is a random number that belongs to the point.
+pub data Tile { center: Vec2, to_wall: F32, luck: F32 }
+
+pub fn tile(at: Vec2) -> Tile {
+  var center = at, luck: F32 = 0, nearest: F32 = 9, second: F32 = 9, third: F32 = 9
+  for k in 0..9 {
+    square = at.map(floor) + vec2(F32(k % 3) - 1, F32(k / 3) - 1)
+    draw = speckle(square)
+    point = square + vec2(0.1 + draw * 0.8, 0.1 + fract(draw * 97) * 0.8)
+    distance = (point - at).length()
+    third = min(third, max(second, distance))
+    second = min(second, max(nearest, distance))
+    if distance < nearest {
+      (nearest, center, luck) = (distance, point, fract(draw * 751))
+    }
+  }
+
+  // Melting the two nearest walls together rounds the tile's corners.
+  Tile { center, to_wall: melt(second - nearest, third - nearest, 0.25) * 0.6, luck }
 }

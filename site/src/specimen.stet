@@ -7,9 +7,9 @@ import ./shapes { clouds, distance_to_line, melt, wobble }
 // `reach` is half of its width and height, and `rests_at` is how far below its middle the lake bed
 // is.
 pub table Specimen | title: Str | reach_x: F32 | reach_y: F32 | rests_at: F32 {
-  bone             | "Bone"     | 63.0         | 32.0         | 21.0
+  bone             | "Bone"     | 64.0         | 32.0         | 19.0
   shell            | "Shell"    | 39.0         | 35.0         | 27.0
-  log              | "Log"      | 38.0         | 35.0         | 27.0
+  log              | "Log"      | 38.0         | 35.0         | 29.0
 }
 
 // Where a specimen's middle is in the grid.
@@ -30,21 +30,23 @@ pub fn Specimen.anatomy(self, at: Vec2) -> Anatomy {
 // ## A thigh bone, cut along its length
 
 // The bone lies at a slant. This turns a place so that x runs along the shaft.
-pub fn along_bone(at: Vec2) -> Vec2 { at.rotate(direction(0.13)) }
+pub fn along_bone(at: Vec2) -> Vec2 { at.rotate(direction(-0.03)) }
 
 fn bone(at: Vec2) -> Anatomy {
   bowed = vec2(at.x, at.y + cos(at.x * 0.04) * 2.0)
   shaft = distance_to_line(bowed, vec2(-38.0, 0.0), vec2(38.0, 0.0)) - 13.0
   hip = melt(
-    (at - vec2(-47.0, -12.0)).length() - 13.0,
-    (at - vec2(-43.0, 9.0)).length() - 11.0,
+    (at - vec2(-50.0, -15.0)).length() - 11.5,
+    (at - vec2(-41.0, 7.0)).length() - 12.5,
     3.0,
   )
-  knee =
-    melt((at - vec2(46.0, -10.0)).length() - 12.5, (at - vec2(48.0, 11.0)).length() - 13.0, 3.0)
+  knee = melt((at - vec2(45.0, -8.0)).length() - 13.0, (at - vec2(49.0, 9.0)).length() - 12.0, 3.0)
   lumps = clouds(at * 0.11) - 0.5
   outline = melt(shaft, min(hip, knee), 13.0) + lumps * 1.6
-  marrow = distance_to_line(bowed, vec2(-20.0, 0.0), vec2(21.0, 0.0)) - 6.5 + lumps * 6.0
+  marrow = distance_to_line(bowed, vec2(-24.0, 0.0), vec2(25.0, 0.0))
+    - 7.0
+    + (at.x * 0.06).powi(2)
+    + lumps * 4.0
   Anatomy { outline, cavity: marrow, openness: mix(0.45, 0.8, sponginess(at, outline)) }
 }
 
@@ -80,7 +82,7 @@ fn shell(place: Vec2) -> Anatomy {
   outline = if turns < 0 { max(beyond_rim, -to_mouth) } else { min(beyond_rim, to_mouth) }
 
   // The walls between the chambers bow away from the mouth.
-  chamber = turns * chambers_per_turn + across * (1 - across) * 2.2 - across * 0.35
+  chamber = turns * chambers_per_turn + across * (1 - across) * 2.2 - across * 0.35 - 0.42
   to_septum = (0.5 - abs(fract(chamber) - 0.5)) * radius * F32(tau) / chambers_per_turn * 0.8
   whorl_radius = mouth_radius * F32(2).pow(turns)
   to_wall = min(whorl_radius - radius, radius - whorl_radius / 2) - radius * 0.03
