@@ -54,7 +54,7 @@ test "sand falls through the lake under the pointer, and heaps up there" {
   look(tab)
   expect color(tab, 60.0, -20.0).b > 170
   expect is_lake(color(tab, 8.0, 55.0))
-  expect is_clay(color(tab, 8.0, 78.0)) and is_sand(color(tab, 8.0, 88.0))
+  expect is_sand(color(tab, 20.0, 77.0)) and is_clay(color(tab, 60.0, 81.0))
 
   press_at(tab, 8.0, 30.0)
   wait(1s)

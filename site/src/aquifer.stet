@@ -12,7 +12,7 @@ pub data Medium { permeability: F64, spreading: F64 }
 
 // The speed of water in open sand, and the most that it may have anywhere, in cells per tick.
 const usual_speed = 0.45
-const top_speed = 0.7
+const top_speed = 0.6
 
 // `head` is the water's pressure. `east` and `south` say how easily it passes from each cell to
 // the next one that way.
@@ -21,7 +21,6 @@ pub type Aquifer {
   head: List<F64>,
   east: List<F64>,
   south: List<F64>,
-  push: F64 = usual_speed,
   pub readonly outflows: List<Outflow>,
 }
 
@@ -34,17 +33,21 @@ pub fn Aquifer.new(take media: List<Medium>, cells: [Cell]) -> Aquifer {
     outflows: List.filled(count, Outflow {}),
   }
 
-  aquifer.update(cells, sweeps: 200)
+  for _ in 0..5 { aquifer.update(cells, sweeps: 40) }
   aquifer
 }
 
 // Follows the pores as they close. That's slow, so a few sweeps keep the pressure up to date.
 pub fn Aquifer.update(edit self, cells: [Cell], sweeps: Int = 4) {
-  openings = cells.map(it => F64(it.pores) / F64(cell.pore_size))
+  openings = cells.map(opening)
   @connect(openings)
   for _ in 0..sweeps { @relax() }
-  @limit_speed()
   @find_outflows(openings)
+}
+
+// The last pores to close are the widest, so a cell leaks a good deal until it's quite sealed.
+fn opening(it: Cell) -> F64 {
+  if it.is_sealed() { 0.0 } else { 0.35 + 0.65 * F64(it.pores) / F64(cell.pore_size) }
 }
 
 // The water's speed through a cell, in cells per tick.
@@ -59,9 +62,15 @@ pub fn Aquifer.outlet(self, y: Int) -> Rate { to_rate(@flow_east(grid.place(widt
 fn Aquifer.connect(edit self, openings: [F64]) {
   ease = List.filled_by(count, at => @media[at].permeability * openings[at])
   for at in 0..count {
-    if grid.column(at) < width - 1 { @east[at] = in_series(ease[at], ease[at + 1]) }
-    if at < count - width { @south[at] = in_series(ease[at], ease[at + width]) }
+    if grid.column(at) < width - 1 { @east[at] = @passage(ease, at, at + 1) }
+    if at < count - width { @south[at] = @passage(ease, at, at + width) }
   }
+}
+
+// A narrow gap chokes at the top speed, so the water backs up and finds other ways around.
+fn Aquifer.passage(self, ease: [F64], a: Place, b: Place) -> F64 {
+  push = (@head[a] - @head[b]).abs() * usual_speed
+  min(in_series(ease[a], ease[b]), top_speed / (push + 1e-9))
 }
 
 // Water that has to pass through two cells is held up most by the tighter one.
@@ -91,22 +100,12 @@ fn Aquifer.relax(edit self) {
   }
 }
 
-// Where the flow is squeezed through a gap, all of it slows, so that none has to skip a cell.
-fn Aquifer.limit_speed(edit self) {
-  var fastest = 0.0
-  for at in 0..count {
-    fastest = max(fastest, @flow_east(at).abs() + @flow_south(at).abs())
-  }
-
-  @push = min(usual_speed, @push * top_speed / (fastest + 1e-9))
-}
-
 fn Aquifer.flow_east(self, at: Place) -> F64 {
-  if at == count - 1 { 0.0 } else { @east[at] * (@head[at] - @head[at + 1]) * @push }
+  if at == count - 1 { 0.0 } else { @east[at] * (@head[at] - @head[at + 1]) * usual_speed }
 }
 
 fn Aquifer.flow_south(self, at: Place) -> F64 {
-  if at >= count - width { 0.0 } else { @south[at] * (@head[at] - @head[at + width]) * @push }
+  if at >= count - width { 0.0 } else { @south[at] * (@head[at] - @head[at + width]) * usual_speed }
 }
 
 // Mineral spreads both ways across each side, and is also carried whichever way the water goes.

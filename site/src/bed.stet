@@ -31,7 +31,7 @@ pub fn Bed.new(top: F32) -> Bed {
 
   depth = (F32(height) - top).to_int_clamped(0, height)
   for layer in 0..depth {
-    sediment: Sediment = if 5 <= depth - layer < 10 or depth - layer > 19 { :clay } else { :sand }
+    sediment: Sediment = if 10 <= depth - layer < 15 or depth - layer > 24 { :clay } else { :sand }
     bed.flood(sediment, width * loads_per_cell, F32((depth - layer) / 5))
   }
 

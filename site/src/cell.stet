@@ -73,14 +73,14 @@ pub fn Cell.decay(edit self, loss: Size) {
   if @freshness == 0 { (@fabric, @hollow, @tissue) = (:rotted, @tissue, 0) }
 }
 
-// The amount of mineral in a cell's water at which pores crust over at the mineral's own rate.
-const brine = 6_000_000
+// The amount of mineral in the water outside at which pores crust over at the mineral's own rate.
+const brine = 34_000
 
 // Takes some of the mineral that's dissolved in the cell's water, and returns how much. `strength`
-// is all that's in that water, and `growth` is how fast crystals can grow in the cell's hollow.
+// is that of the water outside, and `growth` is how fast crystals can grow in the cell's hollow.
 //
-// Copying goes twice as fast in water that's twice as strong, but crusting goes four times as fast.
-// That's why strong water seals a specimen before it has soaked through.
+// Copying goes twice as fast in water that's twice as strong, but crusting goes sixteen times as
+// fast. That's why strong water seals a specimen before it has soaked through.
 pub fn Cell.absorb(
   edit self,
   mineral: Mineral,
@@ -94,7 +94,8 @@ pub fn Cell.absorb(
   if @fabric == :sediment { return 0 }
   copied = min(share(dissolved, mineral.copies), @tissue)
   filled = min(share(dissolved - copied, growth), @hollow)
-  blocked = min(share(dissolved * strength / brine, mineral.crusts), @pores)
+  excess = dissolved * strength / brine * strength / brine * strength / brine
+  blocked = min(share(excess, mineral.crusts), @pores)
   crusted = min(blocked, dissolved - copied - filled)
 
   (@tissue, @replica) = (@tissue - copied, @replica + copied)

@@ -26,10 +26,10 @@ test "tissue that decays first fills with plain stone, and never gets its textur
   expect cell.is_solid() and cell.fabric == :rotted and cell.filling == 16_000
 }
 
-test "water that's twice as strong seals a cell four times as soon" {
+test "water that's twice as strong seals a cell sixteen times as soon" {
   var weak = Cell.fresh(), strong = Cell.fresh()
-  expect soak_until(edit weak, 30_000, 0, it => it.is_sealed()) == 1053
-  expect soak_until(edit strong, 60_000, 0, it => it.is_sealed()) == 257
+  expect soak_until(edit weak, 8500, 0, it => it.is_sealed()) == 1429
+  expect soak_until(edit strong, 17_000, 0, it => it.is_sealed()) == 86
 }
 
 test "a cavity only fills where crystals can grow" {

@@ -72,9 +72,9 @@ pub fn Ground.seep(edit self, mineral: Mineral, outflows: [Outflow]) {
 }
 
 // Runs one tick of the race in a cell, which loses `loss` of its freshness unless its water
-// protects it.
-pub fn Ground.react(edit self, at: Place, loss: Size) {
-  (strength, growth) = (@strength_at(at), @growth_at(at))
+// protects it. `groundwater` is the strength of the water that's flowing past.
+pub fn Ground.react(edit self, at: Place, loss: Size, groundwater: Size) {
+  (strength, growth) = (@strength_beside(at, groundwater), @growth_at(at))
   @cells[at].decay(loss * (1000 - @protection_at(at)) / 1000)
   for mineral in Mineral.all { @deposit(mineral, at, strength, growth) }
 }
@@ -87,6 +87,19 @@ fn Ground.deposit(edit self, mineral: Mineral, at: Place, strength: Size, growth
 
 // All the mineral that's in a cell's water.
 pub fn Ground.strength_at(self, at: Place) -> Size { @stocks.sum(stock => stock.dissolved[at]) }
+
+// A crust only forms where the specimen meets the sediment. It goes by the strength of the
+// groundwater, or of the water right there if a spring has made that stronger.
+fn Ground.strength_beside(self, at: Place, groundwater: Size) -> Size {
+  var strongest: Size = 0
+  for next in grid.neighbors(at) {
+    if @cells[next].fabric == :sediment {
+      strongest = max(strongest, max(groundwater, @strength_at(next)))
+    }
+  }
+
+  strongest
+}
 
 const growth_per_wall = 8
 

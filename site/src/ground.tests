@@ -23,7 +23,7 @@ fn bathe(edit ground: Ground, mineral: Mineral, strength: Size, ticks: Int, loss
     }
 
     ground.seep(mineral, outflows)
-    for at in square(2) { ground.react(at, loss) }
+    for at in square(2) { ground.react(at, loss, strength) }
   }
 }
 

@@ -7,10 +7,10 @@ pub type Rate = Int where 0 <= it <= 1000
 // `preserves` is how much it holds back decay while it's in the water.
 pub table Mineral | title: Str  | copies: Rate | crusts: Rate | preserves: Rate {
   silica          | "Silica"    | 22           | 60           | 0
-  calcite         | "Calcite"   | 60           | 220          | 0
-  iron            | "Iron"      | 40           | 130          | 0
-  copper          | "Copper"    | 14           | 150          | 600
-  manganese       | "Manganese" | 30           | 100          | 200
+  calcite         | "Calcite"   | 60           | 170          | 0
+  iron            | "Iron"      | 40           | 110          | 0
+  copper          | "Copper"    | 14           | 130          | 600
+  manganese       | "Manganese" | 30           | 90           | 200
 }
 
 pub const mineral_count = 5

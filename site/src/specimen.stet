@@ -47,7 +47,7 @@ fn bone(at: Vec2) -> Anatomy {
     - 7.0
     + (at.x * 0.06).powi(2)
     + lumps * 4.0
-  Anatomy { outline, cavity: marrow, openness: mix(0.45, 0.8, sponginess(at, outline)) }
+  Anatomy { outline, cavity: marrow, openness: mix(0.7, 1.0, sponginess(at, outline)) }
 }
 
 // The ends of a bone are spongy, under a thin skin of the dense bone that makes up its shaft.
@@ -87,7 +87,7 @@ fn shell(place: Vec2) -> Anatomy {
   whorl_radius = mouth_radius * F32(2).pow(turns)
   to_wall = min(whorl_radius - radius, radius - whorl_radius / 2) - radius * 0.03
   walls = 0.25 + radius * 0.018 - melt(to_septum, to_wall, radius * 0.06 + 0.01)
-  Anatomy { outline, cavity: max(walls, outline + 3.0), openness: 0.55 }
+  Anatomy { outline, cavity: max(walls, outline + 3.0), openness: 0.3 }
 }
 
 // ## A log, cut across its trunk
@@ -110,5 +110,5 @@ fn log(at: Vec2) -> Anatomy {
     cavity = melt(cavity, distance_to_line(from_pith, Vec2.zero(), tip) - half_width, 2.0)
   }
 
-  Anatomy { outline, cavity, openness: 0.45 + clouds(at * 0.12) * 0.55 }
+  Anatomy { outline, cavity, openness: 0.33 + clouds(at * 0.12) * 0.6 }
 }

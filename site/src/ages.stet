@@ -1,0 +1,82 @@
+// The second stage: groundwater seeps past the buried specimen for sixty million years.
+import shading { Vec2 }
+import ./aquifer { Aquifer }
+import ./bed { Bed }
+import ./grave
+import ./grid { Place, count }
+import ./ground { Ground }
+import ./mineral { Mineral }
+import ./specimen { Specimen }
+
+pub const last_tick = 3000
+pub const years_per_tick = 20_000
+
+pub const strongest = 10
+pub type Strength = Int where 0 <= it <= strongest
+pub data Water { mineral: Mineral, strength: Strength }
+
+// The micrograms in a cell's water for each step of strength.
+pub const dose = 2500
+
+// A spring is this many steps stronger than the water around it.
+const spring_boost = 4
+const spring_radius: F32 = 4.5
+
+// `body` is the specimen's cells, and `losses` is how fast each cell of the grid decays.
+// `groundwater` follows the strength that's chosen, about as late as the new water arrives.
+pub type Ages {
+  pub readonly ground: Ground,
+  pub readonly aquifer: Aquifer,
+  pub readonly body: List<Place>,
+  losses: List<Size>,
+  groundwater: Size = 0,
+  pub readonly ticks: Int = 0,
+}
+
+pub fn Ages.new(buried: Specimen, bed: Bed) -> Ages {
+  plots = List.filled_by(count, at => grave.plot(buried, bed, at))
+  cells = plots.map(plot => plot.cell)
+  var body = List<Place>()
+  for at in 0..count {
+    if cells[at].fabric != :sediment { body.push(at) }
+  }
+
+  aquifer = Aquifer(plots.map(plot => plot.medium), cells)
+  Ages { ground: Ground(cells), aquifer, body, losses: plots.map(plot => plot.loss) }
+}
+
+pub fn Ages.is_over(self) -> Bool { @ticks >= last_tick }
+
+// `spring` is where the visitor is letting in more of the water's mineral, if they are.
+pub fn Ages.tick(edit self, water: Water, spring: Vec2? = none) {
+  if @is_over() { return }
+  @ticks += 1
+  @groundwater = (@groundwater * 149 + water.strength * dose) / 150
+  if @ticks % 10 == 0 { @aquifer.update(@ground.cells) }
+
+  for y in 0..grid.height {
+    @top_up(water.mineral, grid.place(0, y), water.strength * dose)
+  }
+
+  if spring is some(source) { @open_spring(water, source) }
+  for mineral in Mineral.all {
+    if @ground.stocks[Int(mineral)].supplied > 0 { @ground.seep(mineral, @aquifer.outflows) }
+  }
+
+  for y in 0..grid.height {
+    @ground.drain(grid.place(grid.width - 1, y), @aquifer.outlet(y))
+  }
+
+  for at in @body { @ground.react(at, @losses[at], @groundwater) }
+}
+
+fn Ages.open_spring(edit self, water: Water, source: Vec2) {
+  level = (water.strength + spring_boost) * dose
+  for at in 0..count {
+    if (grave.center(at) - source).length() < spring_radius { @top_up(water.mineral, at, level) }
+  }
+}
+
+fn Ages.top_up(edit self, mineral: Mineral, at: Place, level: Size) {
+  @ground.pour(mineral, at, max(level - @ground.stocks[Int(mineral)].dissolved[at], 0))
+}

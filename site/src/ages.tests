@@ -1,0 +1,71 @@
+import ./survey { Survey }
+
+const layer_loads = grid.width * bed.loads_per_cell
+
+// Sand until the specimen is covered, and then `lid` over that.
+fn buried(specimen: Specimen, lid: bed.Sediment = :clay) -> Ages {
+  var bed = Bed(52 + specimen.rests_at)
+  bed.flood(:sand, (specimen.rests_at.to_int_clamped(0, 96) + 37) * layer_loads, 1.0)
+  bed.flood(lid, 96 * layer_loads, 2.0)
+  Ages(specimen, bed)
+}
+
+fn run(edit ages: Ages, mineral: Mineral, strength: Strength, ticks: Int) {
+  for _ in 0..ticks { ages.tick(Water { mineral, strength }) }
+}
+
+fn surveyed(ages: Ages) -> Survey {
+  Survey.of(ages.ground.cells, survey.reach(ages.ground.cells))
+}
+
+fn percent_kept(specimen: Specimen, strength: Strength, lid: bed.Sediment = :clay) -> Int {
+  var ages = buried(specimen, lid)
+  run(edit ages, :silica, strength, 2400)
+  surveyed(ages).percent(surveyed(ages).copied)
+}
+
+test "every specimen can be won, with middling water under a lid of clay" (specimen: Specimen) {
+  set_time_limit(3m)
+  expect percent_kept(specimen, 4) >= 90
+}
+
+test "weak water is too slow to keep the texture" {
+  set_time_limit(3m)
+  expect percent_kept(:log, 1) < 55
+}
+
+test "without clay to keep the air out, the same water keeps much less" {
+  set_time_limit(3m)
+  expect percent_kept(:log, 4, lid: :sand) < 75
+}
+
+test "strong water seals the outside, so the middle rots and gets none of the next mineral" {
+  set_time_limit(3m)
+  var ages = buried(:log)
+  run(edit ages, :calcite, 10, 1500)
+  expect surveyed(ages).cut_off > ages.body.size / 2
+
+  run(edit ages, :iron, 5, 900)
+  heart = grid.place(72, 45)
+  expect ages.ground.cells[heart].fabric == :rotted
+    and surveyed(ages).percent(surveyed(ages).rotted) > 50
+  expect ages.ground.account(:iron).deposited == 0 and ages.ground.account(:iron).carried_away > 0
+}
+
+test "pure water leaves nothing, and the ages come to an end" {
+  set_time_limit(3m)
+  var ages = buried(:shell)
+  run(edit ages, :silica, 0, last_tick + 5)
+  expect ages.ticks == last_tick and surveyed(ages).percent(surveyed(ages).rotted) == 100
+  expect ages.ground.account(:silica).supplied == 0
+}
+
+test "a spring brings mineral to where it's opened, and only downstream of there" {
+  var ages = buried(:bone)
+  for _ in 0..40 {
+    ages.tick(Water { mineral: :copper, strength: 0 }, shading.vec2(72.0, 32.0))
+  }
+
+  expect ages.ground.strength_at(grid.place(80, 32)) > 3000
+  expect ages.ground.strength_at(grid.place(55, 32)) == 0
+}

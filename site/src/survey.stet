@@ -1,0 +1,44 @@
+// How the race is going: which cells have won it or lost it, and which the water can't reach.
+import ./cell { Cell }
+import ./grid { Place, count }
+
+// Counts of cells. All that began as tissue is now `fresh`, `copied` or `rotted`. `cut_off` are
+// those of any kind that still have room for mineral, but lie in a sealed pocket.
+pub data Survey { fresh: Int = 0, copied: Int = 0, rotted: Int = 0, cut_off: Int = 0 }
+
+pub fn Survey.of(cells: [Cell], reached: [Bool]) -> Survey {
+  var survey = Survey {}
+  for at, cell in cells {
+    match cell.fabric {
+      :fresh => survey.fresh += 1
+      :copied => survey.copied += 1
+      :rotted => survey.rotted += 1
+      else => {}
+    }
+
+    if not reached[at] and not cell.is_solid() { survey.cut_off += 1 }
+  }
+
+  survey
+}
+
+// The share of the tissue that this many cells are. It's rounded down, so 100 means all of it.
+pub fn Survey.percent(self, cells: Int) -> Int { cells * 100 / max(@fresh + @copied + @rotted, 1) }
+
+// Which cells water can get to from the sediment, through cells that aren't sealed.
+pub fn reach(cells: [Cell]) -> List<Bool> {
+  var reached = cells.map(cell => cell.fabric == :sediment), frontier = List<Place>()
+  for at in 0..count {
+    if reached[at] { frontier.push(at) }
+  }
+
+  while frontier.pop() is some(at) {
+    for next in grid.neighbors(at) {
+      if reached[next] or cells[next].is_sealed() { continue }
+      reached[next] = true
+      frontier.push(next)
+    }
+  }
+
+  reached
+}

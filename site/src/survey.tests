@@ -1,0 +1,19 @@
+fn sealed_cell() -> Cell {
+  var sealed = Cell.fresh()
+  _ = sealed.absorb(:calcite, 9_000_000, 9_000_000, 0)
+  sealed
+}
+
+test "a cell is cut off when it's walled in on all four sides, and not on three" (has_gap: Bool) {
+  walls = if has_gap { 3 } else { 4 }
+  var cells = List.filled(count, Cell.sediment())
+  inside = grid.place(10, 10)
+  cells[inside] = Cell.fresh()
+  for wall in grid.neighbors(inside)[..walls] { cells[wall] = sealed_cell() }
+  expect Survey.of(cells, reach(cells)) == Survey { fresh: 1, copied: walls, cut_off: walls - 3 }
+}
+
+test "nearly all isn't shown as all" {
+  expect Survey { copied: 999, rotted: 1 }.percent(999) == 99
+  expect Survey {}.percent(0) == 0
+}
