@@ -4,7 +4,10 @@ import gpu
 import graphics
 import shading { Vec2, vec2 }
 import ./exhibit { Exhibit, Pointer }
+import ./desk
+import ./panel { Panel }
 import ./picture { Picture }
+import ./report { Report }
 
 const step_seconds = 1.0 / F64(exhibit.steps_per_second)
 
@@ -39,12 +42,14 @@ task find_gpu {
 task play {
   run while @screen is some(canvas)
 
-  var shown = Exhibit(:bone, 0), drawn: Picture? = none
+  var shown = Exhibit(:bone), drawn: Picture? = none
   var last_frame = await Window.next_frame(), unspent = step_seconds / 4.0
   loop {
     now = await Window.next_frame()
     seconds = min((now - last_frame) / 1000.0, longest_frame)
     last_frame = now
+    for order in desk.take_orders() { shown.obey(order) }
+    desk.publish(Report.of(shown))
     if @has_gpu != true {
       drawn = none
       continue
@@ -69,16 +74,19 @@ task play {
 }
 
 view Page() {
-  <main>
-    <canvas
-      role="img"
-      aria-label="A lake bed, cut open. Press to pour sand."
-      on.mount={@screen = element}
-      on.pointerdown={follow(event, true)}
-      on.pointermove={follow(event, @touch?.is_pressed == true)}
-      on.pointerup={follow(event, false)}
-      on.pointercancel={follow(event, false)}
-    ></canvas>
-    if @has_gpu == false { <p>"This page needs WebGPU."</p> }
+  <main class="dark">
+    <div class="stage">
+      <canvas
+        role="img"
+        aria-label="A lake bed, cut open. Press to pour sand."
+        on.mount={@screen = element}
+        on.pointerdown={follow(event, true)}
+        on.pointermove={follow(event, @touch?.is_pressed == true)}
+        on.pointerup={follow(event, false)}
+        on.pointercancel={follow(event, false)}
+      ></canvas>
+      if @has_gpu == false { <p class="no-gpu">"This page needs WebGPU."</p> }
+    </div>
+    <Panel report={desk.latest}/>
   </main>
 }

@@ -6,7 +6,7 @@ with test_tabs
 fn open_exhibit() -> BrowserTab {
   tab = open_blank_tab()
   tab.add_gpu()
-  tab.resize(800, 464)
+  tab.resize(900, 464)
   tab.set_frame_rate(10)
   tab.set_gpu_drawing(false)
   tab.visit("/")
@@ -80,4 +80,31 @@ test "the bone lies on the lake bed, with pale tissue around its dark marrow" {
   look(tab)
   expect is_ivory(color(tab, 72.0, 60.0)) and brightness(color(tab, 72.0, 50.0)) < 90
   expect is_lake(color(tab, 72.0, 30.0))
+}
+
+test "a flood of clay covers the whole bed, and the panel says how full the lake is" {
+  set_time_limit(3m)
+  tab = open_exhibit()
+  expect tab.texts(css("#buried")) == ["The lake is 0% filled in"]
+  tab.click("Clay")
+  wait(200ms)
+  tab.click("Send a flood of clay")
+  wait(3s)
+  look(tab)
+  expect tab.texts(css("#buried")) == ["The lake is 19% filled in"]
+  expect is_clay(color(tab, 4.0, 64.0)) and is_clay(color(tab, 141.0, 64.0))
+}
+
+test "a shell or a log can take the bone's place" {
+  set_time_limit(3m)
+  tab = open_exhibit()
+  tab.click("Shell")
+  look(tab)
+  expect is_lake(color(tab, 22.0, 36.0))
+  expect is_ivory(color(tab, 72.0, 22.5)) and brightness(color(tab, 98.0, 59.0)) < 90
+
+  tab.click("Log")
+  look(tab)
+  wood = color(tab, 92.0, 52.0)
+  expect wood.r > wood.b + 40 and brightness(color(tab, 68.0, 55.0)) < 90
 }

@@ -16,11 +16,18 @@ pub type Burial {
   pub readonly poured_at: F32? = none,
   floods: List<Flood> = [],
   floods_done: Int,
+  first_loads: Int,
 }
 
 // Each `seed` gives its floods different shapes.
 pub fn Burial.new(buried: Specimen, seed: Int) -> Burial {
-  Burial { bed: Bed(specimen.middle.y + buried.rests_at), floods_done: seed * 10 }
+  old_bed = Bed(specimen.middle.y + buried.rests_at)
+  Burial { first_loads: old_bed.loads, bed: old_bed, floods_done: seed * 10 }
+}
+
+// How much of the lake has been filled in.
+pub fn Burial.percent(self) -> Int {
+  (@bed.loads - @first_loads) * 100 / (grid.width * bed.full_column - @first_loads)
 }
 
 // Floods wait their turn.

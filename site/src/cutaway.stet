@@ -12,7 +12,7 @@ import ./specimen { Specimen }
 pub type Cutaway {
   earth: Earth,
   specimen: Specimen = :bone,
-  shown_loads: Int? = none,
+  shown_bed: (Int, Int)? = none,
   silt: Silt = Silt { color: earth.silt_color(:sand) },
   landscape: Landscape = landscape.lakeside,
   time: F32 = 0.0,
@@ -31,8 +31,8 @@ pub fn Cutaway.update(edit self, exhibit: Exhibit, seconds: F32) {
   @time += seconds
   @specimen = exhibit.specimen
   burial = exhibit.burial
-  if @shown_loads != burial.bed.loads { @earth.show(burial.bed) }
-  @shown_loads = burial.bed.loads
+  if @shown_bed != (exhibit.visit, burial.bed.loads) { @earth.show(burial.bed) }
+  @shown_bed = (exhibit.visit, burial.bed.loads)
 
   ease = saturate(seconds * 6)
   @silt = Silt {

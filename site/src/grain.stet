@@ -99,5 +99,5 @@ pub fn Grain.living_color(self, specimen: Specimen) -> Rgb {
     :log => (srgb(0x2c170c), srgb(0xe0a862))
   }
 
-  dark.mix(light, @broad) * (1 + @fine * 0.12)
+  dark.mix(light, min(@broad, 0.9)) * (1 + @fine * 0.12)
 }

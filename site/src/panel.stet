@@ -1,0 +1,54 @@
+// The label beside the picture, which has the controls for the stage that the exhibit is at.
+import icons { Icon }
+import ./bed { Sediment }
+import ./desk { send }
+import ./report { Report }
+import ./specimen { Specimen }
+
+pub view Panel(report: Report) {
+  <aside>
+    <h1>"Bone Turning to Stone"</h1>
+    <Burying report={report}/>
+  </aside>
+}
+
+table sediment_hint(sediment: Sediment) -> Str {
+  :sand => "Lets the water in"
+  :clay => "Keeps the air out"
+}
+
+view Burying(report: Report) {
+  <section>
+    <h2>"Choose something to bury"</h2>
+    <div class="segmented" role="group" aria-label="Specimen">
+      for choice in Specimen.all {
+        <button aria-pressed={choice == report.specimen} on.click={send(:start(choice))}>
+          {choice.title}
+        </button>
+      }
+    </div>
+    <h2>"Cover it in layers"</h2>
+    <div class="choices" role="group" aria-label="Sediment">
+      for choice in Sediment.all {
+        <button
+          class="plain choice {choice.name}"
+          aria-label={choice.title}
+          aria-pressed={choice == report.sediment}
+          on.click={send(:choose_sediment(choice))}
+        >
+          <i class="swatch"></i><b>{choice.title}</b><small>{sediment_hint(choice)}</small>
+        </button>
+      }
+    </div>
+    <button class="primary" on.click={send(:flood)}>
+      <Icon name={icons.waves}/>"Send a flood of {report.sediment.name}"
+    </button>
+    <label>
+      <span id="buried">"The lake is {report.buried}% filled in"</span>
+      <progress max="100" value={report.buried}></progress>
+    </label>
+    <p class="muted">
+      "Minerals come with the groundwater, and rot comes with the air. The best grave has sand all around, and a lid of clay above."
+    </p>
+  </section>
+}
