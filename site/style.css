@@ -6,11 +6,17 @@ html, body { height: 100%; overflow: hidden; }
 
 .sand { --tint: #d8b073; }
 .clay { --tint: #6f6672; }
+.silica { --tint: #6fa3d8; }
+.calcite { --tint: #eba628; }
+.iron { --tint: #d9432f; }
+.copper { --tint: #0fae8a; }
+.manganese { --tint: #a85bc4; }
 
 /* The picture fills the window, apart from the panel at its side. */
 main { display: grid; grid-template: 100dvh / minmax(0, 1fr) 320px; }
 .stage { position: relative; min-height: 0; background: black; }
 canvas { position: absolute; inset: 0; width: 100%; height: 100%; touch-action: none; cursor: crosshair; }
+.clock { position: absolute; top: 10px; left: 16px; margin: 0; font: 1.7rem var(--font-heading); color: white; text-shadow: 0 1px 8px #000a; pointer-events: none; }
 .no-gpu { position: absolute; inset: 40% 1rem auto; text-align: center; }
 
 aside { display: flex; flex-direction: column; gap: 14px; padding: 18px 20px 12px; overflow-y: auto; border-left: 1px solid var(--border); }
@@ -30,6 +36,15 @@ progress { width: 100%; }
 .choice b { font-weight: 600; }
 .choice small { margin-inline-start: auto; color: var(--muted-foreground); }
 .swatch { flex: none; width: 18px; height: 18px; border-radius: 50%; background: radial-gradient(circle at 32% 28%, #fffa, transparent 55%), var(--tint); }
+
+.race { display: flex; height: 12px; border-radius: 6px; overflow: hidden; }
+.race i { flex-basis: 0; transition: flex-grow 0.3s linear; }
+.race .copied { background: linear-gradient(90deg, #6fa3d8, #0fae8a); }
+.race .fresh { background: #e9dcc3; }
+.race .rotted { background: #54382a; }
+aside .figures { display: flex; justify-content: space-between; margin-top: -5px; font-variant-numeric: tabular-nums; }
+.history { display: grid; grid-template: 100% / repeat(60, 1fr); align-items: end; height: 30px; border-radius: 3px; background: var(--muted); overflow: hidden; }
+.history i { background: var(--tint); }
 
 /* On a phone, the panel goes under the picture. */
 @media (max-aspect-ratio: 1/1) {

@@ -7,9 +7,10 @@ import ./grid { Place, count }
 import ./ground { Ground }
 import ./mineral { Mineral }
 import ./specimen { Specimen }
+import ./survey { Survey }
 
 pub const last_tick = 3000
-pub const years_per_tick = 20_000
+pub const ticks_per_million_years = 50
 
 pub const strongest = 10
 pub type Strength = Int where 0 <= it <= strongest
@@ -24,6 +25,8 @@ const spring_radius: F32 = 4.5
 
 // `body` is the specimen's cells, and `losses` is how fast each cell of the grid decays.
 // `groundwater` follows the strength that's chosen, about as late as the new water arrives.
+// `history` has the water that began each million years. `survey` is a few ticks
+// old.
 pub type Ages {
   pub readonly ground: Ground,
   pub readonly aquifer: Aquifer,
@@ -31,6 +34,8 @@ pub type Ages {
   losses: List<Size>,
   groundwater: Size = 0,
   pub readonly ticks: Int = 0,
+  pub readonly history: List<Water> = [],
+  pub readonly survey: Survey = Survey {},
 }
 
 pub fn Ages.new(buried: Specimen, bed: Bed) -> Ages {
@@ -42,7 +47,9 @@ pub fn Ages.new(buried: Specimen, bed: Bed) -> Ages {
   }
 
   aquifer = Aquifer(plots.map(plot => plot.medium), cells)
-  Ages { ground: Ground(cells), aquifer, body, losses: plots.map(plot => plot.loss) }
+  var ages = Ages { ground: Ground(cells), aquifer, body, losses: plots.map(plot => plot.loss) }
+  ages.take_survey()
+  ages
 }
 
 pub fn Ages.is_over(self) -> Bool { @ticks >= last_tick }
@@ -50,9 +57,10 @@ pub fn Ages.is_over(self) -> Bool { @ticks >= last_tick }
 // `spring` is where the visitor is letting in more of the water's mineral, if they are.
 pub fn Ages.tick(edit self, water: Water, spring: Vec2? = none) {
   if @is_over() { return }
+  if @ticks % ticks_per_million_years == 0 { @history.push(water) }
   @ticks += 1
   @groundwater = (@groundwater * 149 + water.strength * dose) / 150
-  if @ticks % 10 == 0 { @aquifer.update(@ground.cells) }
+  if @ticks % 10 == 5 { @aquifer.update(@ground.cells) }
 
   for y in 0..grid.height {
     @top_up(water.mineral, grid.place(0, y), water.strength * dose)
@@ -68,7 +76,10 @@ pub fn Ages.tick(edit self, water: Water, spring: Vec2? = none) {
   }
 
   for at in @body { @ground.react(at, @losses[at], @groundwater) }
+  if @ticks % 10 == 0 { @take_survey() }
 }
+
+pub fn Ages.take_survey(edit self) { @survey = Survey.of(@ground.cells) }
 
 fn Ages.open_spring(edit self, water: Water, source: Vec2) {
   level = (water.strength + spring_boost) * dose

@@ -1,5 +1,3 @@
-import ./survey { Survey }
-
 const layer_loads = grid.width * bed.loads_per_cell
 
 // Sand until the specimen is covered, and then `lid` over that.
@@ -14,14 +12,10 @@ fn run(edit ages: Ages, mineral: Mineral, strength: Strength, ticks: Int) {
   for _ in 0..ticks { ages.tick(Water { mineral, strength }) }
 }
 
-fn surveyed(ages: Ages) -> Survey {
-  Survey.of(ages.ground.cells, survey.reach(ages.ground.cells))
-}
-
 fn percent_kept(specimen: Specimen, strength: Strength, lid: bed.Sediment = :clay) -> Int {
   var ages = buried(specimen, lid)
   run(edit ages, :silica, strength, 2400)
-  surveyed(ages).percent(surveyed(ages).copied)
+  ages.survey.percent(ages.survey.copied)
 }
 
 test "every specimen can be won, with middling water under a lid of clay" (specimen: Specimen) {
@@ -43,12 +37,11 @@ test "strong water seals the outside, so the middle rots and gets none of the ne
   set_time_limit(3m)
   var ages = buried(:log)
   run(edit ages, :calcite, 10, 1500)
-  expect surveyed(ages).cut_off > ages.body.size / 2
+  expect ages.survey.cut_off > ages.body.size / 2
 
   run(edit ages, :iron, 5, 900)
   heart = grid.place(72, 45)
-  expect ages.ground.cells[heart].fabric == :rotted
-    and surveyed(ages).percent(surveyed(ages).rotted) > 50
+  expect ages.ground.cells[heart].fabric == :rotted and ages.survey.percent(ages.survey.rotted) > 50
   expect ages.ground.account(:iron).deposited == 0 and ages.ground.account(:iron).carried_away > 0
 }
 
@@ -56,7 +49,7 @@ test "pure water leaves nothing, and the ages come to an end" {
   set_time_limit(3m)
   var ages = buried(:shell)
   run(edit ages, :silica, 0, last_tick + 5)
-  expect ages.ticks == last_tick and surveyed(ages).percent(surveyed(ages).rotted) == 100
+  expect ages.ticks == last_tick and ages.survey.percent(ages.survey.rotted) == 100
   expect ages.ground.account(:silica).supplied == 0
 }
 

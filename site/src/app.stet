@@ -85,8 +85,11 @@ view Page() {
         on.pointerup={follow(event, false)}
         on.pointercancel={follow(event, false)}
       ></canvas>
+      if desk.latest is some(report) and report.stage == :soaking {
+        <p class="clock">"{report.million_years} million years"</p>
+      }
       if @has_gpu == false { <p class="no-gpu">"This page needs WebGPU."</p> }
     </div>
-    <Panel report={desk.latest}/>
+    if desk.latest is some(report) { <Panel report={report}/> }
   </main>
 }

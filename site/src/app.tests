@@ -1,4 +1,4 @@
-import test_tabs { BrowserTab, TestColor, css, open_blank_tab, open_tab, wait }
+import test_tabs { BrowserTab, TestColor, becomes_true, css, open_blank_tab, open_tab, wait }
 
 with test_tabs
 
@@ -107,4 +107,61 @@ test "a shell or a log can take the bone's place" {
   look(tab)
   wood = color(tab, 92.0, 52.0)
   expect wood.r > wood.b + 40 and brightness(color(tab, 68.0, 55.0)) < 90
+}
+
+// Buries the specimen in sand under a lid of clay, and pauses as the ages begin.
+fn bury(tab: BrowserTab) {
+  for _ in 0..4 { tab.click("Send a flood of sand") }
+  tab.click("Clay")
+  wait(200ms)
+  for _ in 0..2 { tab.click("Send a flood of clay") }
+  expect becomes_true(10s, () => tab.is_visible("Pause"))
+  tab.click("Pause")
+  wait(200ms)
+}
+
+fn hurry(tab: BrowserTab, mineral: Str, strength: Int, million_years: Int) {
+  tab.click(mineral)
+  tab.type("Strength", "{strength}")
+  tab.click("Hurry")
+  wait(50s * million_years / 120)
+  tab.click("Pause")
+  wait(200ms)
+}
+
+fn is_red(color: TestColor) -> Bool { color.r > color.g + 45 and color.r > color.b + 45 }
+
+fn is_green(color: TestColor) -> Bool { color.g > color.r + 25 }
+
+// How many of the pixels along a row of the grid look a certain way.
+fn count_along(tab: BrowserTab, y: F64, from: Int, to: Int, looks: fn(TestColor) -> Bool) -> Int {
+  List.filled_by(to - from, k => color(tab, F64(from + k), y)).count(looks)
+}
+
+test "each new water comes in from the left, and pushes the last one out to the right" {
+  set_time_limit(3m)
+  tab = open_exhibit()
+  bury(tab)
+  expect tab.texts(css(".clock")) == ["0 million years"]
+
+  hurry(tab, "Iron", 6, 10)
+  hurry(tab, "Copper", 6, 2)
+  look(tab)
+  expect is_green(color(tab, 3.0, 28.0)) and is_red(color(tab, 130.0, 28.0))
+  expect tab.texts(css(".clock")) == ["12 million years"]
+  expect tab.texts(css("#strength")) == ["Strength 6: strong"]
+  expect tab.count(css(".history .iron")) == 10 and tab.count(css(".history .copper")) == 2
+}
+
+test "pressing on the ground opens a spring there" {
+  set_time_limit(3m)
+  tab = open_exhibit()
+  bury(tab)
+  hurry(tab, "Copper", 0, 1)
+  tab.click("Play")
+  press_at(tab, 60.0, 28.0)
+  wait(2s)
+  tab.pointer_up()
+  look(tab)
+  expect is_green(color(tab, 68.0, 28.0)) and not is_green(color(tab, 40.0, 28.0))
 }

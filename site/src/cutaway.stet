@@ -4,13 +4,20 @@ import graphics as g
 import shading { Camera2d, Quad, Rgb, Rgba, Vec2, black, smoothstep, exp, mix, saturate, vec2 }
 import ./earth { Earth, Silt }
 import ./exhibit { Exhibit }
+import ./groundwater { Groundwater }
+import ./ages { Ages }
 import ./landscape { Landscape }
 import ./shapes { coverage }
 import ./grain { Grain }
 import ./specimen { Specimen }
 
+// `wetness` goes from 0.0 to 1.0 as the ages begin. The `shown_` fields say what the GPU was last
+// given, as the visit and how far it had got.
 pub type Cutaway {
   earth: Earth,
+  groundwater: Groundwater,
+  wetness: F32 = 0.0,
+  shown_tick: (Int, Int)? = none,
   specimen: Specimen = :bone,
   shown_bed: (Int, Int)? = none,
   silt: Silt = Silt { color: earth.silt_color(:sand) },
@@ -18,7 +25,7 @@ pub type Cutaway {
   time: F32 = 0.0,
 }
 
-pub fn Cutaway.new() -> Cutaway { Cutaway { earth: Earth() } }
+pub fn Cutaway.new() -> Cutaway { Cutaway { earth: Earth(), groundwater: Groundwater() } }
 
 // The part of the world that a canvas of this shape shows, which always includes the specimen.
 pub fn camera(aspect: F32) -> Camera2d {
@@ -30,6 +37,26 @@ pub fn camera(aspect: F32) -> Camera2d {
 pub fn Cutaway.update(edit self, exhibit: Exhibit, seconds: F32) {
   @time += seconds
   @specimen = exhibit.specimen
+  @follow_burial(exhibit, seconds)
+  if exhibit.ages is some(past) { @follow_ages(exhibit, past, seconds) } else { @wetness = 0 }
+}
+
+fn Cutaway.follow_ages(edit self, exhibit: Exhibit, past: Ages, seconds: F32) {
+  if @shown_tick != (exhibit.visit, past.ticks) {
+    @groundwater.show_minerals(past)
+
+    // The flow changes slowly.
+    if @wetness == 0 or (@shown_tick?.1 else 0) / 30 != past.ticks / 30 {
+      @groundwater.show_flow(past)
+    }
+  }
+
+  @shown_tick = (exhibit.visit, past.ticks)
+  @wetness = saturate(@wetness + seconds)
+  @groundwater.carry(seconds * F32(exhibit.pace.ticks_per_second))
+}
+
+fn Cutaway.follow_burial(edit self, exhibit: Exhibit, seconds: F32) {
   burial = exhibit.burial
   if @shown_bed != (exhibit.visit, burial.bed.loads) { @earth.show(burial.bed) }
   @shown_bed = (exhibit.visit, burial.bed.loads)
@@ -50,6 +77,7 @@ pub fn Cutaway.draw(self, edit pass: g.RenderPass, view: Camera2d, blur: F32) {
     if at.y < 0 { @landscape.color(at, @time, blur) } else { @underground(at, blur) }
   })
 
+  if @wetness > 0 { @groundwater.draw_motes(edit pass, @wetness, blur) }
   pass.draw_quads(
     gpu.Buffer.of([@specimen]),
     :premultiplied,
@@ -73,7 +101,8 @@ fn Cutaway.specimen_at(self, buried: Specimen, at: Vec2, blur: F32) -> Rgba {
 
 fn Cutaway.underground(self, at: Vec2, blur: F32) -> Rgb {
   depth = @earth.depth(at)
-  ground = @earth.color(at) * (1 + exp(-max(depth, 0) * 1.5) * 0.5)
+  dry = @earth.color(at) * (1 + exp(-max(depth, 0) * 1.5) * 0.5)
+  ground = dry.mix(@groundwater.soak(dry, at), @wetness * smoothstep(0.0, 6.0, depth))
   if depth > blur { return ground }
 
   silt = @silt.color_at(at, -depth, @time)

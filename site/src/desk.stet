@@ -4,7 +4,7 @@ import ./exhibit { Order }
 import ./report { Report }
 
 var orders: List<Order> = []
-pub var latest = Report {}
+pub var latest: Report? = none
 
 pub fn send(order: Order) { @orders.push(order) }
 
@@ -13,5 +13,5 @@ pub fn take_orders() -> List<Order> {
 }
 
 pub fn publish(report: Report) {
-  if report != @latest { @latest = report }
+  if @latest != report { @latest = report }
 }

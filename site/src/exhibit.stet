@@ -1,5 +1,7 @@
 // The whole exhibit, apart from its picture. It runs on the CPU, so it outlasts a lost GPU.
 import shading { Vec2 }
+import ./ages { Ages, Strength, Water }
+import ./mineral { Mineral }
 import ./bed { Sediment }
 import ./burial { Burial }
 import ./specimen { Specimen }
@@ -9,15 +11,34 @@ pub const steps_per_second = 60
 // `at` is in cells.
 pub data Pointer { at: Vec2, is_pressed: Bool }
 
-// All that the panel's controls can ask for.
-pub type Order = start(Specimen) | choose_sediment(Sediment) | flood
+// How fast the ages pass.
+pub table Pace | title: Str | ticks_per_second: Int {
+  paused       | "Pause"    | 0
+  steady       | "Play"     | 24
+  fast         | "Hurry"    | 120
+}
 
-// `visit` counts the specimens that came before this one.
+// All that the panel's controls can ask for.
+pub type Order =
+  | start(Specimen)
+  | choose_sediment(Sediment)
+  | flood
+  | choose_mineral(Mineral)
+  | choose_strength(Strength)
+  | choose_pace(Pace)
+
+// `visit` counts the specimens that came before this one. `ages` begin once the lake has been
+// filled.
 pub type Exhibit {
   pub readonly visit: Int,
   pub readonly specimen: Specimen,
   pub readonly burial: Burial,
   pub readonly sediment: Sediment = :sand,
+  pub readonly ages: Ages? = none,
+  pub readonly water: Water = Water { mineral: :silica, strength: 4 },
+  pub readonly pace: Pace = :steady,
+  pub readonly spring: Vec2? = none,
+  owed: Int = 0,
 }
 
 pub fn Exhibit.new(specimen: Specimen, visit: Int = 0) -> Exhibit {
@@ -29,10 +50,28 @@ pub fn Exhibit.obey(edit self, order: Order) {
     :start(specimen) => self = Exhibit(specimen, visit: @visit + 1)
     :choose_sediment(sediment) => @sediment = sediment
     :flood => @burial.send_flood(@sediment)
+    :choose_mineral(mineral) => @water.mineral = mineral
+    :choose_strength(strength) => @water.strength = strength
+    :choose_pace(pace) => @pace = pace
   }
 }
 
 pub fn Exhibit.step(edit self, pointer: Pointer?) {
   pressed_at = if pointer is some(seen) and seen.is_pressed { seen.at } else { none }
+  if @ages is none { @bury(pressed_at) } else { @soak(pressed_at) }
+}
+
+fn Exhibit.bury(edit self, pressed_at: Vec2?) {
   @burial.step(@sediment, pressed_at?.x)
+  if @burial.bed.is_full() { @ages = Ages(@specimen, @burial.bed) }
+}
+
+fn Exhibit.soak(edit self, pressed_at: Vec2?) {
+  edit ages = @ages else return
+  @spring = pressed_at
+  @owed += @pace.ticks_per_second
+  while @owed >= steps_per_second {
+    ages.tick(@water, @spring)
+    @owed -= steps_per_second
+  }
 }

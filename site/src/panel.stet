@@ -3,12 +3,16 @@ import icons { Icon }
 import ./bed { Sediment }
 import ./desk { send }
 import ./report { Report }
+import ./soaking { Soaking }
 import ./specimen { Specimen }
 
 pub view Panel(report: Report) {
   <aside>
     <h1>"Bone Turning to Stone"</h1>
-    <Burying report={report}/>
+    match report.stage {
+      :burying => <Burying report={report}/>
+      :soaking => <Soaking report={report}/>
+    }
   </aside>
 }
 

@@ -6,7 +6,8 @@ import ./grid { Place, count }
 // those of any kind that still have room for mineral, but lie in a sealed pocket.
 pub data Survey { fresh: Int = 0, copied: Int = 0, rotted: Int = 0, cut_off: Int = 0 }
 
-pub fn Survey.of(cells: [Cell], reached: [Bool]) -> Survey {
+pub fn Survey.of(cells: [Cell]) -> Survey {
+  reached = reach(cells)
   var survey = Survey {}
   for at, cell in cells {
     match cell.fabric {
@@ -26,7 +27,7 @@ pub fn Survey.of(cells: [Cell], reached: [Bool]) -> Survey {
 pub fn Survey.percent(self, cells: Int) -> Int { cells * 100 / max(@fresh + @copied + @rotted, 1) }
 
 // Which cells water can get to from the sediment, through cells that aren't sealed.
-pub fn reach(cells: [Cell]) -> List<Bool> {
+fn reach(cells: [Cell]) -> List<Bool> {
   var reached = cells.map(cell => cell.fabric == :sediment), frontier = List<Place>()
   for at in 0..count {
     if reached[at] { frontier.push(at) }

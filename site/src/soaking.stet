@@ -1,0 +1,95 @@
+// The panel while the ages pass: the choice of water, and how the race is going.
+import icons { Icon }
+import ./ages
+import ./survey
+import ./desk { send }
+import ./exhibit { Pace }
+import ./mineral { Mineral }
+import ./report { Report }
+
+table mineral_hint(mineral: Mineral) -> Str {
+  :silica    => "Slow, but seldom seals"
+  :calcite   => "Fast, and quick to seal"
+  :iron      => "Brisk and even"
+  :copper    => "Slow, but poisons rot"
+  :manganese => "Holds rot back a little"
+}
+
+table strength_name(strength: ages.Strength) -> Str {
+  0     => "pure rain"
+  1..=2 => "thin"
+  3..=4 => "gentle"
+  5..=7 => "strong"
+  else  => "brine"
+}
+
+pub view Soaking(report: Report) {
+  <section>
+    <h2>"Choose the water"</h2>
+    <div class="choices" role="group" aria-label="Mineral">
+      for choice in Mineral.all {
+        <button
+          class="plain choice {choice.name}"
+          aria-label={choice.title}
+          aria-pressed={choice == report.water.mineral}
+          on.click={send(:choose_mineral(choice))}
+        >
+          <i class="swatch"></i><b>{choice.title}</b><small>{mineral_hint(choice)}</small>
+        </button>
+      }
+    </div>
+    <label>
+      <span id="strength">
+        "Strength {report.water.strength}: {strength_name(report.water.strength)}"
+      </span>
+      <input
+        type="range"
+        aria-label="Strength"
+        min="0"
+        max={ages.strongest}
+        value={report.water.strength}
+        on.input={send(:choose_strength(value))}
+      />
+    </label>
+    <h2>"The race"</h2>
+    <Race survey={report.survey}/>
+    <History waters={report.history}/>
+    <div class="segmented" role="group" aria-label="Time">
+      for choice in Pace.all {
+        <button aria-pressed={choice == report.pace} on.click={send(:choose_pace(choice))}>
+          <Icon name={pace_icon(choice)}/>{choice.title}
+        </button>
+      }
+    </div>
+  </section>
+}
+
+fn pace_icon(pace: Pace) -> icons.Drawing {
+  match pace {
+    :paused => icons.pause
+    :steady => icons.play
+    :fast => icons.fast_forward
+  }
+}
+
+// Stone advances from the left of the bar, and rot from the right.
+pub view Race(survey: survey.Survey) {
+  <div class="race" aria-hidden="true">
+    <i class="copied" style.flex-grow={survey.copied}></i>
+    <i class="fresh" style.flex-grow={survey.fresh}></i>
+    <i class="rotted" style.flex-grow={survey.rotted}></i>
+  </div>
+  <p class="figures">
+    <span>"{survey.percent(survey.copied)}% kept in stone"</span>
+    <span>"{survey.percent(survey.rotted)}% rotted"</span>
+  </p>
+}
+
+// A bar for each million years, in the color of its water and as tall as that was strong.
+pub view History(waters: [ages.Water]) {
+  <div class="history" role="img" aria-label="The waters so far">
+    for age, water in waters key age {
+      <i class={water.mineral.name} style.height="{10 + water.strength * 9}%"></i>
+    }
+  </div>
+}
