@@ -25,8 +25,7 @@ const spring_radius: F32 = 4.5
 
 // `body` is the specimen's cells, and `losses` is how fast each cell of the grid decays.
 // `groundwater` follows the strength that's chosen, about as late as the new water arrives.
-// `history` has the water that began each million years. `survey` is a few ticks
-// old.
+// `history` has the water that began each million years. `survey` is a few ticks old.
 pub type Ages {
   pub readonly ground: Ground,
   pub readonly aquifer: Aquifer,

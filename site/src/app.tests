@@ -165,3 +165,40 @@ test "pressing on the ground opens a spring there" {
   look(tab)
   expect is_green(color(tab, 68.0, 28.0)) and not is_green(color(tab, 40.0, 28.0))
 }
+
+fn is_chalk(color: TestColor) -> Bool { brightness(color) > 150 and color.r - color.b < 60 }
+
+fn is_violet(color: TestColor) -> Bool { color.b > color.g + 25 and color.r > color.g + 15 }
+
+test "stone spreads through the bone from upstream, and later water fills its marrow with agate" {
+  set_time_limit(3m)
+  tab = open_exhibit()
+  bury(tab)
+  hurry(tab, "Iron", 3, 12)
+  look(tab)
+  expect count_along(tab, 52.0, 24, 40, is_red) >= 8
+  expect count_along(tab, 48.0, 106, 122, is_red) <= 2 and brightness(color(tab, 72.0, 47.0)) < 60
+
+  hurry(tab, "Manganese", 4, 30)
+  look(tab)
+  expect count_along(tab, 52.0, 24, 40, is_red) >= 8
+  expect count_along(tab, 45.5, 60, 80, is_violet) >= 14
+  expect tab.texts(css(".figures span")) == ["98% kept in stone", "1% rotted"]
+}
+
+test "brine puts a crust on the log, and the middle rots black" {
+  set_time_limit(3m)
+  tab = open_exhibit()
+  tab.click("Log")
+  wait(200ms)
+  bury(tab)
+  look(tab)
+  expect count_along(tab, 52.0, 37, 43, is_chalk) == 0
+  expect count_along(tab, 52.0, 78, 94, it => brightness(it) < 50) <= 2
+
+  hurry(tab, "Calcite", 10, 50)
+  look(tab)
+  expect count_along(tab, 52.0, 37, 43, is_chalk) >= 1
+  expect count_along(tab, 52.0, 78, 94, it => brightness(it) < 50) == 16
+  expect tab.texts(css(".figures span")) == ["16% kept in stone", "83% rotted"]
+}

@@ -1,14 +1,17 @@
 // The picture of the ground, cut open to show what's happening in it.
 import gpu
 import graphics as g
-import shading { Camera2d, Quad, Rgb, Rgba, Vec2, black, smoothstep, exp, mix, saturate, vec2 }
+import shading {
+  Camera2d, Quad, Rgb, Rgba, Vec2, black, smoothstep, srgb, exp, mix, saturate, vec2,
+}
 import ./earth { Earth, Silt }
 import ./exhibit { Exhibit }
 import ./groundwater { Groundwater }
 import ./ages { Ages }
 import ./landscape { Landscape }
 import ./shapes { coverage }
-import ./grain { Grain }
+import ./remains { Remains }
+import ./stone { Spot }
 import ./specimen { Specimen }
 
 // `wetness` goes from 0.0 to 1.0 as the ages begin. The `shown_` fields say what the GPU was last
@@ -70,7 +73,7 @@ fn Cutaway.follow_burial(edit self, exhibit: Exhibit, seconds: F32) {
   }
 }
 
-pub fn Cutaway.draw(self, edit pass: g.RenderPass, view: Camera2d, blur: F32) {
+pub fn Cutaway.draw(self, edit pass: g.RenderPass, remains: Remains, view: Camera2d, blur: F32) {
   pass.camera = view
   pass.fill(pixel => {
     at = pixel.position_2d()
@@ -82,21 +85,19 @@ pub fn Cutaway.draw(self, edit pass: g.RenderPass, view: Camera2d, blur: F32) {
     gpu.Buffer.of([@specimen]),
     :premultiplied,
     buried => Quad.rectangle(specimen.middle, vec2(buried.reach_x + 4, buried.reach_y + 4) * 2, 0),
-    (pixel, buried) => @specimen_at(buried, pixel.position_2d(), blur),
+    (pixel, buried) => @specimen_at(Spot(buried, pixel.position_2d(), blur, @time * 0.3), remains),
   )
 }
 
-// The specimen, and the shadow that sets it off from what's around it.
-fn Cutaway.specimen_at(self, buried: Specimen, at: Vec2, blur: F32) -> Rgba {
-  inside = at - specimen.middle
-  anatomy = buried.anatomy(inside)
-  shadow = black.with_alpha(smoothstep(4.0, -1.0, anatomy.outline).powi(2) * 0.7)
-  if anatomy.outline > blur { return shadow }
+// The specimen, and the shadow that sets it off from what's around it. In the ground it's duller
+// than it will be once it's polished.
+fn Cutaway.specimen_at(self, spot: Spot, remains: Remains) -> Rgba {
+  shadow = black.with_alpha(smoothstep(4.0, -1.0, spot.anatomy.outline).powi(2) * 0.7)
+  if spot.anatomy.outline > spot.blur { return shadow }
 
-  tissue = Grain.of(buried, inside, anatomy, blur).living_color(buried)
-  cavity = shading.srgb(0x4a3028) * (0.25 + smoothstep(0.0, -4.0, anatomy.cavity))
-  color = tissue.mix(cavity, coverage(anatomy.cavity, blur))
-  shadow.mix(color.opaque(), coverage(anatomy.outline, blur))
+  face = spot.face(remains)
+  dull = face.color.mix(face.color * 0.7 + srgb(0x38342e), face.gloss)
+  shadow.mix(spot.with_crust(dull, remains).opaque(), coverage(spot.anatomy.outline, spot.blur))
 }
 
 fn Cutaway.underground(self, at: Vec2, blur: F32) -> Rgb {

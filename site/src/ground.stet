@@ -101,7 +101,7 @@ fn Ground.strength_beside(self, at: Place, groundwater: Size) -> Size {
   strongest
 }
 
-const growth_per_wall = 8
+const growth_per_wall = 14
 
 // Crystals grow inward from the walls of a hollow, which is what gives agate its bands.
 fn Ground.growth_at(self, at: Place) -> Rate {

@@ -66,7 +66,8 @@ pub fn Groundwater.carry(edit self, ticks: F32) {
 
 // The color of the minerals in the water at a place, and how plain they are, from 0.0 to 1.0.
 pub fn Groundwater.tint(self, at: Vec2) -> Rgba {
-  stain = @stain.near(at)
+  // The outer columns are where water is let in and out, so they aren't typical.
+  stain = @stain.near(vec2(at.x.clamp(1.5, 142.5), at.y))
   (stain.rgb() / (stain.a + 1e-4)).with_alpha(1 - exp(stain.a * -5))
 }
 

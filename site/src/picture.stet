@@ -4,10 +4,12 @@ import graphics as g
 import shading { Camera2d, black }
 import ./cutaway { Cutaway }
 import ./exhibit { Exhibit }
+import ./remains { Remains }
 
-pub type Picture { cutaway: Cutaway }
+// `remains_at` is the visit and the tick that `remains` shows.
+pub type Picture { cutaway: Cutaway, remains: Remains, remains_at: (Int, Int?)? = none }
 
-pub fn Picture.new() -> Picture { Picture { cutaway: Cutaway() } }
+pub fn Picture.new() -> Picture { Picture { cutaway: Cutaway(), remains: Remains() } }
 
 // The part of the world that a canvas shows.
 pub fn camera(canvas: HTMLCanvasElement) -> Camera2d {
@@ -16,9 +18,17 @@ pub fn camera(canvas: HTMLCanvasElement) -> Camera2d {
 
 // `seconds` is the time since the last picture.
 pub fn Picture.draw(edit self, canvas: HTMLCanvasElement, exhibit: Exhibit, seconds: F32) {
+  @update_remains(exhibit)
   @cutaway.update(exhibit, seconds)
   frame = g.Frame.new(canvas)
   view = camera(canvas)
   blur = view.size.y / F32(frame.height)
-  frame.render_to_screen(black, (edit pass) => @cutaway.draw(edit pass, view, blur))
+  frame.render_to_screen(black, (edit pass) => @cutaway.draw(edit pass, @remains, view, blur))
+}
+
+fn Picture.update_remains(edit self, exhibit: Exhibit) {
+  now = (exhibit.visit, exhibit.ages?.ticks)
+  if @remains_at == now { return }
+  @remains_at = now
+  if exhibit.ages is some(past) { @remains.show(past) } else { @remains.show_fresh() }
 }

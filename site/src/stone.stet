@@ -1,0 +1,142 @@
+// The inside of the specimen at any place: living tissue, its copy in stone, agate, crystal or rot.
+import shading {
+  Rgb, Vec2, abs, cos, fract, mix, noise, rgb, saturate, smoothstep, srgb, vec2, white,
+}
+import ./colors { Shades }
+import ./grain { Grain, stripes }
+import ./mineral { Mineral, mineral_count }
+import ./remains { Remains, Tissue }
+import ./shapes { clouds, coverage, drift, tile, wobble }
+import ./specimen { Anatomy, Specimen }
+
+// `gloss` is how well it would take a polish, from 0.0 to 1.0.
+pub data Face { color: Rgb, gloss: F32 = 0.0 }
+pub Face is vector
+
+// A place on the specimen's cut face, as a shader sees it. `blur` is the size of a pixel, and
+// `glint` changes as the light moves, which makes crystals and mother-of-pearl flash.
+pub data Spot { specimen: Specimen, at: Vec2, anatomy: Anatomy, blur: F32, glint: F32 }
+
+pub fn Spot.new(shown: Specimen, at: Vec2, blur: F32, glint: F32) -> Spot {
+  Spot { specimen: shown, at, anatomy: shown.anatomy(at - specimen.middle), blur, glint }
+}
+
+pub fn Spot.face(self, remains: Remains) -> Face {
+  tissue = remains.tissue_at(@at + drift(@at * 0.9) * 0.7)
+  lost = max(coverage(@anatomy.cavity, @blur), coverage(0.5 - tissue.rotted, @blur * 0.6))
+  var face = Face { color: shading.black }
+  if lost < 1 { face += @textured(remains, tissue) * (1 - lost) }
+  if lost > 0 { face += @hollow(remains) * lost }
+  face
+}
+
+const mineral_shades: [Shades; 5] = [
+  Shades.of(:silica),
+  Shades.of(:calcite),
+  Shades.of(:iron),
+  Shades.of(:copper),
+  Shades.of(:manganese),
+]
+
+// Blending the minerals of a cell would give mud. So each spot is nearly all one of them, chosen by
+// lot, and a mineral wins about as many spots as its share of the deposit. Spots that have nearly
+// the same `lot` draw the same mineral.
+fn pick_mineral(amounts: [F32; 5], lot: Vec2) -> Shades {
+  most = max(max(max(amounts[0], amounts[1]), max(amounts[2], amounts[3])), max(amounts[4], 1e-4))
+  var sum = mineral_shades[0] * 1e-12, total: F32 = 1e-12
+  for k in 0..mineral_count {
+    luck = 0.3 + noise(lot + vec2(17.3, 5.1) * F32(k))
+    weight = (amounts[k] / most * luck.powi(3)).powi(5)
+    (sum, total) = (sum + mineral_shades[k] * weight, total + weight)
+  }
+
+  sum / total
+}
+
+// ## Where the texture is still there
+
+// Stone takes over one natural cell at a time, and each has a lucky number that says when.
+fn Spot.textured(self, remains: Remains, tissue: Tissue) -> Face {
+  grain = Grain.of(@specimen, @at - specimen.middle, @anatomy, @blur)
+  is_stone = smoothstep(0.0, 0.1, tissue.copied - 0.3 - grain.luck * 0.5)
+  var face = Face { color: @decaying(grain, tissue.freshness) } * (1 - is_stone)
+  if is_stone > 0 {
+    face += Face { color: @replica(remains, grain, tissue.freshness), gloss: 1 } * is_stone
+  }
+
+  face
+}
+
+// Tissue browns as it loses its freshness, and mold spots it toward the end.
+fn Spot.decaying(self, grain: Grain, freshness: F32) -> Rgb {
+  living = grain.living_color(@specimen)
+  mold = smoothstep(0.0, 0.35, clouds(@at * 0.8) * 0.55 - freshness + 0.1)
+  (living * srgb(0x9a8450).mix(white, freshness)).mix(srgb(0x2b2a14), mold * 0.85)
+}
+
+// The fresher the tissue was when it was copied, the finer the detail that the copy has.
+fn Spot.replica(self, remains: Remains, grain: Grain, freshness: F32) -> Rgb {
+  crisp = smoothstep(0.05, 0.55, freshness)
+  unit = grain.unit + specimen.middle
+  shades = pick_mineral(
+    remains.minerals_at(unit),
+    unit * 0.16 + drift(unit * 0.7) * 0.8 + vec2(grain.luck * 0.6, 0.0),
+  )
+  tone = mix(0.5, grain.broad, 0.5 + crisp * 0.5) + grain.fine * crisp * 0.13
+  color = shades.at(tone + (clouds(@at * 0.13) - 0.5) * 0.4)
+  color.mix(
+    color * 0.5
+      + rainbow(@anatomy.cavity * 0.4 + grain.luck * 0.2 + clouds(@at * 0.12) * 2 + @glint * 0.3)
+        * 0.6,
+    grain.pearl * crisp * 0.5,
+  )
+}
+
+fn rainbow(turn: F32) -> Rgb {
+  rgb(turn, turn + 0.33, turn + 0.67).map(phase => (0.5 + 0.5 * cos(phase * 6.283)).powi(2))
+}
+
+// ## Where there was a cavity, or the tissue rotted
+
+fn Spot.hollow(self, remains: Remains) -> Face {
+  hollow = remains.hollow_at(@at)
+  crystal = tile(@at * 1.1)
+  minerals = remains.minerals_at(@at)
+  depth = max(hollow.depth - 0.9, -@anatomy.cavity) + noise(@at * 0.55) * 0.3
+
+  // The growing edge of the agate is ragged with crystals, which thin out into the dark.
+  grown = remains.hollow_at(crystal.center / 1.1).filled
+  has_crystal = smoothstep(0.0, 0.05, grown - 0.1 - crystal.luck * 0.35)
+  facet = 0.3
+    + (@at * 1.1 - crystal.center).normalize_or_zero().dot(shading.direction(crystal.luck * 40))
+      * 0.2
+  flash = saturate(cos(crystal.luck * 300 + @glint * 3)).powi(40)
+  shades = pick_mineral(minerals, vec2(depth * 1.1, noise(@at * 0.05) * 0.6))
+  druse = (shades.at(facet + grown * 0.45) + white * flash) * saturate(crystal.to_wall * 9 + 0.3)
+  empty = Face { color: @emptiness(depth).mix(druse, has_crystal) }
+
+  is_agate = coverage(0.8 - hollow.filled, @blur * 0.4)
+  empty * (1 - is_agate) + Face { color: shades.at(@bands(depth)), gloss: 1 } * is_agate
+}
+
+fn Spot.bands(self, depth: F32) -> F32 {
+  broad = wobble(depth * 1.5, 8) * 0.6 + smoothstep(0.55, 0.7, wobble(depth * 3.1, 9)) * 0.25
+  0.28 + broad + stripes(depth + wobble(depth * 2, 10) * 0.4, 0.24, @blur) * 0.06
+}
+
+// A cavity is shadowed along its walls, and rot leaves black crumbs.
+fn Spot.emptiness(self, depth: F32) -> Rgb {
+  crumbs = smoothstep(0.35, 0.8, clouds(@at * 0.9))
+  rot = srgb(0x0f0b08).mix(srgb(0x3a2a18), crumbs)
+  cavity = srgb(0x33221e) * (0.7 + clouds(@at * 0.4) * 0.6)
+  cavity.mix(rot, smoothstep(-0.5, 0.5, @anatomy.cavity)) * (0.3 + smoothstep(0.0, 4.0, depth))
+}
+
+// The chalky crust on the outside, which thickens until it seals the surface.
+pub fn Spot.with_crust(self, color: Rgb, remains: Remains) -> Rgb {
+  crust = remains.crust_at(@at)
+  thickness =
+    (crust.powi(3) * 0.5 + smoothstep(0.9, 1.0, crust) * 0.7) * (0.8 + noise(@at * 1.3) * 0.4)
+  chalk = srgb(0xe6dac2).mix(color, 0.2) * (0.45 + noise(@at * 3) * 0.35 - @anatomy.outline * 0.2)
+  color.mix(chalk, coverage(-@anatomy.outline - thickness, @blur) * saturate(thickness * 6))
+}
