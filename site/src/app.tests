@@ -202,3 +202,17 @@ test "brine puts a crust on the log, and the middle rots black" {
   expect count_along(tab, 52.0, 78, 94, it => brightness(it) < 50) == 16
   expect tab.texts(css(".figures span")) == ["16% kept in stone", "83% rotted"]
 }
+
+test "the country above follows the water" {
+  set_time_limit(3m)
+  tab = open_exhibit()
+  bury(tab)
+  wait(5s)
+  look(tab)
+  expect brightness(color(tab, 84.0, -7.0)) < 110
+
+  tab.click("Calcite")
+  wait(5s)
+  look(tab)
+  expect brightness(color(tab, 84.0, -9.0)) > 150 and is_lake(color(tab, 84.0, -2.0))
+}

@@ -40,6 +40,8 @@ pub fn camera(aspect: F32) -> Camera2d {
 pub fn Cutaway.update(edit self, exhibit: Exhibit, seconds: F32) {
   @time += seconds
   @specimen = exhibit.specimen
+  country = if exhibit.ages is none { landscape.lakeside } else { Landscape.of(exhibit.water.mineral) }
+  @landscape += (country - @landscape) * saturate(seconds * 1.2)
   @follow_burial(exhibit, seconds)
   if exhibit.ages is some(past) { @follow_ages(exhibit, past, seconds) } else { @wetness = 0 }
 }

@@ -6,7 +6,8 @@ import ./cutaway { Cutaway }
 import ./exhibit { Exhibit }
 import ./remains { Remains }
 
-// `remains_at` is the visit and the tick that `remains` shows.
+// `remains_at` says which visit and which moment `remains` shows. Cells change slowly, so it's
+// brought up to date on every third tick.
 pub type Picture { cutaway: Cutaway, remains: Remains, remains_at: (Int, Int?)? = none }
 
 pub fn Picture.new() -> Picture { Picture { cutaway: Cutaway(), remains: Remains() } }
@@ -27,7 +28,7 @@ pub fn Picture.draw(edit self, canvas: HTMLCanvasElement, exhibit: Exhibit, seco
 }
 
 fn Picture.update_remains(edit self, exhibit: Exhibit) {
-  now = (exhibit.visit, exhibit.ages?.ticks)
+  now = (exhibit.visit, exhibit.ages.map(past => past.ticks / 3))
   if @remains_at == now { return }
   @remains_at = now
   if exhibit.ages is some(past) { @remains.show(past) } else { @remains.show_fresh() }
