@@ -46,6 +46,8 @@ aside .figures { display: flex; justify-content: space-between; margin-top: -5px
 .history { display: grid; grid-template: 100% / repeat(60, 1fr); align-items: end; height: 30px; border-radius: 3px; background: var(--muted); overflow: hidden; }
 .history i { background: var(--tint); }
 
+aside .grade { font: italic 1.7rem var(--font-heading); color: var(--primary-text); }
+
 /* On a phone, the panel goes under the picture. */
 @media (max-aspect-ratio: 1/1) {
   main { height: 100dvh; grid-template: min(88vw, 58dvh) minmax(0, 1fr) / 100%; }

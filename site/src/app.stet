@@ -56,7 +56,7 @@ task play {
     }
 
     graphics.resize_to_display(canvas, most_pixels: 2_500_000)
-    camera = picture.camera(canvas)
+    camera = picture.camera(canvas, shown)
     pointer = @touch.map(seen => Pointer {
       at: camera.top_left + seen.at * camera.size,
       is_pressed: seen.is_pressed,
@@ -69,7 +69,10 @@ task play {
     }
 
     if drawn is none { drawn = Picture() }
-    if edit drawn is some(it) { it.draw(canvas, shown, F32(seconds)) }
+    if edit drawn is some(it) {
+      it.update(shown, pointer?.at, F32(seconds))
+      it.draw(canvas, shown, camera)
+    }
   }
 }
 

@@ -1,52 +1,11 @@
-import test_tabs { BrowserTab, TestColor, becomes_true, css, open_blank_tab, open_tab, wait }
+import test_tabs { css, open_tab, wait }
+import ./looks {
+  brightness, is_chalk, is_clay, is_felt, is_gray, is_green, is_ivory, is_lake, is_red, is_sand,
+  is_violet,
+}
+import ./visitor { bury, color, count_along, hurry, look, open_exhibit, press_at }
 
 with test_tabs
-
-// The GPU is drawn in software, so these tabs only draw when they're looked at.
-fn open_exhibit() -> BrowserTab {
-  tab = open_blank_tab()
-  tab.add_gpu()
-  tab.resize(900, 464)
-  tab.set_frame_rate(10)
-  tab.set_gpu_drawing(false)
-  tab.visit("/")
-  wait(300ms)
-  tab
-}
-
-fn look(tab: BrowserTab) {
-  tab.set_gpu_drawing(true)
-  wait(200ms)
-  tab.set_gpu_drawing(false)
-}
-
-// Where a place in the grid is on the canvas, which shows 116 cells from top to bottom.
-fn pixel(tab: BrowserTab, x: F64, y: F64) -> (F64, F64) {
-  canvas = tab.bounding_box(css("canvas"))
-  scale = canvas.height / 116.0
-  (canvas.width / 2.0 + (x - 72.0) * scale, (y + 23.0) * scale)
-}
-
-fn color(tab: BrowserTab, x: F64, y: F64) -> TestColor {
-  (left, top) = pixel(tab, x, y)
-  tab.color_at(css("canvas"), left, top)
-}
-
-fn press_at(tab: BrowserTab, x: F64, y: F64) {
-  (left, top) = pixel(tab, x, y)
-  tab.point_at(css("canvas"), left, top)
-  tab.pointer_down()
-}
-
-fn brightness(color: TestColor) -> Int { (color.r + color.g + color.b) / 3 }
-
-fn is_ivory(color: TestColor) -> Bool { color.r > color.b and brightness(color) > 165 }
-
-fn is_lake(color: TestColor) -> Bool { color.b > color.r + 40 and color.g > color.r + 30 }
-
-fn is_sand(color: TestColor) -> Bool { color.r > color.g > color.b and color.r > color.b + 35 }
-
-fn is_clay(color: TestColor) -> Bool { 40 < color.g < 120 and (color.r - color.b).abs() < 20 }
 
 test "sand falls through the lake under the pointer, and heaps up there" {
   set_time_limit(3m)
@@ -109,35 +68,6 @@ test "a shell or a log can take the bone's place" {
   expect wood.r > wood.b + 40 and brightness(color(tab, 68.0, 55.0)) < 90
 }
 
-// Buries the specimen in sand under a lid of clay, and pauses as the ages begin.
-fn bury(tab: BrowserTab) {
-  for _ in 0..4 { tab.click("Send a flood of sand") }
-  tab.click("Clay")
-  wait(200ms)
-  for _ in 0..2 { tab.click("Send a flood of clay") }
-  expect becomes_true(10s, () => tab.is_visible("Pause"))
-  tab.click("Pause")
-  wait(200ms)
-}
-
-fn hurry(tab: BrowserTab, mineral: Str, strength: Int, million_years: Int) {
-  tab.click(mineral)
-  tab.type("Strength", "{strength}")
-  tab.click("Hurry")
-  wait(50s * million_years / 120)
-  tab.click("Pause")
-  wait(200ms)
-}
-
-fn is_red(color: TestColor) -> Bool { color.r > color.g + 45 and color.r > color.b + 45 }
-
-fn is_green(color: TestColor) -> Bool { color.g > color.r + 25 }
-
-// How many of the pixels along a row of the grid look a certain way.
-fn count_along(tab: BrowserTab, y: F64, from: Int, to: Int, looks: fn(TestColor) -> Bool) -> Int {
-  List.filled_by(to - from, k => color(tab, F64(from + k), y)).count(looks)
-}
-
 test "each new water comes in from the left, and pushes the last one out to the right" {
   set_time_limit(3m)
   tab = open_exhibit()
@@ -165,10 +95,6 @@ test "pressing on the ground opens a spring there" {
   look(tab)
   expect is_green(color(tab, 68.0, 28.0)) and not is_green(color(tab, 40.0, 28.0))
 }
-
-fn is_chalk(color: TestColor) -> Bool { brightness(color) > 150 and color.r - color.b < 60 }
-
-fn is_violet(color: TestColor) -> Bool { color.b > color.g + 25 and color.r > color.g + 15 }
 
 test "stone spreads through the bone from upstream, and later water fills its marrow with agate" {
   set_time_limit(3m)
@@ -215,4 +141,43 @@ test "the country above follows the water" {
   wait(5s)
   look(tab)
   expect brightness(color(tab, 84.0, -9.0)) > 150 and is_lake(color(tab, 84.0, -2.0))
+}
+
+test "the saw cuts while it's pushed, and the slice shows its colors where it's rubbed" {
+  set_time_limit(4m)
+  tab = open_exhibit()
+  bury(tab)
+  hurry(tab, "Iron", 3, 36)
+  tab.click("Dig it up")
+  wait(3s)
+  look(tab)
+  expect tab.is_visible("Saw it open")
+  expect count_along(tab, 50.0, 60, 76, is_sand) >= 8 and is_felt(color(tab, 60.0, 20.0))
+
+  press_at(tab, 30.0, 52.0)
+  wait(2600ms)
+  tab.pointer_up()
+  wait(1s)
+  look(tab)
+  expect count_along(tab, 22.0, 52, 68, is_gray) >= 12 and is_felt(color(tab, 125.0, 20.0))
+
+  press_at(tab, 36.0, 52.0)
+  wait(4s)
+  tab.pointer_up()
+  wait(1s)
+  look(tab)
+  expect tab.is_visible("Polish the slice") and is_felt(color(tab, 60.0, 20.0))
+  expect count_along(tab, 52.0, 32, 42, is_red) >= 5
+    and count_along(tab, 52.0, 108, 118, is_gray) >= 9
+
+  tab.click("Let the machine do it")
+  wait(15s)
+  look(tab)
+  expect count_along(tab, 52.0, 108, 118, is_red) >= 5
+  expect tab.texts(css(".bench h2, .grade"))
+    == ["Fossil bone, 36 million years", "A fine specimen", "Its waters"]
+
+  tab.click("Bury another")
+  look(tab)
+  expect is_lake(color(tab, 22.0, 36.0)) and is_ivory(color(tab, 72.0, 22.5))
 }

@@ -23,7 +23,7 @@ pub type Bench {
   specimen: Specimen,
   body: List<Place>,
   pub readonly job: Job = :lifting,
-  pub readonly progress: F32 = 0.0,
+  progress: F32 = 0.0,
   pub readonly shine: List<F32>,
   pub readonly hand: Vec2? = none,
   pub readonly is_automatic: Bool = false,
@@ -35,6 +35,16 @@ pub fn Bench.new(specimen: Specimen, take body: List<Place>) -> Bench {
 }
 
 pub fn Bench.leave_to_machine(edit self) { @is_automatic = true }
+
+// How far it has got with a job, from 0.0 before that to 1.0 after it.
+pub fn Bench.progress_of(self, job: Job) -> F32 {
+  if @job == job { @progress } else if Int(@job) > Int(job) { 1 } else { 0 }
+}
+
+// How much of the sawing is done, and then how much of the polishing.
+pub fn Bench.percent(self) -> Int {
+  (@progress_of(if @job == :polishing { :polishing } else { :sawing }) * 100).to_int_clamped(0, 100)
+}
 
 pub fn Bench.step(edit self, pressed_at: Vec2?) {
   @steps += 1

@@ -40,7 +40,12 @@ pub fn camera(aspect: F32) -> Camera2d {
 pub fn Cutaway.update(edit self, exhibit: Exhibit, seconds: F32) {
   @time += seconds
   @specimen = exhibit.specimen
-  country = if exhibit.ages is none { landscape.lakeside } else { Landscape.of(exhibit.water.mineral) }
+  country = if exhibit.ages is none {
+    landscape.lakeside
+  } else {
+    Landscape.of(exhibit.water.mineral)
+  }
+
   @landscape += (country - @landscape) * saturate(seconds * 1.2)
   @follow_burial(exhibit, seconds)
   if exhibit.ages is some(past) { @follow_ages(exhibit, past, seconds) } else { @wetness = 0 }
@@ -75,8 +80,7 @@ fn Cutaway.follow_burial(edit self, exhibit: Exhibit, seconds: F32) {
   }
 }
 
-pub fn Cutaway.draw(self, edit pass: g.RenderPass, remains: Remains, view: Camera2d, blur: F32) {
-  pass.camera = view
+pub fn Cutaway.draw(self, edit pass: g.RenderPass, remains: Remains, blur: F32) {
   pass.fill(pixel => {
     at = pixel.position_2d()
     if at.y < 0 { @landscape.color(at, @time, blur) } else { @underground(at, blur) }

@@ -3,6 +3,7 @@ import shading { Vec2 }
 import ./ages { Ages, Strength, Water }
 import ./mineral { Mineral }
 import ./bed { Sediment }
+import ./bench { Bench }
 import ./burial { Burial }
 import ./specimen { Specimen }
 
@@ -10,6 +11,8 @@ pub const steps_per_second = 60
 
 // `at` is in cells.
 pub data Pointer { at: Vec2, is_pressed: Bool }
+
+pub type Stage = burying | soaking | sawing | polishing | finished
 
 // How fast the ages pass.
 pub table Pace | title: Str | ticks_per_second: Int {
@@ -26,6 +29,8 @@ pub type Order =
   | choose_mineral(Mineral)
   | choose_strength(Strength)
   | choose_pace(Pace)
+  | dig_up
+  | leave_to_machine
 
 // `visit` counts the specimens that came before this one. `ages` begin once the lake has been
 // filled.
@@ -39,6 +44,7 @@ pub type Exhibit {
   pub readonly pace: Pace = :steady,
   pub readonly spring: Vec2? = none,
   owed: Int = 0,
+  pub readonly bench: Bench? = none,
 }
 
 pub fn Exhibit.new(specimen: Specimen, visit: Int = 0) -> Exhibit {
@@ -53,12 +59,36 @@ pub fn Exhibit.obey(edit self, order: Order) {
     :choose_mineral(mineral) => @water.mineral = mineral
     :choose_strength(strength) => @water.strength = strength
     :choose_pace(pace) => @pace = pace
+    :dig_up => @dig_up()
+    :leave_to_machine => if edit @bench is some(bench) { bench.leave_to_machine() }
   }
+}
+
+fn Exhibit.dig_up(edit self) {
+  if @bench is not none { return }
+  edit ages = @ages else return
+  ages.take_survey()
+  @bench = Bench(@specimen, ages.body)
 }
 
 pub fn Exhibit.step(edit self, pointer: Pointer?) {
   pressed_at = if pointer is some(seen) and seen.is_pressed { seen.at } else { none }
-  if @ages is none { @bury(pressed_at) } else { @soak(pressed_at) }
+  if edit @bench is some(bench) {
+    bench.step(pressed_at)
+  } else if @ages is none {
+    @bury(pressed_at)
+  } else {
+    @soak(pressed_at)
+  }
+}
+
+pub fn Exhibit.stage(self) -> Stage {
+  bench = @bench else return if @ages is none { :burying } else { :soaking }
+  match bench.job {
+    :lifting | :sawing | :parting => :sawing
+    :polishing => :polishing
+    :finished => :finished
+  }
 }
 
 fn Exhibit.bury(edit self, pressed_at: Vec2?) {

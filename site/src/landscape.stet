@@ -27,7 +27,12 @@ pub const lakeside = Landscape { ..country(0x4f93c4, 0xfbe6bb, 0x1f4a35, 15), pe
 
 pub fn Landscape.of(mineral: Mineral) -> Landscape {
   match mineral {
-    :silica => Landscape { ..country(0x22305c, 0xe79a78, 0x1b1c2e, 4), peaks: 6, volcano: 14, trees: 2.5 }
+    :silica => Landscape {
+      ..country(0x22305c, 0xe79a78, 0x1b1c2e, 4),
+      peaks: 6,
+      volcano: 14,
+      trees: 2.5,
+    }
     :calcite => Landscape { ..country(0x2286cf, 0xfff0c4, 0x2c6a4c, 18), peaks: 13, sea: 4.5 }
     :iron => Landscape { ..country(0xb0563c, 0xffd28a, 0x6e2414, 16), peaks: 2, mesas: 12 }
     :copper => Landscape { ..country(0x1d6a8c, 0xd8f4ea, 0x12403e, 17), peaks: 21, trees: 4 }
@@ -62,13 +67,18 @@ fn Landscape.skyline(self, x: F32) -> F32 {
   ridges = 1 - abs(wobble(x * 0.045, 2) * 2 - 1) * 0.9 - abs(wobble(x * 0.17, 3) - 0.5) * 0.3
   plateau = wobble(x * 0.12, 7)
   cliffs = smoothstep(0.52, 0.56, plateau) * 0.55 + smoothstep(0.3, 0.55, plateau) * 0.45
-  @peaks * (ridges * (0.4 + wobble(x * 0.02, 4) * 0.8) + wobble(x * 0.9, 5) * 0.03) + @mesas * cliffs
+  @peaks * (ridges * (0.4 + wobble(x * 0.02, 4) * 0.8) + wobble(x * 0.9, 5) * 0.03)
+    + @mesas * cliffs
 }
 
 // Only the peaks of a high range have snow.
 fn Landscape.far_hills(self, at: Vec2, haze: Rgb) -> Rgb {
-  snow = smoothstep(-9.0, -10.0, at.y + noise(at * vec2(0.7, 0.3)) * 4) * smoothstep(13.0, 18.0, @peaks)
-  (@land.mix(haze, 0.42) * (1 - wobble(at.y * 1.3, 3) * @mesas * 0.02)).mix(srgb(0xf2f8ff), snow * 0.85)
+  snow =
+    smoothstep(-9.0, -10.0, at.y + noise(at * vec2(0.7, 0.3)) * 4) * smoothstep(13.0, 18.0, @peaks)
+  (@land.mix(haze, 0.42) * (1 - wobble(at.y * 1.3, 3) * @mesas * 0.02)).mix(
+    srgb(0xf2f8ff),
+    snow * 0.85,
+  )
 }
 
 const vent_x: F32 = 84
@@ -81,7 +91,8 @@ fn Landscape.cone(self, x: F32) -> F32 {
 fn Landscape.volcano_side(self, at: Vec2, haze: Rgb) -> Rgb {
   below_vent = max(at.y + @volcano, 0)
   course = (at.x - vent_x) / (below_vent + 2.5) + noise(at * 0.4) * 0.3
-  lava = smoothstep(0.68, 0.85, wobble(course * 5, 9)) * exp(-below_vent * 0.3) + exp(-below_vent * 2)
+  lava =
+    smoothstep(0.68, 0.85, wobble(course * 5, 9)) * exp(-below_vent * 0.3) + exp(-below_vent * 2)
   @land.mix(haze, 0.12) + srgb(0xff6a1c) * (lava * saturate(@volcano / 10 - 0.3) * 1.6)
 }
 
@@ -91,7 +102,10 @@ fn Landscape.with_eruption(self, sky: Rgb, at: Vec2, time: F32) -> Rgb {
   billows = clouds(at * 0.3 + vec2(-time * 0.3, time * 0.6))
   off_center = abs(at.x - vent_x - rise * rise * 0.13) / (2.5 + rise * 1.3)
   ash = smoothstep(0.1, -0.2, off_center - billows * 1.5) * saturate(@volcano / 7 - 1)
-  sky.mix(srgb(0x4a4356) * (0.3 + billows * 1.2) + srgb(0xff5a14) * exp(-rise * 0.6), ash * smoothstep(-1.0, 0.0, -at.y - @volcano))
+  sky.mix(
+    srgb(0x4a4356) * (0.3 + billows * 1.2) + srgb(0xff5a14) * exp(-rise * 0.6),
+    ash * smoothstep(-1.0, 0.0, -at.y - @volcano),
+  )
 }
 
 // A row of conifers, one to a strip, with clearings between the groves.

@@ -2,6 +2,7 @@
 import icons { Icon }
 import ./bed { Sediment }
 import ./desk { send }
+import ./finishing { Finishing, Label }
 import ./report { Report }
 import ./soaking { Soaking }
 import ./specimen { Specimen }
@@ -12,6 +13,8 @@ pub view Panel(report: Report) {
     match report.stage {
       :burying => <Burying report={report}/>
       :soaking => <Soaking report={report}/>
+      :sawing | :polishing => <Finishing report={report}/>
+      :finished => <Label report={report}/>
     }
   </aside>
 }

@@ -1,30 +1,44 @@
 // Draws the exhibit on a canvas. Everything here is on the GPU, and is made again if that's lost.
 import browser
 import graphics as g
-import shading { Camera2d, black }
+import shading { Camera2d, Vec2, black, smoothstep }
 import ./cutaway { Cutaway }
 import ./exhibit { Exhibit }
 import ./remains { Remains }
+import ./workshop { Workshop }
 
 // `remains_at` says which visit and which moment `remains` shows. Cells change slowly, so it's
 // brought up to date on every third tick.
-pub type Picture { cutaway: Cutaway, remains: Remains, remains_at: (Int, Int?)? = none }
-
-pub fn Picture.new() -> Picture { Picture { cutaway: Cutaway(), remains: Remains() } }
-
-// The part of the world that a canvas shows.
-pub fn camera(canvas: HTMLCanvasElement) -> Camera2d {
-  cutaway.camera(F32(max(canvas.width, 1)) / F32(max(canvas.height, 1)))
+pub type Picture {
+  cutaway: Cutaway,
+  workshop: Workshop,
+  remains: Remains,
+  remains_at: (Int, Int?)? = none,
 }
 
-// `seconds` is the time since the last picture.
-pub fn Picture.draw(edit self, canvas: HTMLCanvasElement, exhibit: Exhibit, seconds: F32) {
+pub fn Picture.new() -> Picture {
+  Picture { cutaway: Cutaway(), workshop: Workshop(), remains: Remains() }
+}
+
+// How far the fossil has been lifted out of the ground, from 0.0 to 1.0.
+fn lifted(exhibit: Exhibit) -> F32 { exhibit.bench.map(it => it.progress_of(:lifting)) else 0 }
+
+// The part of the world that a canvas shows. It closes in on the fossil as that's lifted out.
+pub fn camera(canvas: HTMLCanvasElement, exhibit: Exhibit) -> Camera2d {
+  aspect = F32(max(canvas.width, 1)) / F32(max(canvas.height, 1))
+  (far, near) = (cutaway.camera(aspect), workshop.camera(exhibit.specimen, aspect))
+  closeness = smoothstep(0.0, 1.0, lifted(exhibit))
+  Camera2d {
+    top_left: far.top_left.mix(near.top_left, closeness),
+    size: far.size.mix(near.size, closeness),
+  }
+}
+
+// Catches up with the exhibit, `seconds` after the last time.
+pub fn Picture.update(edit self, exhibit: Exhibit, pointer: Vec2?, seconds: F32) {
   @update_remains(exhibit)
-  @cutaway.update(exhibit, seconds)
-  frame = g.Frame.new(canvas)
-  view = camera(canvas)
-  blur = view.size.y / F32(frame.height)
-  frame.render_to_screen(black, (edit pass) => @cutaway.draw(edit pass, @remains, view, blur))
+  if lifted(exhibit) < 1 { @cutaway.update(exhibit, seconds) }
+  if exhibit.bench is some(bench) { @workshop.update(exhibit.specimen, bench, pointer, seconds) }
 }
 
 fn Picture.update_remains(edit self, exhibit: Exhibit) {
@@ -32,4 +46,14 @@ fn Picture.update_remains(edit self, exhibit: Exhibit) {
   if @remains_at == now { return }
   @remains_at = now
   if exhibit.ages is some(past) { @remains.show(past) } else { @remains.show_fresh() }
+}
+
+pub fn Picture.draw(self, canvas: HTMLCanvasElement, exhibit: Exhibit, view: Camera2d) {
+  frame = g.Frame.new(canvas)
+  blur = view.size.y / F32(frame.height)
+  frame.render_to_screen(black, (edit pass) => {
+    pass.camera = view
+    if lifted(exhibit) < 1 { @cutaway.draw(edit pass, @remains, blur) }
+    if exhibit.bench is not none { @workshop.draw(edit pass, @remains, blur) }
+  })
 }

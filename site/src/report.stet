@@ -1,13 +1,12 @@
 // What the page's text says about the exhibit at one moment.
 import ./ages { Water }
 import ./bed { Sediment }
-import ./exhibit { Exhibit, Pace }
+import ./exhibit { Exhibit, Pace, Stage }
 import ./specimen { Specimen }
 import ./survey { Survey }
 
-pub type Stage = burying | soaking
-
-// `buried` is how far the lake has been filled in, in percent.
+// `buried` is how far the lake has been filled in, in percent, and `work_done` is the same
+// for the sawing or the polishing.
 pub data Report {
   stage: Stage,
   specimen: Specimen,
@@ -18,11 +17,13 @@ pub data Report {
   million_years: Int,
   survey: Survey,
   history: List<Water>,
+  work_done: Int,
+  is_automatic: Bool,
 }
 
 pub fn Report.of(shown: Exhibit) -> Report {
   Report {
-    stage: if shown.ages is none { :burying } else { :soaking },
+    stage: shown.stage(),
     specimen: shown.specimen,
     sediment: shown.sediment,
     buried: shown.burial.percent(),
@@ -31,5 +32,7 @@ pub fn Report.of(shown: Exhibit) -> Report {
     million_years: (shown.ages?.ticks else 0) / ages.ticks_per_million_years,
     survey: shown.ages?.survey else Survey {},
     history: shown.ages?.history else [],
+    work_done: shown.bench.map(bench => bench.percent()) else 0,
+    is_automatic: shown.bench?.is_automatic == true,
   }
 }

@@ -61,6 +61,9 @@ pub view Soaking(report: Report) {
         </button>
       }
     </div>
+    <button class="primary" on.click={send(:dig_up)}>
+      <Icon name={icons.pickaxe}/>"Dig it up"
+    </button>
   </section>
 }
 

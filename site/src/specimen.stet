@@ -12,6 +12,8 @@ pub table Specimen | title: Str | reach_x: F32 | reach_y: F32 | rests_at: F32 {
   log              | "Log"      | 38.0         | 35.0         | 29.0
 }
 
+pub fn Specimen.next(self) -> Specimen { Specimen.all[(Int(self) + 1) % Specimen.all.size] }
+
 // Where a specimen's middle is in the grid.
 pub const middle = vec2(72.0, 52.0)
 

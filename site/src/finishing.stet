@@ -1,0 +1,38 @@
+// The panel while the fossil is on the bench, and the label that it gets when it's finished.
+import icons { Icon }
+import ./desk { send }
+import ./report { Report }
+import ./soaking { History, Race }
+
+pub view Finishing(report: Report) {
+  <section class="bench">
+    <h2>
+      if report.stage == :sawing { "Saw it open" } else { "Polish the slice" }
+    </h2>
+    <progress max="100" value={report.work_done} aria-label="Work done"></progress>
+    <button disabled={report.is_automatic} on.click={send(:leave_to_machine)}>
+      <Icon name={icons.cog}/>"Let the machine do it"
+    </button>
+  </section>
+}
+
+table grade(percent_kept: Int) -> Str {
+  97..=100 => "A museum piece"
+  80..=96  => "A fine specimen"
+  50..=79  => "Worth keeping"
+  15..=49  => "Mostly lost"
+  else     => "A ghost"
+}
+
+pub view Label(report: Report) {
+  <section class="bench">
+    <h2>"Fossil {report.specimen.name}, {report.million_years} million years"</h2>
+    <p class="grade">{grade(report.survey.percent(report.survey.copied))}</p>
+    <Race survey={report.survey}/>
+    <h2>"Its waters"</h2>
+    <History waters={report.history}/>
+    <button class="primary" on.click={send(:start(report.specimen.next()))}>
+      <Icon name={icons.shovel}/>"Bury another"
+    </button>
+  </section>
+}

@@ -1,0 +1,69 @@
+// The steps that a visitor takes, for the tests of the page.
+import test_tabs { BrowserTab, TestColor, becomes_true, css, open_blank_tab, wait }
+
+// The GPU is drawn in software, so these tabs only draw when they're looked at.
+pub fn open_exhibit() -> BrowserTab {
+  tab = open_blank_tab()
+  tab.add_gpu()
+  tab.resize(900, 464)
+  tab.set_frame_rate(10)
+  tab.set_gpu_drawing(false)
+  tab.visit("/")
+  wait(300ms)
+  tab
+}
+
+pub fn look(tab: BrowserTab) {
+  tab.set_gpu_drawing(true)
+  wait(200ms)
+  tab.set_gpu_drawing(false)
+}
+
+// Where a place in the grid is on the canvas. That shows 116 cells from top to bottom, or 140 from
+// side to side once a bone is on the bench.
+fn pixel(tab: BrowserTab, x: F64, y: F64) -> (F64, F64) {
+  canvas = tab.bounding_box(css("canvas"))
+  if tab.count(css(".bench")) > 0 {
+    closer = canvas.width / 140.0
+    return (canvas.width / 2.0 + (x - 72.0) * closer, canvas.height / 2.0 + (y - 52.0) * closer)
+  }
+
+  scale = canvas.height / 116.0
+  (canvas.width / 2.0 + (x - 72.0) * scale, (y + 23.0) * scale)
+}
+
+pub fn color(tab: BrowserTab, x: F64, y: F64) -> TestColor {
+  (left, top) = pixel(tab, x, y)
+  tab.color_at(css("canvas"), left, top)
+}
+
+pub fn press_at(tab: BrowserTab, x: F64, y: F64) {
+  (left, top) = pixel(tab, x, y)
+  tab.point_at(css("canvas"), left, top)
+  tab.pointer_down()
+}
+
+// Buries the specimen in sand under a lid of clay, and pauses as the ages begin.
+pub fn bury(tab: BrowserTab) {
+  for _ in 0..4 { tab.click("Send a flood of sand") }
+  tab.click("Clay")
+  wait(200ms)
+  for _ in 0..2 { tab.click("Send a flood of clay") }
+  expect becomes_true(10s, () => tab.is_visible("Pause"))
+  tab.click("Pause")
+  wait(200ms)
+}
+
+pub fn hurry(tab: BrowserTab, mineral: Str, strength: Int, million_years: Int) {
+  tab.click(mineral)
+  tab.type("Strength", "{strength}")
+  tab.click("Hurry")
+  wait(50s * million_years / 120)
+  tab.click("Pause")
+  wait(200ms)
+}
+
+// How many of the pixels along a row of the grid look a certain way.
+pub fn count_along(tab: BrowserTab, y: F64, from: Int, to: Int, looks: fn(TestColor) -> Bool) -> Int {
+  List.filled_by(to - from, k => color(tab, F64(from + k), y)).count(looks)
+}
