@@ -17,6 +17,7 @@ main { display: grid; grid-template: 100dvh / minmax(0, 1fr) 320px; }
 .stage { position: relative; min-height: 0; background: black; }
 canvas { position: absolute; inset: 0; width: 100%; height: 100%; touch-action: none; cursor: crosshair; }
 .clock { position: absolute; top: 10px; left: 16px; margin: 0; font: 1.7rem var(--font-heading); color: white; text-shadow: 0 1px 8px #000a; pointer-events: none; }
+.advice { position: absolute; inset: auto 0 12px; width: fit-content; max-width: calc(100% - 110px); margin: 0 auto; padding: 4px 14px; border-radius: 16px; color: white; background: #000a; text-align: center; pointer-events: none; }
 .no-gpu { position: absolute; inset: 40% 1rem auto; text-align: center; }
 
 aside { display: flex; flex-direction: column; gap: 14px; padding: 18px 20px 12px; overflow-y: auto; border-left: 1px solid var(--border); }
@@ -43,6 +44,7 @@ progress { width: 100%; }
 .race .fresh { background: #e9dcc3; }
 .race .rotted { background: #54382a; }
 aside .figures { display: flex; justify-content: space-between; margin-top: -5px; font-variant-numeric: tabular-nums; }
+.gauges { display: grid; grid-template-columns: 1fr 1fr; gap: 14px; font-variant-numeric: tabular-nums; }
 .history { display: grid; grid-template: 100% / repeat(60, 1fr); align-items: end; height: 30px; border-radius: 3px; background: var(--muted); overflow: hidden; }
 .history i { background: var(--tint); }
 

@@ -4,6 +4,7 @@ import gpu
 import graphics
 import shading { Vec2, vec2 }
 import ./exhibit { Exhibit, Pointer }
+import ./advice
 import ./desk
 import ./panel { Panel }
 import ./picture { Picture }
@@ -81,15 +82,16 @@ view Page() {
     <div class="stage">
       <canvas
         role="img"
-        aria-label="A lake bed, cut open. Press to pour sand."
+        aria-label="The specimen, in the ground or on the bench"
         on.mount={@screen = element}
         on.pointerdown={follow(event, true)}
         on.pointermove={follow(event, @touch?.is_pressed == true)}
         on.pointerup={follow(event, false)}
         on.pointercancel={follow(event, false)}
       ></canvas>
-      if desk.latest is some(report) and report.stage == :soaking {
-        <p class="clock">"{report.million_years} million years"</p>
+      if desk.latest is some(report) and @has_gpu == true {
+        if report.stage == :soaking { <p class="clock">"{report.million_years} million years"</p> }
+        <p class="advice" role="status">{advice.for_visitor(report)}</p>
       }
       if @has_gpu == false { <p class="no-gpu">"This page needs WebGPU."</p> }
     </div>

@@ -73,6 +73,7 @@ test "each new water comes in from the left, and pushes the last one out to the 
   tab = open_exhibit()
   bury(tab)
   expect tab.texts(css(".clock")) == ["0 million years"]
+  expect tab.texts(css(".gauges small")) == ["Freshness 100%", "Surface sealed 0%"]
 
   hurry(tab, "Iron", 6, 10)
   hurry(tab, "Copper", 6, 2)
@@ -127,6 +128,8 @@ test "brine puts a crust on the log, and the middle rots black" {
   expect count_along(tab, 52.0, 37, 43, is_chalk) >= 1
   expect count_along(tab, 52.0, 78, 94, it => brightness(it) < 50) == 16
   expect tab.texts(css(".figures span")) == ["16% kept in stone", "83% rotted"]
+  expect tab.texts(css(".gauges small")) == ["Freshness 0%", "Surface sealed 100%"]
+  expect tab.texts(css(".advice")) == ["The crust has closed. Nothing more can get inside."]
 }
 
 test "the country above follows the water" {

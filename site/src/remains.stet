@@ -6,6 +6,7 @@ import ./field { Field }
 import ./grid { Place }
 import ./hollows
 import ./mineral { Mineral }
+import ./survey
 
 // Most of these numbers only mean something for some kinds of cell. So the first channel of each
 // field is 1.0 for those cells and 0.0 for others, and dividing by it averages over just them.
@@ -33,7 +34,7 @@ pub fn Remains.show(self, past: Ages) {
 
   @rind.write(at => {
     if cells[at].fabric == :sediment { return transparent }
-    is_rind = grid.neighbors(at).any(next => cells[next].fabric == :sediment)
+    is_rind = survey.is_surface(cells, at)
     crust = F32(cells[at].crust) / pore_size
     rgba(if is_rind { 1 } else { 0 }, crust, 0, deposit(past, :manganese, at))
   })

@@ -15,6 +15,7 @@ pub data Report {
   water: Water,
   pace: Pace,
   million_years: Int,
+  is_over: Bool,
   survey: Survey,
   history: List<Water>,
   work_done: Int,
@@ -30,6 +31,7 @@ pub fn Report.of(shown: Exhibit) -> Report {
     water: shown.water,
     pace: shown.pace,
     million_years: (shown.ages?.ticks else 0) / ages.ticks_per_million_years,
+    is_over: shown.ages?.is_over() == true,
     survey: shown.ages?.survey else Survey {},
     history: shown.ages?.history else [],
     work_done: shown.bench.map(bench => bench.percent()) else 0,

@@ -53,6 +53,10 @@ pub view Soaking(report: Report) {
     </label>
     <h2>"The race"</h2>
     <Race survey={report.survey}/>
+    <div class="gauges">
+      <Gauge name="Freshness" percent={report.survey.percent_fresh()}/>
+      <Gauge name="Surface sealed" percent={report.survey.percent_sealed()}/>
+    </div>
     <History waters={report.history}/>
     <div class="segmented" role="group" aria-label="Time">
       for choice in Pace.all {
@@ -65,6 +69,10 @@ pub view Soaking(report: Report) {
       <Icon name={icons.pickaxe}/>"Dig it up"
     </button>
   </section>
+}
+
+view Gauge(name: Str, percent: Int) {
+  <label><small>"{name} {percent}%"</small><progress max="100" value={percent}></progress></label>
 }
 
 fn pace_icon(pace: Pace) -> icons.Drawing {

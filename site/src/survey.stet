@@ -1,22 +1,34 @@
 // How the race is going: which cells have won it or lost it, and which the water can't reach.
-import ./cell { Cell }
+import ./cell { Cell, full_freshness }
 import ./grid { Place, count }
 
 // Counts of cells. All that began as tissue is now `fresh`, `copied` or `rotted`. `cut_off` are
-// those of any kind that still have room for mineral, but lie in a sealed pocket.
-pub data Survey { fresh: Int = 0, copied: Int = 0, rotted: Int = 0, cut_off: Int = 0 }
+// those of any kind that still have room for mineral, but lie in a sealed pocket. `surface` are
+// those that touch the sediment, and `freshness` is the sum for all of the fresh ones.
+pub data Survey {
+  fresh: Int = 0,
+  copied: Int = 0,
+  rotted: Int = 0,
+  cut_off: Int = 0,
+  surface: Int = 0,
+  sealed: Int = 0,
+  freshness: Int = 0,
+}
 
 pub fn Survey.of(cells: [Cell]) -> Survey {
   reached = reach(cells)
   var survey = Survey {}
   for at, cell in cells {
     match cell.fabric {
-      :fresh => survey.fresh += 1
+      :fresh =>
+        (survey.fresh, survey.freshness) = (survey.fresh + 1, survey.freshness + cell.freshness)
       :copied => survey.copied += 1
       :rotted => survey.rotted += 1
       else => {}
     }
 
+    if is_surface(cells, at) { survey.surface += 1 }
+    if cell.is_sealed() { survey.sealed += 1 }
     if not reached[at] and not cell.is_solid() { survey.cut_off += 1 }
   }
 
@@ -25,6 +37,15 @@ pub fn Survey.of(cells: [Cell]) -> Survey {
 
 // The share of the tissue that this many cells are. It's rounded down, so 100 means all of it.
 pub fn Survey.percent(self, cells: Int) -> Int { cells * 100 / max(@fresh + @copied + @rotted, 1) }
+
+pub fn Survey.percent_sealed(self) -> Int { @sealed * 100 / max(@surface, 1) }
+
+// How fresh the tissue that's left is, on average.
+pub fn Survey.percent_fresh(self) -> Int { @freshness * 100 / max(@fresh * full_freshness, 1) }
+
+pub fn is_surface(cells: [Cell], at: Place) -> Bool {
+  cells[at].fabric != :sediment and grid.neighbors(at).any(next => cells[next].fabric == :sediment)
+}
 
 // Which cells water can get to from the sediment, through cells that aren't sealed.
 fn reach(cells: [Cell]) -> List<Bool> {

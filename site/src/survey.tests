@@ -10,7 +10,9 @@ test "a cell is cut off when it's walled in on all four sides, and not on three"
   inside = grid.place(10, 10)
   cells[inside] = Cell.fresh()
   for wall in grid.neighbors(inside)[..walls] { cells[wall] = sealed_cell() }
-  expect Survey.of(cells) == Survey { fresh: 1, copied: walls, cut_off: walls - 3 }
+  found = Survey.of(cells)
+  expect (found.fresh, found.copied, found.cut_off) == (1, walls, walls - 3)
+  expect (found.percent_sealed(), found.percent_fresh()) == (walls * 25, 100)
 }
 
 test "nearly all isn't shown as all" {

@@ -64,6 +64,12 @@ pub fn hurry(tab: BrowserTab, mineral: Str, strength: Int, million_years: Int) {
 }
 
 // How many of the pixels along a row of the grid look a certain way.
-pub fn count_along(tab: BrowserTab, y: F64, from: Int, to: Int, looks: fn(TestColor) -> Bool) -> Int {
+pub fn count_along(
+  tab: BrowserTab,
+  y: F64,
+  from: Int,
+  to: Int,
+  looks: fn(TestColor) -> Bool,
+) -> Int {
   List.filled_by(to - from, k => color(tab, F64(from + k), y)).count(looks)
 }

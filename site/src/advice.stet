@@ -1,0 +1,33 @@
+// The line under the picture, which says what's happening and what the visitor might do.
+import ./report { Report }
+
+pub fn for_visitor(report: Report) -> Text {
+  match report.stage {
+    :burying => "Press on the lake to pour {report.sediment.name} there, or send a flood."
+    :soaking => while_soaking(report)
+    :sawing => "Press and hold to push the saw through."
+    :polishing => "Press and rub to polish."
+    :finished => "Zoom in to see how much detail the stone has kept."
+  }
+}
+
+// The most urgent thing comes first.
+fn while_soaking(report: Report) -> Str {
+  survey = report.survey
+  if report.is_over { return "The ages are over. Dig it up and see." }
+  if survey.cut_off > 0 { return "The crust has closed. Nothing more can get inside." }
+  if survey.fresh == 0 {
+    return "The race is run, but the water can still fill hollows with agate."
+  }
+
+  if report.water.strength > 4 and survey.percent_sealed() >= 20 {
+    return "A crust is sealing the outside. Weaker water would keep the way in open."
+  }
+
+  if survey.percent_fresh() < 35 {
+    return "Rot is close. Copper in the water would hold it back."
+  }
+
+  if report.water.strength < 3 { return "This water is too thin to keep ahead of the rot." }
+  "Change the water to change the color. Press on the ground to open a spring."
+}
