@@ -14,8 +14,11 @@ html, body { height: 100%; overflow: hidden; }
 
 /* The picture fills the window, apart from the panel at its side. */
 main { display: grid; grid-template: 100dvh / minmax(0, 1fr) 320px; }
-.stage { position: relative; min-height: 0; background: black; }
+.stage { position: relative; container-type: size; min-height: 0; background: black; }
 canvas { position: absolute; inset: 0; width: 100%; height: 100%; touch-action: none; cursor: crosshair; }
+.stage .lens { position: absolute; inset: 0; }
+.lens .zoomable-frame { background: none; border: none; border-radius: 0; }
+.glass { width: 100cqw; height: 100cqh; }
 .clock { position: absolute; top: 10px; left: 16px; margin: 0; font: 1.7rem var(--font-heading); color: white; text-shadow: 0 1px 8px #000a; pointer-events: none; }
 .advice { position: absolute; inset: auto 0 12px; width: fit-content; max-width: calc(100% - 110px); margin: 0 auto; padding: 4px 14px; border-radius: 16px; color: white; background: #000a; text-align: center; pointer-events: none; }
 .no-gpu { position: absolute; inset: 40% 1rem auto; text-align: center; }

@@ -184,3 +184,26 @@ test "the saw cuts while it's pushed, and the slice shows its colors where it's 
   look(tab)
   expect is_lake(color(tab, 22.0, 36.0)) and is_ivory(color(tab, 72.0, 22.5))
 }
+
+test "the finished slice can be zoomed in on, and the next specimen is seen whole again" {
+  set_time_limit(4m)
+  tab = open_exhibit()
+  bury(tab)
+  tab.click("Dig it up")
+  wait(200ms)
+  tab.click("Let the machine do it")
+  wait(20s)
+  look(tab)
+  expect tab.texts(css(".grade")) == ["A ghost"] and is_felt(color(tab, 72.0, 70.0))
+
+  // At twice the size, the lower wall of the shaft is twice as far below the middle.
+  tab.click("Zoom in")
+  wait(1s)
+  look(tab)
+  expect is_ivory(color(tab, 72.0, 70.0))
+
+  tab.click("Bury another")
+  wait(200ms)
+  look(tab)
+  expect is_ivory(color(tab, 72.0, 22.5)) and color(tab, 60.0, -20.0).b > 150
+}
