@@ -109,7 +109,7 @@ test "stone spreads through the bone from upstream, and later water fills its ma
   hurry(tab, "Manganese", 4, 30)
   look(tab)
   expect count_along(tab, 52.0, 24, 40, is_red) >= 8
-  expect count_along(tab, 45.5, 60, 80, is_violet) >= 14
+  expect count_along(tab, 45.5, 60, 80, is_violet) == 20
   expect tab.texts(css(".figures span")) == ["98% kept in stone", "1% rotted"]
 }
 
@@ -179,6 +179,8 @@ test "the saw cuts while it's pushed, and the slice shows its colors where it's 
   expect count_along(tab, 52.0, 108, 118, is_red) >= 5
   expect tab.texts(css(".bench h2, .grade"))
     == ["Fossil bone, 36 million years", "A fine specimen", "Its waters"]
+
+  expect tab.texts(css("#detail")) == ["67% turned to stone soon enough to keep its finest detail."]
 
   tab.click("Bury another")
   look(tab)

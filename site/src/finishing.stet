@@ -29,6 +29,9 @@ pub view Label(report: Report) {
     <h2>"Fossil {report.specimen.name}, {report.million_years} million years"</h2>
     <p class="grade">{grade(report.survey.percent(report.survey.copied))}</p>
     <Race survey={report.survey}/>
+    <p id="detail">
+      "{report.survey.percent(report.survey.crisp)}% turned to stone soon enough to keep its finest detail."
+    </p>
     <h2>"Its waters"</h2>
     <History waters={report.history}/>
     <button class="primary" on.click={send(:start(report.specimen.next()))}>

@@ -51,10 +51,10 @@ fn shell(at: Vec2, anatomy: Anatomy, blur: F32) -> Grain {
   crack = coverage(tablet.to_wall - 0.015, blur * 1.3)
   growth_lines = stripes(coil.turns, 1.0 / 117.0, blur / (coil.radius * F32(tau)))
   Grain {
-    broad: mix(0.12, 0.72 + growth_lines * 0.08, smoothstep(0.12, 0.12 + blur * 2, anatomy.cavity)),
+    broad: mix(-0.2, 0.88 + growth_lines * 0.08, smoothstep(0.16, 0.16 + blur * 2, anatomy.cavity)),
     fine: stripes(anatomy.cavity, 0.28, blur) * 0.6 - crack * 0.7,
     unit: at,
-    luck: tablet.luck,
+    luck: tablet.luck * 0.5 + 0.25,
     pearl: smoothstep(0.1, 0.4, anatomy.cavity),
   }
 }
@@ -99,5 +99,5 @@ pub fn Grain.living_color(self, specimen: Specimen) -> Rgb {
     :log => (srgb(0x2c170c), srgb(0xe0a862))
   }
 
-  dark.mix(light, min(@broad, 0.9)) * (1 + @fine * 0.12)
+  dark.mix(light, @broad.clamp(0, 0.9)) * (1 + @fine * 0.12)
 }

@@ -17,7 +17,7 @@ pub fn is_green(color: TestColor) -> Bool { color.g > color.r + 25 }
 
 pub fn is_chalk(color: TestColor) -> Bool { brightness(color) > 150 and color.r - color.b < 60 }
 
-pub fn is_violet(color: TestColor) -> Bool { color.b > color.g + 25 and color.r > color.g + 15 }
+pub fn is_violet(color: TestColor) -> Bool { color.g < min(color.r, color.b) - 12 }
 
 pub fn is_gray(color: TestColor) -> Bool {
   brightness(color) > 90 and max(color.r, color.b) - min(color.g, color.b) < 40

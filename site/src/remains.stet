@@ -70,9 +70,10 @@ pub fn Remains.tissue_at(self, at: Vec2) -> Tissue {
 // How much of a hollow has filled with stone here, and how many cells it is to the hollow's wall.
 pub data Hollow { filled: F32, depth: F32 }
 
-pub fn Remains.hollow_at(self, at: Vec2) -> Hollow {
+// A crack or a chamber that's too small to have a cell of its own is as full as `otherwise`.
+pub fn Remains.hollow_at(self, at: Vec2, otherwise: F32) -> Hollow {
   sum = @hollows.smooth(at)
-  Hollow { filled: sum.g / (sum.r + 1e-4), depth: sum.b }
+  Hollow { filled: (sum.g + otherwise * 0.002) / (sum.r + 0.002), depth: sum.b }
 }
 
 // How far the nearest part of the surface has crusted over, from 0.0 to 1.0.

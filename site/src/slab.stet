@@ -50,7 +50,7 @@ pub fn cut_face(spot: Spot, remains: Remains, shine: F32, lamp: Vec2) -> Rgba {
   edge = rock_edge(spot.specimen, spot.at)
   if edge > spot.blur { return transparent }
 
-  rock = Face { color: srgb(0x8a6c4a) * (0.5 + noise(spot.at * 4) * 0.7), gloss: 0.5 }
+  rock = Face { color: srgb(0x8a6c4a) * (0.3 + clouds(spot.at * 3) * 1.1), gloss: 0.5 }
   inside = spot.face(remains)
   fossil = Face { color: spot.with_crust(inside.color, remains), gloss: inside.gloss }
   face = rock + (fossil - rock) * coverage(spot.anatomy.outline, spot.blur)
@@ -69,5 +69,5 @@ fn polished(face: Face, at: Vec2, lamp: Vec2) -> Rgb {
   across = (at - lamp).dot(vec2(0.83, 0.56))
   stripes = smoothstep(5.5, 2.5, across.abs()) + smoothstep(1.4, 0.3, (across - 8.5).abs()) * 0.7
   nearness = exp(-(at - lamp).length_squared() / 1500)
-  face.color * (0.95 + nearness * 0.3) + white * (stripes * nearness * face.gloss * 0.075)
+  face.color * (0.92 + nearness * 0.22) + white * (stripes * nearness * face.gloss * 0.06)
 }

@@ -26,7 +26,7 @@ pub fn Spot.face(self, remains: Remains) -> Face {
   lost = max(coverage(@anatomy.cavity, @blur), coverage(0.5 - tissue.rotted, @blur * 0.6))
   var face = Face { color: shading.black }
   if lost < 1 { face += @textured(remains, tissue) * (1 - lost) }
-  if lost > 0 { face += @hollow(remains) * lost }
+  if lost > 0 { face += @hollow(remains, tissue) * lost }
   face
 }
 
@@ -83,7 +83,7 @@ fn Spot.replica(self, remains: Remains, grain: Grain, freshness: F32) -> Rgb {
     unit * 0.16 + drift(unit * 0.7) * 0.8 + vec2(grain.luck * 0.6, 0.0),
   )
   tone = mix(0.5, grain.broad, 0.5 + crisp * 0.5) + grain.fine * crisp * 0.13
-  color = shades.at(tone + (clouds(@at * 0.13) - 0.5) * 0.4)
+  color = shades.at(tone + (clouds(@at * 0.13) - 0.5) * 0.45 + @mottling())
   color.mix(
     color * 0.5
       + rainbow(@anatomy.cavity * 0.4 + grain.luck * 0.2 + clouds(@at * 0.12) * 2 + @glint * 0.3)
@@ -92,20 +92,26 @@ fn Spot.replica(self, remains: Remains, grain: Grain, freshness: F32) -> Rgb {
   )
 }
 
+// No stone is quite even. It's cloudy, and flecked with specks of other things.
+fn Spot.mottling(self) -> F32 {
+  flecks = smoothstep(0.86, 0.95, noise(@at.rotate(vec2(5.2, 3.1)))) * smoothstep(0.15, 0.05, @blur)
+  (clouds(@at * 1.2) - 0.5) * 0.16 - flecks * 0.14
+}
+
 fn rainbow(turn: F32) -> Rgb {
   rgb(turn, turn + 0.33, turn + 0.67).map(phase => (0.5 + 0.5 * cos(phase * 6.283)).powi(2))
 }
 
 // ## Where there was a cavity, or the tissue rotted
 
-fn Spot.hollow(self, remains: Remains) -> Face {
-  hollow = remains.hollow_at(@at)
+fn Spot.hollow(self, remains: Remains, tissue: Tissue) -> Face {
+  hollow = remains.hollow_at(@at, tissue.copied)
   crystal = tile(@at * 1.1)
   minerals = remains.minerals_at(@at)
   depth = max(hollow.depth - 0.9, -@anatomy.cavity) + noise(@at * 0.55) * 0.3
 
   // The growing edge of the agate is ragged with crystals, which thin out into the dark.
-  grown = remains.hollow_at(crystal.center / 1.1).filled
+  grown = remains.hollow_at(crystal.center / 1.1, tissue.copied).filled
   has_crystal = smoothstep(0.0, 0.05, grown - 0.1 - crystal.luck * 0.35)
   facet = 0.3
     + (@at * 1.1 - crystal.center).normalize_or_zero().dot(shading.direction(crystal.luck * 40))
@@ -116,19 +122,23 @@ fn Spot.hollow(self, remains: Remains) -> Face {
   empty = Face { color: @emptiness(depth).mix(druse, has_crystal) }
 
   is_agate = coverage(0.8 - hollow.filled, @blur * 0.4)
-  empty * (1 - is_agate) + Face { color: shades.at(@bands(depth)), gloss: 1 } * is_agate
+  empty * (1 - is_agate)
+    + Face { color: shades.at(@bands(depth) + @mottling() * 0.6), gloss: 1 } * is_agate
 }
 
 fn Spot.bands(self, depth: F32) -> F32 {
   broad = wobble(depth * 1.5, 8) * 0.6 + smoothstep(0.55, 0.7, wobble(depth * 3.1, 9)) * 0.25
-  0.28 + broad + stripes(depth + wobble(depth * 2, 10) * 0.4, 0.24, @blur) * 0.06
+  0.2
+    + broad
+    + smoothstep(0.8, 0.9, wobble(depth * 9, 11)) * 0.2
+    + stripes(depth + wobble(depth * 2, 10) * 0.4, 0.24, @blur) * 0.06
 }
 
 // A cavity is shadowed along its walls, and rot leaves black crumbs.
 fn Spot.emptiness(self, depth: F32) -> Rgb {
   crumbs = smoothstep(0.35, 0.8, clouds(@at * 0.9))
   rot = srgb(0x0f0b08).mix(srgb(0x3a2a18), crumbs)
-  cavity = srgb(0x33221e) * (0.7 + clouds(@at * 0.4) * 0.6)
+  cavity = srgb(0x281b19) * (0.3 + clouds(@at * 0.5) * 1.4)
   cavity.mix(rot, smoothstep(-0.5, 0.5, @anatomy.cavity)) * (0.3 + smoothstep(0.0, 4.0, depth))
 }
 

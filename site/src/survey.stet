@@ -2,14 +2,18 @@
 import ./cell { Cell, full_freshness }
 import ./grid { Place, count }
 
-// Counts of cells. All that began as tissue is now `fresh`, `copied` or `rotted`. `cut_off` are
-// those of any kind that still have room for mineral, but lie in a sealed pocket. `surface` are
-// those that touch the sediment, and `freshness` is the sum for all of the fresh ones.
+// A copy has its finest detail if the tissue was at least this fresh when it was done.
+const crisp_freshness = full_freshness * 2 / 5
+
+// Counts of cells. All that began as tissue is now `fresh`, `copied` or `rotted`, and the `crisp`
+// copies have their finest detail. `cut_off` are those that still have room for mineral, but lie in
+// a sealed pocket. `surface` touch the sediment. `freshness` is the sum for all the fresh cells.
 pub data Survey {
   fresh: Int = 0,
   copied: Int = 0,
   rotted: Int = 0,
   cut_off: Int = 0,
+  crisp: Int = 0,
   surface: Int = 0,
   sealed: Int = 0,
   freshness: Int = 0,
@@ -27,6 +31,7 @@ pub fn Survey.of(cells: [Cell]) -> Survey {
       else => {}
     }
 
+    if cell.fabric == :copied and cell.freshness >= crisp_freshness { survey.crisp += 1 }
     if is_surface(cells, at) { survey.surface += 1 }
     if cell.is_sealed() { survey.sealed += 1 }
     if not reached[at] and not cell.is_solid() { survey.cut_off += 1 }

@@ -19,3 +19,14 @@ test "nearly all isn't shown as all" {
   expect Survey { copied: 999, rotted: 1 }.percent(999) == 99
   expect Survey {}.percent(0) == 0
 }
+
+test "a late copy keeps its texture, but not its finest detail" {
+  var cells = List.filled(count, Cell.sediment())
+  for k, loss in [600_000, 600_001] {
+    cells[k] = Cell.fresh()
+    cells[k].decay(loss)
+    _ = cells[k].absorb(:iron, 1_000_000, 0, 0)
+  }
+
+  expect (Survey.of(cells).copied, Survey.of(cells).crisp) == (2, 1)
+}
