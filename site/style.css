@@ -28,6 +28,7 @@ aside > * { flex: none; }
 aside section { display: grid; gap: 10px; }
 h1 { margin: 0; font-size: 1.55rem; font-weight: 500; }
 h2 { margin: 4px 0 0; font: 600 0.72rem var(--font-sans); letter-spacing: 0.1em; text-transform: uppercase; color: var(--muted-foreground); }
+aside footer { display: flex; flex-wrap: wrap; align-items: center; gap: 4px; margin-top: auto; }
 aside p { margin: 0; }
 aside .segmented { display: flex; }
 aside .segmented button { flex: 1; }
@@ -52,6 +53,8 @@ aside .figures { display: flex; justify-content: space-between; margin-top: -5px
 .history i { background: var(--tint); }
 
 aside .grade { font: italic 1.7rem var(--font-heading); color: var(--primary-text); }
+
+dialog.ledger { width: min(46rem, 94vw); max-width: none; font-variant-numeric: tabular-nums; }
 
 /* On a phone, the panel goes under the picture. */
 @media (max-aspect-ratio: 1/1) {

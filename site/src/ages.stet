@@ -4,7 +4,7 @@ import ./aquifer { Aquifer }
 import ./bed { Bed }
 import ./grave
 import ./grid { Place, count }
-import ./ground { Ground }
+import ./ground { Account, Ground }
 import ./mineral { Mineral }
 import ./specimen { Specimen }
 import ./survey { Survey }
@@ -25,7 +25,8 @@ const spring_radius: F32 = 4.5
 
 // `body` is the specimen's cells, and `losses` is how fast each cell of the grid decays.
 // `groundwater` follows the strength that's chosen, about as late as the new water arrives.
-// `history` has the water that began each million years. `survey` is a few ticks old.
+// `history` has the water that began each million years. `survey` and `ledger` are a few
+// ticks old.
 pub type Ages {
   pub readonly ground: Ground,
   pub readonly aquifer: Aquifer,
@@ -35,6 +36,7 @@ pub type Ages {
   pub readonly ticks: Int = 0,
   pub readonly history: List<Water> = [],
   pub readonly survey: Survey = Survey {},
+  pub readonly ledger: List<Account> = [],
 }
 
 pub fn Ages.new(buried: Specimen, bed: Bed) -> Ages {
@@ -78,7 +80,10 @@ pub fn Ages.tick(edit self, water: Water, spring: Vec2? = none) {
   if @ticks % 10 == 0 { @take_survey() }
 }
 
-pub fn Ages.take_survey(edit self) { @survey = Survey.of(@ground.cells) }
+pub fn Ages.take_survey(edit self) {
+  @survey = Survey.of(@ground.cells)
+  @ledger = Mineral.all.map(mineral => @ground.account(mineral))
+}
 
 fn Ages.open_spring(edit self, water: Water, source: Vec2) {
   level = (water.strength + spring_boost) * dose

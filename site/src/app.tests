@@ -209,3 +209,25 @@ test "the finished slice can be zoomed in on, and the next specimen is seen whol
   look(tab)
   expect is_ivory(color(tab, 72.0, 22.5)) and color(tab, 60.0, -20.0).b > 150
 }
+
+test "the ledger accounts for every microgram, and has none of a mineral that wasn't chosen" {
+  set_time_limit(3m)
+  tab = open_exhibit()
+  tab.click("Ledger")
+  expect tab.is_visible("No groundwater has come yet.")
+  tab.click("Close")
+  bury(tab)
+  hurry(tab, "Copper", 4, 10)
+  tab.click("Ledger")
+  expect tab.texts(css("thead th"))
+    == ["Mineral", "Brought", "Dissolved", "Deposited", "Carried away"]
+  expect tab.texts(css("tbody tr:nth-child(3) td")) == ["Iron", "0", "0", "0", "0"]
+
+  copper = tab.texts(css("tbody tr:nth-child(4) td"))
+  amounts = copper[1..].map(text => text.replace(",", "").to_int() else panic("not a number"))
+  expect copper[0] == "Copper" and amounts.all(amount => amount > 0)
+  expect amounts[0] == amounts[1..].sum()
+
+  // So far, most of it is still on its way through the ground, and little has come out.
+  expect amounts[1] > amounts[2] > amounts[3]
+}

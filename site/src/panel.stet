@@ -3,11 +3,14 @@ import icons { Icon }
 import ./bed { Sediment }
 import ./desk { send }
 import ./finishing { Finishing, Label }
+import ./ledger { Ledger }
 import ./report { Report }
 import ./soaking { Soaking }
 import ./specimen { Specimen }
 
 pub view Panel(report: Report) {
+  var shows_ledger = false
+
   <aside>
     <h1>"Bone Turning to Stone"</h1>
     match report.stage {
@@ -16,7 +19,18 @@ pub view Panel(report: Report) {
       :sawing | :polishing => <Finishing report={report}/>
       :finished => <Label report={report}/>
     }
+    <footer>
+      <button class="ghost small" on.click={@shows_ledger = true}>
+        <Icon name={icons.scale}/>"Ledger"
+      </button>
+      <button class="ghost small" on.click={send(:start(report.specimen))}>
+        <Icon name={icons.rotate_ccw}/>"Start over"
+      </button>
+    </footer>
   </aside>
+  if @shows_ledger {
+    <Ledger accounts={report.ledger} on.close={@shows_ledger = false}/>
+  }
 }
 
 table sediment_hint(sediment: Sediment) -> Str {

@@ -2,6 +2,7 @@
 import ./ages { Water }
 import ./bed { Sediment }
 import ./exhibit { Exhibit, Pace, Stage }
+import ./ground { Account }
 import ./specimen { Specimen }
 import ./survey { Survey }
 
@@ -17,6 +18,7 @@ pub data Report {
   million_years: Int,
   is_over: Bool,
   survey: Survey,
+  ledger: List<Account>,
   history: List<Water>,
   work_done: Int,
   is_automatic: Bool,
@@ -33,6 +35,7 @@ pub fn Report.of(shown: Exhibit) -> Report {
     million_years: (shown.ages?.ticks else 0) / ages.ticks_per_million_years,
     is_over: shown.ages?.is_over() == true,
     survey: shown.ages?.survey else Survey {},
+    ledger: shown.ages?.ledger else [],
     history: shown.ages?.history else [],
     work_done: shown.bench.map(bench => bench.percent()) else 0,
     is_automatic: shown.bench?.is_automatic == true,
