@@ -43,7 +43,7 @@ progress { width: 100%; }
 .swatch { flex: none; width: 18px; height: 18px; border-radius: 50%; background: radial-gradient(circle at 32% 28%, #fffa, transparent 55%), var(--tint); }
 
 .race { display: flex; height: 12px; border-radius: 6px; overflow: hidden; }
-.race i { flex-basis: 0; transition: flex-grow 0.3s linear; }
+.race i { flex-basis: 0; }
 .race .copied { background: linear-gradient(90deg, #6fa3d8, #0fae8a); }
 .race .fresh { background: #e9dcc3; }
 .race .rotted { background: #54382a; }

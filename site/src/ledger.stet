@@ -1,6 +1,6 @@
 // The books, in a dialog. The ages go on behind it, so the numbers can be watched.
-import extra/data_table
 import fields
+import extra/data_table
 import widgets/dialog
 import ./ground { Account }
 import ./mineral { Mineral }
@@ -31,8 +31,14 @@ pub view Ledger(accounts: List<Account>, on.close) {
 
   <dialog.Dialog class="ledger" aria-label="The mineral ledger" on.close={on.close()}>
     <h3>"The mineral ledger"</h3>
-    <p>"Every microgram that the water has brought is still dissolved in it, has been deposited in the fossil, or has been carried away downstream."</p>
-    <data_table.Table table={@table} label="Micrograms of each mineral" empty="No groundwater has come yet.">
+    <p>
+      "Every microgram that the water has brought is still dissolved in it, has been deposited in the fossil, or has been carried away downstream."
+    </p>
+    <data_table.Table
+      table={@table}
+      label="Micrograms of each mineral"
+      empty="No groundwater has come yet."
+    >
       view cell(line, field) {
         text = @table.cell_text(line, field)
         "{text.to_int()?.with_commas() else text}"

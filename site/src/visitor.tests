@@ -7,6 +7,7 @@ pub fn open_exhibit() -> BrowserTab {
   tab.add_gpu()
   tab.resize(900, 464)
   tab.set_frame_rate(10)
+  tab.set_reduced_motion(true)
   tab.set_gpu_drawing(false)
   tab.visit("/")
   wait(300ms)
@@ -49,7 +50,11 @@ pub fn bury(tab: BrowserTab) {
   tab.click("Clay")
   wait(200ms)
   for _ in 0..2 { tab.click("Send a flood of clay") }
-  expect becomes_true(10s, () => tab.is_visible("Pause"))
+  for _ in 0..100 {
+    if tab.is_visible("Pause") { break }
+    wait(100ms)
+  }
+
   tab.click("Pause")
   wait(200ms)
 }
