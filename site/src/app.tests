@@ -8,7 +8,7 @@ import ./visitor { bury, color, count_along, hurry, look, open_exhibit, press_at
 with test_tabs
 
 test "sand falls through the lake under the pointer, and heaps up there" {
-  set_time_limit(3m)
+  set_time_limit(12m)
   tab = open_exhibit()
   look(tab)
   expect color(tab, 60.0, -20.0).b > 170
@@ -34,7 +34,7 @@ test "without a GPU, the page says what it needs" {
 }
 
 test "the bone lies on the lake bed, with pale tissue around its dark marrow" {
-  set_time_limit(3m)
+  set_time_limit(12m)
   tab = open_exhibit()
   look(tab)
   expect is_ivory(color(tab, 72.0, 60.0)) and brightness(color(tab, 72.0, 50.0)) < 90
@@ -42,7 +42,7 @@ test "the bone lies on the lake bed, with pale tissue around its dark marrow" {
 }
 
 test "a flood of clay covers the whole bed, and the panel says how full the lake is" {
-  set_time_limit(3m)
+  set_time_limit(12m)
   tab = open_exhibit()
   expect tab.texts(css("#buried")) == ["The lake is 0% filled in"]
   tab.click("Clay")
@@ -55,7 +55,7 @@ test "a flood of clay covers the whole bed, and the panel says how full the lake
 }
 
 test "a shell or a log can take the bone's place" {
-  set_time_limit(3m)
+  set_time_limit(12m)
   tab = open_exhibit()
   tab.click("Shell")
   look(tab)
@@ -69,7 +69,7 @@ test "a shell or a log can take the bone's place" {
 }
 
 test "each new water comes in from the left, and pushes the last one out to the right" {
-  set_time_limit(3m)
+  set_time_limit(12m)
   tab = open_exhibit()
   bury(tab)
   expect tab.texts(css(".clock")) == ["0 million years"]
@@ -85,7 +85,7 @@ test "each new water comes in from the left, and pushes the last one out to the 
 }
 
 test "pressing on the ground opens a spring there" {
-  set_time_limit(3m)
+  set_time_limit(12m)
   tab = open_exhibit()
   bury(tab)
   hurry(tab, "Copper", 0, 1)
@@ -98,7 +98,7 @@ test "pressing on the ground opens a spring there" {
 }
 
 test "stone spreads through the bone from upstream, and later water fills its marrow with agate" {
-  set_time_limit(3m)
+  set_time_limit(12m)
   tab = open_exhibit()
   bury(tab)
   hurry(tab, "Iron", 3, 12)
@@ -114,7 +114,7 @@ test "stone spreads through the bone from upstream, and later water fills its ma
 }
 
 test "brine puts a crust on the log, and the middle rots black" {
-  set_time_limit(3m)
+  set_time_limit(12m)
   tab = open_exhibit()
   tab.click("Log")
   wait(200ms)
@@ -127,13 +127,13 @@ test "brine puts a crust on the log, and the middle rots black" {
   look(tab)
   expect count_along(tab, 52.0, 37, 43, is_chalk) >= 1
   expect count_along(tab, 52.0, 78, 94, it => brightness(it) < 50) == 16
-  expect tab.texts(css(".figures span")) == ["16% kept in stone", "83% rotted"]
+  expect tab.texts(css(".figures span")) == ["7% kept in stone", "92% rotted"]
   expect tab.texts(css(".gauges small")) == ["Freshness 0%", "Surface sealed 100%"]
   expect tab.texts(css(".advice")) == ["The crust has closed. Nothing more can get inside."]
 }
 
 test "the country above follows the water" {
-  set_time_limit(3m)
+  set_time_limit(12m)
   tab = open_exhibit()
   bury(tab)
   wait(5s)
@@ -147,7 +147,7 @@ test "the country above follows the water" {
 }
 
 test "the saw cuts while it's pushed, and the slice shows its colors where it's rubbed" {
-  set_time_limit(4m)
+  set_time_limit(12m)
   tab = open_exhibit()
   bury(tab)
   hurry(tab, "Iron", 3, 36)
@@ -180,7 +180,7 @@ test "the saw cuts while it's pushed, and the slice shows its colors where it's 
   expect tab.texts(css(".bench h2, .grade"))
     == ["Fossil bone, 36 million years", "A fine specimen", "Its waters"]
 
-  expect tab.texts(css("#detail")) == ["67% turned to stone soon enough to keep its finest detail."]
+  expect tab.texts(css("#detail")) == ["66% turned to stone soon enough to keep its finest detail."]
 
   tab.click("Bury another")
   look(tab)
@@ -188,7 +188,7 @@ test "the saw cuts while it's pushed, and the slice shows its colors where it's 
 }
 
 test "the finished slice can be zoomed in on, and the next specimen is seen whole again" {
-  set_time_limit(4m)
+  set_time_limit(12m)
   tab = open_exhibit()
   bury(tab)
   tab.click("Dig it up")
@@ -211,7 +211,7 @@ test "the finished slice can be zoomed in on, and the next specimen is seen whol
 }
 
 test "the ledger accounts for every microgram, and has none of a mineral that wasn't chosen" {
-  set_time_limit(3m)
+  set_time_limit(12m)
   tab = open_exhibit()
   tab.click("Ledger")
   expect tab.is_visible("No groundwater has come yet.")

@@ -94,7 +94,10 @@ pub fn Cell.absorb(
   if @fabric == :sediment { return 0 }
   copied = min(share(dissolved, mineral.copies), @tissue)
   filled = min(share(dissolved - copied, growth), @hollow)
-  excess = dissolved * strength / brine * strength / brine * strength / brine
+
+  // The water outside counts for a little too, so that brine seals even the sheltered side.
+  wetting = (dissolved * 5 + strength) / 6
+  excess = wetting * strength / brine * strength / brine * strength / brine
   blocked = min(share(excess, mineral.crusts), @pores)
   crusted = min(blocked, dissolved - copied - filled)
 
