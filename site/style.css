@@ -29,6 +29,7 @@ aside section { display: grid; gap: 10px; }
 h1 { margin: 0; font-size: 1.55rem; font-weight: 500; }
 h2 { margin: 4px 0 0; font: 600 0.72rem var(--font-sans); letter-spacing: 0.1em; text-transform: uppercase; color: var(--muted-foreground); }
 aside footer { display: flex; flex-wrap: wrap; align-items: center; gap: 4px; margin-top: auto; }
+aside footer label { flex-basis: 100%; margin: 4px 0; }
 aside p { margin: 0; }
 aside .segmented { display: flex; }
 aside .segmented button { flex: 1; }

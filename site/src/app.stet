@@ -3,7 +3,8 @@ import browser
 import gpu
 import graphics
 import ./desk
-import ./exhibit { Exhibit }
+import ./exhibit { Exhibit, Pointer }
+import ./nature { Nature }
 import ./panel { Panel }
 import ./picture { Picture }
 import ./report { Report }
@@ -32,40 +33,50 @@ task find_gpu {
 task play {
   run while stage.screen is some(canvas)
 
-  var shown = Exhibit(:bone), drawing: Picture? = none
-  var last_frame = await Window.next_frame(), unspent = step_seconds / 4.0
+  var show = Show { exhibit: Exhibit(:bone), nature: Nature() }
+  var last_frame = await Window.next_frame()
   loop {
     now = await Window.next_frame()
     seconds = min((now - last_frame) / 1000.0, longest_frame)
     last_frame = now
-    for order in desk.take_orders() { shown.obey(order) }
+    for order in desk.take_orders() { show.exhibit.obey(order) }
 
     // Without a GPU the exhibit waits, so that the visitor misses nothing.
-    if @has_gpu != true { drawing = none } else if drawing is none { drawing = Picture() }
-    if edit drawing is some(drawn) {
-      unspent += seconds
-      steps = (unspent / step_seconds).to_int_clamped()
-      unspent -= F64(steps) * step_seconds
-      show_frame(canvas, edit shown, edit drawn, steps, F32(seconds))
-    }
-
-    desk.publish(Report.of(shown))
+    if @has_gpu == true { show.frame(canvas, seconds) } else { show.picture = none }
+    desk.publish(Report.of(show.exhibit))
   }
 }
 
-fn show_frame(
-  canvas: HTMLCanvasElement,
-  edit shown: Exhibit,
-  edit drawn: Picture,
-  steps: Int,
-  seconds: F32,
-) {
+// Steps are all the same length, and `unspent` is the time that's left over toward the next.
+data Show {
+  exhibit: Exhibit,
+  nature: Nature,
+  picture: Picture? = none,
+  unspent: F64 = step_seconds / 4.0,
+}
+
+fn Show.frame(edit self, canvas: HTMLCanvasElement, seconds: F64) {
   graphics.resize_to_display(canvas, most_pixels: 2_500_000)
-  camera = stage.zoomed(picture.camera(canvas, shown))
+  camera = stage.zoomed(picture.camera(canvas, @exhibit))
   pointer = stage.pointer(camera)
-  for _ in 0..steps { shown.step(pointer) }
-  drawn.update(shown, pointer?.at, seconds)
-  drawn.draw(canvas, shown, camera)
+  @unspent += seconds
+  while @unspent >= step_seconds {
+    @step(pointer)
+    @unspent -= step_seconds
+  }
+
+  if @picture is none { @picture = Picture() }
+  edit drawn = @picture else return
+  drawn.update(@exhibit, pointer?.at, F32(seconds))
+  drawn.draw(canvas, @exhibit, camera)
+}
+
+fn Show.step(edit self, pointer: Pointer?) {
+  if desk.is_left_to_nature {
+    for order in @nature.orders(@exhibit) { @exhibit.obey(order) }
+  }
+
+  @exhibit.step(pointer)
 }
 
 view Page() {

@@ -231,3 +231,36 @@ test "the ledger accounts for every microgram, and has none of a mineral that wa
   // So far, most of it is still on its way through the ground, and little has come out.
   expect amounts[1] > amounts[2] > amounts[3]
 }
+
+test "nature buries the bone if nobody comes, and stops when somebody does" {
+  set_time_limit(12m)
+  tab = open_exhibit()
+  wait(5s)
+  expect tab.texts(css("#buried")) == ["The lake is 0% filled in"]
+  wait(2500ms)
+  expect tab.is_checked("Let nature take its course")
+  tab.click("Clay")
+  wait(5s)
+  expect not tab.is_checked("Let nature take its course")
+  expect tab.texts(css("#buried")) == ["The lake is 39% filled in"]
+
+  tab.click("Let nature take its course")
+  wait(12s)
+  expect tab.is_visible("Choose the water")
+}
+
+test "the fossil is still there after the GPU has been lost, and no time has passed" {
+  set_time_limit(12m)
+  tab = open_exhibit()
+  bury(tab)
+  hurry(tab, "Iron", 3, 12)
+  tab.click("Play")
+  tab.lose_gpu(missing_for: 20s)
+  wait(10s)
+  expect tab.is_visible("This page needs WebGPU.")
+  tab.click("Pause")
+  wait(15s)
+  look(tab)
+  expect tab.texts(css(".clock")) == ["12 million years"]
+  expect count_along(tab, 52.0, 24, 40, is_red) >= 8 and is_clay(color(tab, 130.0, 2.0))
+}

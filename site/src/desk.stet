@@ -6,7 +6,15 @@ import ./report { Report }
 var orders: List<Order> = []
 pub var latest: Report? = none
 
-pub fn send(order: Order) { @orders.push(order) }
+// Nature runs the exhibit until a visitor takes over, by giving an order or pressing on the picture.
+pub var is_left_to_nature = true
+
+pub fn leave_to_nature(is_left: Bool) { @is_left_to_nature = is_left }
+
+pub fn send(order: Order) {
+  @is_left_to_nature = false
+  @orders.push(order)
+}
 
 pub fn take_orders() -> List<Order> {
   if @orders.is_empty() { [] } else { replace(edit @orders, []) }

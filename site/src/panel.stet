@@ -20,6 +20,10 @@ pub view Panel(report: Report) {
       :finished => <Label report={report}/>
     }
     <footer>
+      <label>
+        <input type="checkbox" role="switch" checked={desk.is_left_to_nature} on.change={desk.leave_to_nature(checked)}/>
+        "Let nature take its course"
+      </label>
       <button class="ghost small" on.click={@shows_ledger = true}>
         <Icon name={icons.scale}/>"Ledger"
       </button>

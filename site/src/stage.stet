@@ -3,6 +3,7 @@ import browser
 import shading { Camera2d, Vec2, vec2 }
 import extra/zoomable { Zoom, Zoomable }
 import ./advice
+import ./desk
 import ./exhibit { Pointer }
 import ./report { Report }
 
@@ -16,6 +17,11 @@ data Touch { at: Vec2, is_pressed: Bool }
 fn follow(event: PointerEvent, is_pressed: Bool) {
   at = vec2(F32(event.x / max(event.width, 1.0)), F32(event.y / max(event.height, 1.0)))
   @touch = Touch { at, is_pressed }
+}
+
+fn press(event: PointerEvent) {
+  desk.leave_to_nature(false)
+  follow(event, true)
 }
 
 // Where the pointer is in the world, if it's over the canvas.
@@ -40,12 +46,19 @@ pub view Stage(report: Report?, has_gpu: Bool?) {
     @zoom = Zoom.new()
   }
 
+  // Nature mustn't take the slice away from someone who's looking closely at it.
+  task keep_slice {
+    run while @zoom.scale > 1
+
+    desk.leave_to_nature(false)
+  }
+
   <div class="stage">
     <canvas
       role="img"
       aria-label="The specimen, in the ground or on the bench"
       on.mount={@screen = element}
-      on.pointerdown={follow(event, true)}
+      on.pointerdown={press(event)}
       on.pointermove={follow(event, @touch?.is_pressed == true)}
       on.pointerup={follow(event, false)}
       on.pointercancel={follow(event, false)}
@@ -60,6 +73,7 @@ pub view Stage(report: Report?, has_gpu: Bool?) {
         zoom={edit @zoom}
         fills={true}
         wheel_zooms={true}
+        
         on.pointermove={follow(event, false)}
         on.pointerleave={@touch = none}
       >
