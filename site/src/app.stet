@@ -2,8 +2,10 @@
 import browser
 import gpu
 import graphics
+import widgets/shortcuts
 import ./desk
 import ./exhibit { Exhibit, Pointer }
+import ./keys
 import ./nature { Nature }
 import ./panel { Panel }
 import ./picture { Picture }
@@ -80,7 +82,14 @@ fn Show.step(edit self, pointer: Pointer?) {
 }
 
 view Page() {
-  <main class="dark">
+  var listener = shortcuts.Listener()
+
+  fn press(event: KeyEvent) {
+    report = desk.latest else return
+    if @listener.press(event, keys.commands(report)) is some(order) { desk.send(order) }
+  }
+
+  <main class="dark" on.keydown={press(event)}>
     <Stage report={desk.latest} has_gpu={@has_gpu}/>
     if desk.latest is some(report) { <Panel report={report}/> }
   </main>

@@ -264,3 +264,21 @@ test "the fossil is still there after the GPU has been lost, and no time has pas
   expect tab.texts(css(".clock")) == ["12 million years"]
   expect count_along(tab, 52.0, 24, 40, is_red) >= 8 and is_clay(color(tab, 130.0, 2.0))
 }
+
+test "the keys bury the bone and choose its water, and Help lists them" {
+  set_time_limit(12m)
+  tab = open_exhibit()
+  tab.click("Help")
+  expect tab.has_text(css("dialog"), "Send a flood")
+  tab.click("Close")
+  for _ in 0..6 { tab.press("f") }
+  wait(7s)
+  for key in ["4", "s", "s", "w", "p"] {
+    tab.press(key)
+    wait(200ms)
+  }
+
+  expect tab.texts(css("[aria-pressed=true] b")) == ["Copper"]
+  expect tab.texts(css("#strength")) == ["Strength 5: strong"]
+  expect tab.attribute("Pause", "aria-pressed") == "true"
+}

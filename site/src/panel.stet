@@ -3,6 +3,7 @@ import icons { Icon }
 import ./bed { Sediment }
 import ./desk { send }
 import ./finishing { Finishing, Label }
+import ./keys { Help }
 import ./ledger { Ledger }
 import ./report { Report }
 import ./soaking { Soaking }
@@ -10,6 +11,7 @@ import ./specimen { Specimen }
 
 pub view Panel(report: Report) {
   var shows_ledger = false
+  var shows_help = false
 
   <aside>
     <h1>"Bone Turning to Stone"</h1>
@@ -21,7 +23,12 @@ pub view Panel(report: Report) {
     }
     <footer>
       <label>
-        <input type="checkbox" role="switch" checked={desk.is_left_to_nature} on.change={desk.leave_to_nature(checked)}/>
+        <input
+          type="checkbox"
+          role="switch"
+          checked={desk.is_left_to_nature}
+          on.change={desk.leave_to_nature(checked)}
+        />
         "Let nature take its course"
       </label>
       <button class="ghost small" on.click={@shows_ledger = true}>
@@ -30,8 +37,12 @@ pub view Panel(report: Report) {
       <button class="ghost small" on.click={send(:start(report.specimen))}>
         <Icon name={icons.rotate_ccw}/>"Start over"
       </button>
+      <button class="ghost small" on.click={@shows_help = true}>
+        <Icon name={icons.info}/>"Help"
+      </button>
     </footer>
   </aside>
+  if @shows_help { <Help report={report} on.close={@shows_help = false}/> }
   if @shows_ledger {
     <Ledger accounts={report.ledger} on.close={@shows_ledger = false}/>
   }

@@ -1,0 +1,44 @@
+// The keys that work at each stage, and the dialog that lists them.
+import widgets/dialog
+import widgets/shortcuts { Command }
+import ./ages { strongest }
+import ./exhibit { Order }
+import ./mineral { Mineral }
+import ./report { Report }
+
+pub fn commands(report: Report) -> List<Command<Order>> {
+  match report.stage {
+    :burying => [
+      command("s", "Choose sand", :choose_sediment(:sand)),
+      command("c", "Choose clay", :choose_sediment(:clay)),
+      command("f", "Send a flood", :flood),
+    ]
+    :soaking => while_soaking(report)
+    :sawing | :polishing => [command("m", "Let the machine do it", :leave_to_machine)]
+    :finished => [command("n", "Bury another", :start(report.specimen.next()))]
+  }
+}
+
+fn while_soaking(report: Report) -> List<Command<Order>> {
+  waters = Mineral.all.map(mineral => command("{Int(mineral) + 1}", mineral.title, :choose_mineral(mineral)))
+  strength = report.water.strength
+  waters + [
+    command("w", "Weaker water", :choose_strength(max(strength - 1, 0))),
+    command("s", "Stronger water", :choose_strength(min(strength + 1, strongest))),
+    command("p", "Pause or play", :choose_pace(if report.pace == :paused { :steady } else { :paused })),
+    command("h", "Hurry", :choose_pace(:fast)),
+    command("d", "Dig it up", :dig_up),
+  ]
+}
+
+fn command(keys: Str, label: Str, order: Order) -> Command<Order> { Command { id: order, label, keys } }
+
+pub view Help(report: Report, on.close) {
+  <dialog.Dialog aria-label="How it works" on.close={on.close()}>
+    <h3>"How it works"</h3>
+    <p>"Groundwater seeps from left to right, and its minerals replace the specimen cell by cell. A cell keeps its texture only if it's replaced before it rots. One that rots leaves a hollow, which may fill with banded agate."</p>
+    <p>"Thin water is too slow. Strong water crusts the outside, and once that's sealed, nothing more gets in."</p>
+    <shortcuts.Sheet commands={commands(report)}/>
+    <footer><button on.click={on.close()}>"Close"</button></footer>
+  </dialog.Dialog>
+}
