@@ -60,5 +60,7 @@ dialog.ledger { width: min(46rem, 94vw); max-width: none; font-variant-numeric: 
 /* On a phone, the panel goes under the picture. */
 @media (max-aspect-ratio: 1/1) {
   main { height: 100dvh; grid-template: min(88vw, 58dvh) minmax(0, 1fr) / 100%; }
+  .advice { bottom: 5px; padding: 2px 10px; font-size: 0.75rem; line-height: 1.3; }
+  .clock { font-size: 1.2rem; }
   aside { padding: 12px 16px; border-left: none; }
 }

@@ -92,9 +92,9 @@ test "pressing on the ground opens a spring there" {
   tab.click("Play")
   press_at(tab, 60.0, 28.0)
   wait(2s)
-  tab.pointer_up()
   look(tab)
-  expect is_green(color(tab, 68.0, 28.0)) and not is_green(color(tab, 40.0, 28.0))
+  expect color(tab, 60.0, 28.0).g > 200
+  expect is_green(color(tab, 70.0, 28.0)) and not is_green(color(tab, 40.0, 28.0))
 }
 
 test "stone spreads through the bone from upstream, and later water fills its marrow with agate" {

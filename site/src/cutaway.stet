@@ -4,9 +4,10 @@ import graphics as g
 import shading {
   Camera2d, Quad, Rgb, Rgba, Vec2, black, smoothstep, srgb, exp, mix, saturate, vec2,
 }
+import ./colors { Shades }
 import ./earth { Earth, Silt }
 import ./exhibit { Exhibit }
-import ./groundwater { Groundwater }
+import ./groundwater { Groundwater, Spring }
 import ./ages { Ages }
 import ./landscape { Landscape }
 import ./shapes { coverage }
@@ -20,6 +21,7 @@ pub type Cutaway {
   earth: Earth,
   groundwater: Groundwater,
   wetness: F32 = 0.0,
+  spring: Spring = Spring {},
   shown_tick: (Int, Int)? = none,
   specimen: Specimen = :bone,
   shown_bed: (Int, Int)? = none,
@@ -63,6 +65,11 @@ fn Cutaway.follow_ages(edit self, exhibit: Exhibit, past: Ages, seconds: F32) {
 
   @shown_tick = (exhibit.visit, past.ticks)
   @wetness = saturate(@wetness + seconds)
+  @spring = Spring {
+    at: exhibit.spring else @spring.at,
+    color: Shades.of(exhibit.water.mineral).at(0.7),
+    force: mix(@spring.force, if exhibit.spring is none { 0 } else { 1 }, saturate(seconds * 6)),
+  }
   @groundwater.carry(seconds * F32(exhibit.pace.ticks_per_second))
 }
 
@@ -109,7 +116,8 @@ fn Cutaway.specimen_at(self, spot: Spot, remains: Remains) -> Rgba {
 fn Cutaway.underground(self, at: Vec2, blur: F32) -> Rgb {
   depth = @earth.depth(at)
   dry = @earth.color(at) * (1 + exp(-max(depth, 0) * 1.5) * 0.5)
-  ground = dry.mix(@groundwater.soak(dry, at), @wetness * smoothstep(0.0, 6.0, depth))
+  wet = @groundwater.soak(dry, at) + @spring.glow(at, @time)
+  ground = dry.mix(wet, @wetness * smoothstep(0.0, 6.0, depth))
   if depth > blur { return ground }
 
   silt = @silt.color_at(at, -depth, @time)

@@ -1,6 +1,7 @@
 // The whole exhibit, apart from its picture. It runs on the CPU, so it outlasts a lost GPU.
-import shading { Vec2 }
+import shading { Vec2, vec2 }
 import ./ages { Ages, Strength, Water }
+import ./grid
 import ./mineral { Mineral }
 import ./bed { Sediment }
 import ./bench { Bench }
@@ -8,6 +9,8 @@ import ./burial { Burial }
 import ./specimen { Specimen }
 
 pub const steps_per_second = 60
+
+const grid_size = vec2(F32(grid.width), F32(grid.height))
 
 // `at` is in cells.
 pub data Pointer { at: Vec2, is_pressed: Bool }
@@ -67,6 +70,7 @@ pub fn Exhibit.obey(edit self, order: Order) {
 fn Exhibit.dig_up(edit self) {
   if @bench is not none { return }
   edit ages = @ages else return
+  @spring = none
   ages.take_survey()
   @bench = Bench(@specimen, ages.body)
 }
@@ -98,7 +102,9 @@ fn Exhibit.bury(edit self, pressed_at: Vec2?) {
 
 fn Exhibit.soak(edit self, pressed_at: Vec2?) {
   edit ages = @ages else return
-  @spring = pressed_at
+
+  // A wide window shows more than the grid, and a press out there opens a spring at its edge.
+  @spring = pressed_at.map(at => at.max(Vec2.zero()).min(grid_size))
   @owed += @pace.ticks_per_second
   while @owed >= steps_per_second {
     ages.tick(@water, @spring)

@@ -95,3 +95,13 @@ pub fn Groundwater.draw_motes(self, edit pass: g.RenderPass, brightness: F32, bl
 fn Groundwater.tail(self, mote: Mote) -> Vec2 {
   mote.at - @flow.near(mote.at).rg() * 7 - vec2(0.05, 0.0)
 }
+
+// A spring that the visitor has opened. `force` goes from 0.0 to 1.0.
+pub data Spring { at: Vec2 = Vec2.zero(), color: Rgb = white, force: F32 = 0.0 }
+
+// The light of the rings that well out from it.
+pub fn Spring.glow(self, at: Vec2, time: F32) -> Rgb {
+  distance = (at - @at).length()
+  rings = smoothstep(0.5, 1.0, shading.sin(distance * 2.2 - time * 7)) * smoothstep(8.0, 1.0, distance)
+  @color * ((rings * 0.4 + exp(-distance * 0.55) * 1.4) * @force)
+}
