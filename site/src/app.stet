@@ -18,6 +18,7 @@ const step_seconds = 1.0 / F64(exhibit.steps_per_second)
 const longest_frame = 0.1
 
 var has_gpu: Bool? = none
+var gpus_lost = 0
 
 // A browser may take its GPU away, as after a long sleep, and then have none for a while.
 task find_gpu {
@@ -26,6 +27,7 @@ task find_gpu {
     if @has_gpu == true {
       await gpu.lost()
       @has_gpu = none
+      @gpus_lost += 1
     }
 
     await sleep(2s)
@@ -36,15 +38,18 @@ task play {
   run while stage.screen is some(canvas)
 
   var show = Show { exhibit: Exhibit(:bone), nature: Nature() }
-  var last_frame = await Window.next_frame()
+  var last_frame = await Window.next_frame(), losses_seen = 0
   loop {
     now = await Window.next_frame()
     seconds = min((now - last_frame) / 1000.0, longest_frame)
     last_frame = now
     for order in desk.take_orders() { show.exhibit.obey(order) }
 
+    // A hidden tab gets no frames, so it can lose one GPU and find another between two of them.
+    if replace(edit losses_seen, @gpus_lost) != @gpus_lost { show.picture = none }
+
     // Without a GPU the exhibit waits, so that the visitor misses nothing.
-    if @has_gpu == true { show.frame(canvas, seconds) } else { show.picture = none }
+    if @has_gpu == true { show.frame(canvas, seconds) }
     desk.publish(Report.of(show.exhibit))
   }
 }

@@ -282,3 +282,15 @@ test "the keys bury the bone and choose its water, and Help lists them" {
   expect tab.texts(css("#strength")) == ["Strength 5: strong"]
   expect tab.attribute("Pause", "aria-pressed") == "true"
 }
+
+test "the picture comes back if the GPU was replaced while the tab was hidden" {
+  set_time_limit(12m)
+  tab = open_exhibit()
+  tab.hide()
+  tab.lose_gpu(missing_for: 1s)
+  wait(10s)
+  tab.show()
+  wait(300ms)
+  look(tab)
+  expect is_ivory(color(tab, 72.0, 60.0)) and is_lake(color(tab, 72.0, 30.0))
+}
