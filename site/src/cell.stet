@@ -90,6 +90,7 @@ pub fn Cell.absorb(
 ) -> Size {
   claim result <= dissolved and @stone() == old @stone() + result
   claim @freshness == old @freshness
+  claim @replica == old @replica + min(dissolved * mineral.copies / 1000, old @tissue)
 
   if @fabric == :sediment { return 0 }
   copied = min(share(dissolved, mineral.copies), @tissue)

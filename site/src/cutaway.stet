@@ -70,6 +70,7 @@ fn Cutaway.follow_ages(edit self, exhibit: Exhibit, past: Ages, seconds: F32) {
     color: Shades.of(exhibit.water.mineral).at(0.7),
     force: mix(@spring.force, if exhibit.spring is none { 0 } else { 1 }, saturate(seconds * 6)),
   }
+
   @groundwater.carry(seconds * F32(exhibit.pace.ticks_per_second))
 }
 

@@ -6,7 +6,8 @@ import ./report { Report }
 var orders: List<Order> = []
 pub var latest: Report? = none
 
-// Nature runs the exhibit until a visitor takes over, by giving an order or pressing on the picture.
+// Nature runs the exhibit until a visitor takes over, by giving an order or pressing on the
+// picture.
 pub var is_left_to_nature = true
 
 pub fn leave_to_nature(is_left: Bool) { @is_left_to_nature = is_left }

@@ -30,6 +30,14 @@ spec fn keeps_pockets(before: Ground, after: Ground) -> Bool {
   }
 }
 
+// Nothing has come in from outside, and nothing has gone out.
+spec fn keeps_totals(before: Ground, after: Ground) -> Bool {
+  every k in 0..mineral_count {
+    after.stocks[k].supplied == before.stocks[k].supplied
+      and after.stocks[k].carried_away == before.stocks[k].carried_away
+  }
+}
+
 pub fn Ground.new(take cells: List<Cell>) -> Ground {
   require cells.size == count and cells.all(cell => cell.stone() == 0)
 
@@ -41,6 +49,9 @@ pub data Account { supplied: Int, dissolved: Int, deposited: Int, carried_away: 
 
 pub fn Ground.account(self, mineral: Mineral) -> Account {
   claim result.supplied == result.dissolved + result.deposited + result.carried_away
+  claim result.supplied == @stocks[Int(mineral)].supplied
+  claim result.dissolved == @stocks[Int(mineral)].dissolved.sum()
+  claim result.deposited == @stocks[Int(mineral)].deposited.sum()
 
   stock = @stocks[Int(mineral)]
   Account {
@@ -67,6 +78,7 @@ pub fn Ground.drain(edit self, at: Place, share: Rate) {
 
 pub fn Ground.seep(edit self, mineral: Mineral, outflows: [Outflow]) {
   require outflows.size == count
+  claim keeps_totals(old self, self)
 
   @stocks[Int(mineral)].seep(@cells, outflows)
 }
@@ -74,6 +86,13 @@ pub fn Ground.seep(edit self, mineral: Mineral, outflows: [Outflow]) {
 // Runs one tick of the race in a cell, which loses `loss` of its freshness unless its water
 // protects it. `groundwater` is the strength of the water that's flowing past.
 pub fn Ground.react(edit self, at: Place, loss: Size, groundwater: Size) {
+  claim keeps_totals(old self, self)
+
+  // No water stops decay altogether, so tissue that isn't replaced can't wait for ever.
+  claim if old @cells[at].fabric == :fresh {
+    @cells[at].freshness <= max(old @cells[at].freshness - loss * 2 / 5, 0)
+  }
+
   (strength, growth) = (@strength_beside(at, groundwater), @growth_at(at))
   @cells[at].decay(loss * (1000 - @protection_at(at)) / 1000)
   for mineral in Mineral.all { @deposit(mineral, at, strength, growth) }

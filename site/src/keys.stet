@@ -20,24 +20,36 @@ pub fn commands(report: Report) -> List<Command<Order>> {
 }
 
 fn while_soaking(report: Report) -> List<Command<Order>> {
-  waters = Mineral.all.map(mineral => command("{Int(mineral) + 1}", mineral.title, :choose_mineral(mineral)))
+  waters = Mineral.all.map(
+    mineral => command("{Int(mineral) + 1}", mineral.title, :choose_mineral(mineral))
+  )
   strength = report.water.strength
   waters + [
     command("w", "Weaker water", :choose_strength(max(strength - 1, 0))),
     command("s", "Stronger water", :choose_strength(min(strength + 1, strongest))),
-    command("p", "Pause or play", :choose_pace(if report.pace == :paused { :steady } else { :paused })),
+    command(
+      "p",
+      "Pause or play",
+      :choose_pace(if report.pace == :paused { :steady } else { :paused }),
+    ),
     command("h", "Hurry", :choose_pace(:fast)),
     command("d", "Dig it up", :dig_up),
   ]
 }
 
-fn command(keys: Str, label: Str, order: Order) -> Command<Order> { Command { id: order, label, keys } }
+fn command(keys: Str, label: Str, order: Order) -> Command<Order> {
+  Command { id: order, label, keys }
+}
 
 pub view Help(report: Report, on.close) {
   <dialog.Dialog aria-label="How it works" on.close={on.close()}>
     <h3>"How it works"</h3>
-    <p>"Groundwater seeps from left to right, and its minerals replace the specimen cell by cell. A cell keeps its texture only if it's replaced before it rots. One that rots leaves a hollow, which may fill with banded agate."</p>
-    <p>"Thin water is too slow. Strong water crusts the outside, and once that's sealed, nothing more gets in."</p>
+    <p>
+      "Groundwater seeps from left to right, and its minerals replace the specimen cell by cell. A cell keeps its texture only if it's replaced before it rots. One that rots leaves a hollow, which may fill with banded agate."
+    </p>
+    <p>
+      "Thin water is too slow. Strong water crusts the outside, and once that's sealed, nothing more gets in."
+    </p>
     <shortcuts.Sheet commands={commands(report)}/>
     <footer><button on.click={on.close()}>"Close"</button></footer>
   </dialog.Dialog>

@@ -41,3 +41,13 @@ pub proof fn one_changes(before: [Size], after: [Size], at: Int, pocket: [Bool])
     k => part(after, pocket, k),
   )
 }
+
+// The claims about sealed pockets would be empty if nothing counted as one. So this shows that any
+// cell of the specimen does, once the four cells around it have no pores.
+pub proof fn walled_cell_is_sealed(cells: [Cell], pocket: [Bool], inside: Int) {
+  require cells.size == count and pocket.size == count and width <= inside < count - width
+  require every at in 0..count { pocket[at] == (at == inside) }
+  require cells[inside].fabric != :sediment
+  require every step in [-1, 1, -width, width] { cells[inside + step].pores == 0 }
+  claim is_sealed(cells, pocket)
+}

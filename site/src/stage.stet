@@ -73,7 +73,6 @@ pub view Stage(report: Report?, has_gpu: Bool?) {
         zoom={edit @zoom}
         fills={true}
         wheel_zooms={true}
-        
         on.pointermove={follow(event, false)}
         on.pointerleave={@touch = none}
       >
