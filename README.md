@@ -29,7 +29,7 @@ These are **only tested**:
 - The burial, the saw, the polishing, and running by itself.
 - The page's text and the picture. Tests open the page on a software GPU, read the ledger and the panel, and look for each kind of thing by its color. The picture blends neighboring cells, so it follows them only to within a cell or so.
 
-Nothing checks the motes in the water, the saw's spray or how sharp the fine detail looks. It hasn't been run on a real GPU. The minerals' habits are tuned for play, and aren't real chemistry.
+No test looks at the crystals, the lamp's reflection or how sharp the fine detail is. It hasn't been run on a real GPU. The minerals' habits are tuned for play, and aren't real chemistry.
 
 ## The code
 

@@ -3,7 +3,7 @@ import ./looks {
   brightness, is_chalk, is_clay, is_felt, is_gray, is_green, is_ivory, is_lake, is_red, is_sand,
   is_violet,
 }
-import ./visitor { bury, color, count_along, hurry, look, open_exhibit, press_at }
+import ./visitor { bury, color, count_along, hurry, look, open_exhibit, press_at, twinkles }
 
 with test_tabs
 
@@ -158,10 +158,13 @@ test "the saw cuts while it's pushed, and the slice shows its colors where it's 
   expect count_along(tab, 50.0, 60, 76, is_sand) >= 8 and is_felt(color(tab, 60.0, 20.0))
 
   press_at(tab, 30.0, 52.0)
-  wait(2600ms)
+  wait(2400ms)
+  look(tab)
+  expect count_along(tab, 96.0, 65, 105, it => brightness(it) > 100) >= 3
   tab.pointer_up()
   wait(1s)
   look(tab)
+  expect count_along(tab, 96.0, 65, 105, is_felt) == 40
   expect count_along(tab, 22.0, 52, 68, is_gray) >= 12 and is_felt(color(tab, 125.0, 20.0))
 
   press_at(tab, 36.0, 52.0)
@@ -293,4 +296,14 @@ test "the picture comes back if the GPU was replaced while the tab was hidden" {
   wait(300ms)
   look(tab)
   expect is_ivory(color(tab, 72.0, 60.0)) and is_lake(color(tab, 72.0, 30.0))
+}
+
+test "motes ride along in the sand while the ages pass, and stand still when they're paused" {
+  set_time_limit(12m)
+  tab = open_exhibit()
+  bury(tab)
+  hurry(tab, "Silica", 0, 10)
+  expect twinkles(tab) == 0
+  tab.click("Play")
+  expect twinkles(tab) >= 4
 }

@@ -78,3 +78,13 @@ pub fn count_along(
 ) -> Int {
   List.filled_by(to - from, k => color(tab, F64(from + k), y)).count(looks)
 }
+
+// How many of the pixels along a row of sand have changed a lot after a moment.
+pub fn twinkles(tab: BrowserTab) -> Int {
+  look(tab)
+  before = List.filled_by(140, x => color(tab, F64(x), 22.0))
+  look(tab)
+  List
+    .filled_by(140, x => color(tab, F64(x), 22.0).b - before[x].b)
+    .count(change => change.abs() > 20)
+}
