@@ -19,12 +19,18 @@ pub data Water { mineral: Mineral, strength: Strength }
 // The micrograms in a cell's water for each step of strength.
 pub const dose = 2500
 
+// About how long new water takes to reach the specimen.
+const arrival_ticks = 150
+
+// Two slow jobs, the flow and the survey, are each done once in this many ticks, and take turns.
+const round_ticks = 10
+
 // A spring is this many steps stronger than the water around it.
 const spring_boost = 4
 const spring_radius: F32 = 4.5
 
 // `body` is the specimen's cells, and `losses` is how fast each cell of the grid decays.
-// `groundwater` follows the strength that's chosen, about as late as the new water arrives.
+// `groundwater` is the strength of the water around the specimen, which lags behind the choice.
 // `history` has the water that began each million years. `survey` and `ledger` are a few
 // ticks old.
 pub type Ages {
@@ -60,9 +66,21 @@ pub fn Ages.tick(edit self, water: Water, spring: Vec2? = none) {
   if @is_over() { return }
   if @ticks % ticks_per_million_years == 0 { @history.push(water) }
   @ticks += 1
-  @groundwater = (@groundwater * 149 + water.strength * dose) / 150
-  if @ticks % 10 == 5 { @aquifer.update(@ground.cells) }
+  @groundwater = (@groundwater * (arrival_ticks - 1) + water.strength * dose) / arrival_ticks
+  if @ticks % round_ticks == round_ticks / 2 { @aquifer.update(@ground.cells) }
 
+  @move_water(water, spring)
+  for at in @body { @ground.react(at, @losses[at], @groundwater) }
+  if @ticks % round_ticks == 0 { @take_survey() }
+}
+
+pub fn Ages.take_survey(edit self) {
+  @survey = Survey.of(@ground.cells)
+  @ledger = Mineral.all.map(mineral => @ground.account(mineral))
+}
+
+// Water comes in on the left, and leaves on the right.
+fn Ages.move_water(edit self, water: Water, spring: Vec2?) {
   for y in 0..grid.height {
     @top_up(water.mineral, grid.place(0, y), water.strength * dose)
   }
@@ -75,14 +93,6 @@ pub fn Ages.tick(edit self, water: Water, spring: Vec2? = none) {
   for y in 0..grid.height {
     @ground.drain(grid.place(grid.width - 1, y), @aquifer.outlet(y))
   }
-
-  for at in @body { @ground.react(at, @losses[at], @groundwater) }
-  if @ticks % 10 == 0 { @take_survey() }
-}
-
-pub fn Ages.take_survey(edit self) {
-  @survey = Survey.of(@ground.cells)
-  @ledger = Mineral.all.map(mineral => @ground.account(mineral))
 }
 
 fn Ages.open_spring(edit self, water: Water, source: Vec2) {

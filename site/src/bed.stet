@@ -1,5 +1,5 @@
 // The lake bed, where sand and clay pile up until they have filled the grid.
-import shading { abs, mix, sqrt }
+import shading { mix, sqrt }
 import ./grid { Place, height, width }
 import ./shapes { wobble }
 

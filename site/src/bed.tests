@@ -1,3 +1,5 @@
+import shading { abs }
+
 const layer_loads = width * loads_per_cell
 
 test "a new bed comes up to about the row that's asked for" {

@@ -2,18 +2,18 @@
 import gpu
 import graphics as g
 import shading {
-  Camera2d, Quad, Rgb, Rgba, Vec2, black, smoothstep, srgb, exp, mix, saturate, vec2,
+  Camera2d, Quad, Rgb, Rgba, Vec2, black, exp, mix, saturate, smoothstep, srgb, vec2,
 }
+import ./ages { Ages }
 import ./colors { Shades }
 import ./earth { Earth, Silt }
 import ./exhibit { Exhibit }
 import ./groundwater { Groundwater, Spring }
-import ./ages { Ages }
 import ./landscape { Landscape }
-import ./shapes { coverage }
 import ./remains { Remains }
-import ./stone { Spot }
+import ./shapes { coverage }
 import ./specimen { Specimen }
+import ./stone { Spot }
 
 // `wetness` goes from 0.0 to 1.0 as the ages begin. The `shown_` fields say what the GPU was last
 // given, as the visit and how far it had got.
@@ -22,12 +22,12 @@ pub type Cutaway {
   groundwater: Groundwater,
   wetness: F32 = 0.0,
   spring: Spring = Spring {},
-  shown_tick: (Int, Int)? = none,
   specimen: Specimen = :bone,
-  shown_bed: (Int, Int)? = none,
   silt: Silt = Silt { color: earth.silt_color(:sand) },
   landscape: Landscape = landscape.lakeside,
   time: F32 = 0.0,
+  shown_bed: (Int, Int)? = none,
+  shown_tick: (Int, Int)? = none,
 }
 
 pub fn Cutaway.new() -> Cutaway { Cutaway { earth: Earth(), groundwater: Groundwater() } }

@@ -1,11 +1,11 @@
 // The whole exhibit, apart from its picture. It runs on the CPU, so it outlasts a lost GPU.
 import shading { Vec2, vec2 }
 import ./ages { Ages, Strength, Water }
-import ./grid
-import ./mineral { Mineral }
 import ./bed { Sediment }
 import ./bench { Bench }
 import ./burial { Burial }
+import ./grid
+import ./mineral { Mineral }
 import ./specimen { Specimen }
 
 pub const steps_per_second = 60

@@ -1,6 +1,6 @@
 // The texture of living tissue, which is what a good fossil keeps. It's far finer than the grid.
 import math { tau }
-import shading { Rgb, Vec2, abs, cos, direction, floor, fract, mix, noise, smoothstep, srgb, vec2 }
+import shading { Rgb, Vec2, cos, floor, fract, mix, noise, smoothstep, srgb, vec2 }
 import ./shapes { clouds, coverage, drift, speckle, tile, wobble }
 import ./specimen { Anatomy, Specimen }
 

@@ -2,9 +2,7 @@
 // along.
 import gpu
 import graphics as g
-import shading {
-  Quad, Rgb, Rgba, Vec2, black, exp, random, rgba, saturate, smoothstep, vec2, white,
-}
+import shading { Quad, Rgb, Rgba, Vec2, exp, random, rgba, saturate, smoothstep, vec2, white }
 import ./ages { Ages }
 import ./colors { Shades }
 import ./field { Field }

@@ -1,7 +1,7 @@
 // How deep each cell lies inside a hollow. Crystals grow inward from the walls, so an agate's bands
 // follow the lines along which this is equal.
 import ./cell { Cell }
-import ./grid { count, height, width }
+import ./grid { count, width }
 
 const diagonal: F32 = 1.414
 

@@ -1,7 +1,7 @@
 // The look of the fossil once it's out of the ground: its rough outside, and its cut face.
 import shading {
-  Rgb, Rgba, Vec2, black, exp, gray, noise, saturate, smoothstep, sqrt, srgb, transparent, vec2,
-  vec3, white,
+  Rgb, Rgba, Vec2, exp, gray, noise, saturate, smoothstep, sqrt, srgb, transparent, vec2, vec3,
+  white,
 }
 import ./remains { Remains }
 import ./shapes { clouds, coverage, wobble }

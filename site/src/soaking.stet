@@ -1,11 +1,11 @@
 // The panel while the ages pass: the choice of water, and how the race is going.
 import icons { Icon }
 import ./ages
-import ./survey
 import ./desk { send }
 import ./exhibit { Pace }
 import ./mineral { Mineral }
 import ./report { Report }
+import ./survey
 
 table mineral_hint(mineral: Mineral) -> Str {
   :silica    => "Slow, but seldom seals"

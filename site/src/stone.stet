@@ -1,10 +1,8 @@
 // The inside of the specimen at any place: living tissue, its copy in stone, agate, crystal or rot.
-import shading {
-  Rgb, Vec2, abs, cos, fract, mix, noise, rgb, saturate, smoothstep, srgb, vec2, white,
-}
+import shading { Rgb, Rgba, Vec2, cos, mix, noise, rgb, saturate, smoothstep, srgb, vec2, white }
 import ./colors { Shades }
 import ./grain { Grain, stripes }
-import ./mineral { Mineral, mineral_count }
+import ./mineral { mineral_count }
 import ./remains { Remains, Tissue }
 import ./shapes { clouds, coverage, drift, tile, wobble }
 import ./specimen { Anatomy, Specimen }
@@ -84,12 +82,8 @@ fn Spot.replica(self, remains: Remains, grain: Grain, freshness: F32) -> Rgb {
   )
   tone = mix(0.5, grain.broad, 0.5 + crisp * 0.5) + grain.fine * crisp * 0.13
   color = shades.at(tone + (clouds(@at * 0.13) - 0.5) * 0.45 + @mottling())
-  color.mix(
-    color * 0.5
-      + rainbow(@anatomy.cavity * 0.4 + grain.luck * 0.2 + clouds(@at * 0.12) * 2 + @glint * 0.3)
-        * 0.6,
-    grain.pearl * crisp * 0.5,
-  )
+  hue = @anatomy.cavity * 0.4 + grain.luck * 0.2 + clouds(@at * 0.12) * 2 + @glint * 0.3
+  color.mix(color * 0.5 + rainbow(hue) * 0.6, grain.pearl * crisp * 0.5)
 }
 
 // No stone is quite even. It's cloudy, and flecked with specks of other things.
@@ -104,34 +98,35 @@ fn rainbow(turn: F32) -> Rgb {
 
 // ## Where there was a cavity, or the tissue rotted
 
+// The mineral is drawn by lot for each band, so the colors of the agate follow its walls.
 fn Spot.hollow(self, remains: Remains, tissue: Tissue) -> Face {
   hollow = remains.hollow_at(@at, tissue.copied)
-  crystal = tile(@at * 1.1)
-  minerals = remains.minerals_at(@at)
   depth = max(hollow.depth - 0.9, -@anatomy.cavity) + noise(@at * 0.55) * 0.3
+  shades = pick_mineral(remains.minerals_at(@at), vec2(depth * 1.1, noise(@at * 0.05) * 0.6))
+  agate = Face { color: shades.at(@bands(depth) + @mottling() * 0.6), gloss: 1 }
+  crystal = @crystal(remains, tissue, shades)
+  unfilled = Face { color: @emptiness(depth).mix(crystal.rgb(), crystal.a) }
+  unfilled + (agate - unfilled) * coverage(0.8 - hollow.filled, @blur * 0.4)
+}
 
-  // The growing edge of the agate is ragged with crystals, which thin out into the dark.
-  grown = remains.hollow_at(crystal.center / 1.1, tissue.copied).filled
-  has_crystal = smoothstep(0.0, 0.05, grown - 0.1 - crystal.luck * 0.35)
-  facet = 0.3
-    + (@at * 1.1 - crystal.center).normalize_or_zero().dot(shading.direction(crystal.luck * 40))
-      * 0.2
+const crystals_per_cell: F32 = 1.1
+
+// The growing edge of the agate is ragged with crystals, which thin out into the dark.
+fn Spot.crystal(self, remains: Remains, tissue: Tissue, shades: Shades) -> Rgba {
+  crystal = tile(@at * crystals_per_cell)
+  grown = remains.hollow_at(crystal.center / crystals_per_cell, tissue.copied).filled
+  outward = (@at * crystals_per_cell - crystal.center).normalize_or_zero()
+  facet = 0.3 + outward.dot(shading.direction(crystal.luck * 40)) * 0.2
   flash = saturate(cos(crystal.luck * 300 + @glint * 3)).powi(40)
-  shades = pick_mineral(minerals, vec2(depth * 1.1, noise(@at * 0.05) * 0.6))
-  druse = (shades.at(facet + grown * 0.45) + white * flash) * saturate(crystal.to_wall * 9 + 0.3)
-  empty = Face { color: @emptiness(depth).mix(druse, has_crystal) }
-
-  is_agate = coverage(0.8 - hollow.filled, @blur * 0.4)
-  empty * (1 - is_agate)
-    + Face { color: shades.at(@bands(depth) + @mottling() * 0.6), gloss: 1 } * is_agate
+  color = (shades.at(facet + grown * 0.45) + white * flash) * saturate(crystal.to_wall * 9 + 0.3)
+  color.with_alpha(smoothstep(0.0, 0.05, grown - 0.1 - crystal.luck * 0.35))
 }
 
 fn Spot.bands(self, depth: F32) -> F32 {
   broad = wobble(depth * 1.5, 8) * 0.6 + smoothstep(0.55, 0.7, wobble(depth * 3.1, 9)) * 0.25
-  0.2
-    + broad
-    + smoothstep(0.8, 0.9, wobble(depth * 9, 11)) * 0.2
-    + stripes(depth + wobble(depth * 2, 10) * 0.4, 0.24, @blur) * 0.06
+  pale_lines = smoothstep(0.8, 0.9, wobble(depth * 9, 11)) * 0.2
+  fine = stripes(depth + wobble(depth * 2, 10) * 0.4, 0.24, @blur) * 0.06
+  0.2 + broad + pale_lines + fine
 }
 
 // A cavity is shadowed along its walls, and rot leaves black crumbs.
