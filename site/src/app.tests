@@ -1,7 +1,7 @@
 import test_tabs { css, open_tab, wait }
 import ./looks {
-  brightness, is_chalk, is_clay, is_felt, is_gray, is_green, is_ivory, is_lake, is_red, is_sand,
-  is_violet,
+  brightness, is_blue, is_chalk, is_clay, is_felt, is_gold, is_gray, is_green, is_ivory, is_lake,
+  is_red, is_sand, is_sky, is_violet,
 }
 import ./visitor { bury, color, count_along, hurry, look, open_exhibit, press_at, twinkles }
 
@@ -11,7 +11,7 @@ test "sand falls through the lake under the pointer, and heaps up there" {
   set_time_limit(12m)
   tab = open_exhibit()
   look(tab)
-  expect color(tab, 60.0, -20.0).b > 170
+  expect is_sky(color(tab, 60.0, -20.0))
   expect is_lake(color(tab, 8.0, 55.0))
   expect is_sand(color(tab, 20.0, 77.0)) and is_clay(color(tab, 60.0, 81.0))
 
@@ -208,9 +208,10 @@ test "the finished slice can be zoomed in on, and the next specimen is seen whol
   expect is_ivory(color(tab, 72.0, 70.0))
 
   tab.click("Bury another")
-  wait(200ms)
+  wait(4s)
   look(tab)
-  expect is_ivory(color(tab, 72.0, 22.5)) and color(tab, 60.0, -20.0).b > 150
+  expect is_ivory(color(tab, 72.0, 22.5)) and is_lake(color(tab, 22.0, 36.0))
+  expect is_sky(color(tab, 60.0, -20.0))
 }
 
 test "the ledger accounts for every microgram, and has none of a mineral that wasn't chosen" {
@@ -306,4 +307,24 @@ test "motes ride along in the sand while the ages pass, and stand still when the
   expect twinkles(tab) == 0
   tab.click("Play")
   expect twinkles(tab) >= 4
+}
+
+test "each mineral leaves its own color, and the tissue that's still waiting turns brown" {
+  set_time_limit(12m)
+  tab = open_exhibit()
+  bury(tab)
+  look(tab)
+  fresh = color(tab, 112.0, 40.0)
+
+  hurry(tab, "Silica", 3, 6)
+  hurry(tab, "Calcite", 3, 8)
+  look(tab)
+  waiting = color(tab, 112.0, 40.0)
+  expect waiting.r > waiting.g > waiting.b and waiting.b < fresh.b * 85 / 100
+
+  hurry(tab, "Copper", 4, 20)
+  look(tab)
+  expect count_along(tab, 52.0, 22, 32, is_blue) >= 6
+  expect count_along(tab, 59.0, 46, 62, is_gold) >= 8
+  expect count_along(tab, 52.0, 106, 120, is_green) >= 7
 }

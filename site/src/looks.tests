@@ -24,3 +24,9 @@ pub fn is_gray(color: TestColor) -> Bool {
 }
 
 pub fn is_felt(color: TestColor) -> Bool { brightness(color) < 60 }
+
+pub fn is_sky(color: TestColor) -> Bool { color.b > 170 and color.r > 110 }
+
+pub fn is_blue(color: TestColor) -> Bool { color.b > color.g > color.r + 10 }
+
+pub fn is_gold(color: TestColor) -> Bool { color.r > color.g > color.b + 35 }
