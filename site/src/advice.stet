@@ -24,7 +24,7 @@ fn while_soaking(report: Report) -> Str {
     return "A crust is sealing the outside. Weaker water would keep the way in open."
   }
 
-  if survey.percent_fresh() < 35 {
+  if survey.percent_fresh() < 35 and report.water.mineral != :copper {
     return "Rot is close. Copper in the water would hold it back."
   }
 

@@ -20,3 +20,9 @@ test "the advice names the most urgent danger" {
   expect advice(Survey { ..healthy, cut_off: 1 }).starts_with("The crust has closed")
   expect advice(Survey { ..healthy, cut_off: 1 }, is_over: true).starts_with("The ages are over")
 }
+
+test "it doesn't suggest copper to someone who has chosen it" {
+  var report = Report { ..Report.of(Exhibit(:bone)), stage: :soaking, survey: Survey { fresh: 10 } }
+  report.water.mineral = :copper
+  expect not for_visitor(report).contains("Copper")
+}
