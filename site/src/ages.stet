@@ -27,7 +27,7 @@ const round_ticks = 10
 
 // A spring is this many steps stronger than the water around it.
 const spring_boost = 4
-const spring_radius: F32 = 4.5
+const spring_radius: F32 = 7
 
 // `body` is the specimen's cells, and `losses` is how fast each cell of the grid decays.
 // `groundwater` is the strength of the water around the specimen, which lags behind the choice.

@@ -101,6 +101,6 @@ pub data Spring { at: Vec2 = Vec2.zero(), color: Rgb = white, force: F32 = 0.0 }
 pub fn Spring.glow(self, at: Vec2, time: F32) -> Rgb {
   distance = (at - @at).length()
   rings =
-    smoothstep(0.5, 1.0, shading.sin(distance * 2.2 - time * 7)) * smoothstep(8.0, 1.0, distance)
+    smoothstep(0.5, 1.0, shading.sin(distance * 2.2 - time * 7)) * smoothstep(10.0, 1.0, distance)
   @color * ((rings * 0.4 + exp(-distance * 0.55) * 1.4) * @force)
 }
