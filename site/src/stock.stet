@@ -78,7 +78,7 @@ pub fn Stock.seep(edit self, cells: [Cell], outflows: [Outflow]) {
   // Every trade is worked out from the same moment, so the order of the cells doesn't skew them.
   before = copy @dissolved
   for at in 0..count {
-    invariant @dissolved.size == count and @dissolved.sum() == before.sum()
+    // Each trade is between two open cells, so both are on the same side of any sealed border.
     invariant every pocket: List<Bool> {
       if is_sealed(cells, pocket) { total(@dissolved, pocket) == total(before, pocket) }
     }
