@@ -1,6 +1,17 @@
-import ./ages { Strength }
-import ./exhibit { Exhibit }
+import shading { vec2 }
+import ./ages { Strength, ticks_per_million_years }
+import ./exhibit { Exhibit, Pointer }
+import ./mineral { Mineral }
+import ./specimen { Specimen }
 import ./survey { Survey }
+
+const over = "The ages are over. Dig it up and see."
+const closed = "The crust has closed. Nothing more can get inside."
+const full = "There's nothing left for the water to fill. Dig it up and see."
+const agate = "The race is run, but the water can still fill hollows with agate."
+const crusting = "A crust is sealing the outside. Weaker water would keep the way in open."
+const rotting = "Rot is close. Copper in the water would hold it back."
+const coloring = "Change the water to change the color. Press on the ground to open a spring."
 
 const healthy = Survey { fresh: 10, freshness: 9_000_000, surface: 10 }
 
@@ -25,4 +36,78 @@ test "it doesn't suggest copper to someone who has chosen it" {
   var report = Report { ..Report.of(Exhibit(:bone)), stage: :soaking, survey: Survey { fresh: 10 } }
   report.water.mineral = :copper
   expect not for_visitor(report).contains("Copper")
+}
+
+// Four floods of sand, and then two of clay.
+fn in_usual_grave(specimen: Specimen) -> Exhibit {
+  var shown = Exhibit(specimen)
+  for _ in 0..4 { shown.obey(:flood) }
+  shown.obey(:choose_sediment(:clay))
+  for _ in 0..2 { shown.obey(:flood) }
+  while shown.stage() == :burying { shown.step(none) }
+  shown
+}
+
+// Lets one water seep until the clock says `until` million years.
+fn soak(
+  edit shown: Exhibit,
+  mineral: Mineral,
+  strength: Strength,
+  until: Int,
+  pointer: Pointer? = none,
+) -> Report {
+  shown.obey(:choose_mineral(mineral))
+  shown.obey(:choose_strength(strength))
+  while shown.ages?.ticks != until * ticks_per_million_years { shown.step(pointer) }
+  Report.of(shown)
+}
+
+test "a sealed patch doesn't hide the advice that would save the bone" {
+  set_time_limit(3m)
+  var shown = in_usual_grave(:bone)
+  patched = soak(edit shown, :copper, 10, until: 2)
+  expect patched.survey.percent_sealed() == 9
+  expect for_visitor(patched) == coloring
+
+  saving = soak(edit shown, :iron, 3, until: 20)
+  expect saving.survey.percent(saving.survey.copied) == 41
+  expect for_visitor(saving) == coloring
+  expect for_visitor(soak(edit shown, :iron, 3, until: 30)) == rotting
+  expect for_visitor(soak(edit shown, :iron, 3, until: 50)) == agate
+}
+
+test "the crust has only closed once the whole surface is sealed, and then nothing gets in" {
+  set_time_limit(3m)
+  var shown = in_usual_grave(:log)
+  for (until, percent, line) in [(10, 64, crusting), (20, 89, crusting), (35, 100, closed)] {
+    report = soak(edit shown, :calcite, 10, until)
+    expect (report.survey.percent_sealed(), for_visitor(report)) == (percent, line)
+  }
+
+  later = soak(edit shown, :iron, 3, until: 50)
+  expect for_visitor(later) == closed and later.ledger[Int(Mineral.iron)].deposited == 0
+  expect for_visitor(soak(edit shown, :iron, 3, until: 60)) == over
+}
+
+test "a spring that seals one spot hasn't closed the crust" {
+  set_time_limit(3m)
+  var shown = in_usual_grave(:bone)
+  above_shaft = Pointer { at: vec2(72.0, 34.0), is_pressed: true }
+  _ = soak(edit shown, :copper, 4, until: 5, pointer: above_shaft)
+  report = soak(edit shown, :copper, 4, until: 10)
+  expect (report.survey.percent_sealed(), for_visitor(report)) == (15, coloring)
+}
+
+test "a log that's solid stone isn't promised agate" {
+  set_time_limit(3m)
+  var shown = in_usual_grave(:log)
+  solid = soak(edit shown, :silica, 4, until: 40)
+  expect (solid.survey.percent(solid.survey.copied), for_visitor(solid)) == (100, full)
+  expect for_visitor(soak(edit shown, :silica, 4, until: 60)) == over
+}
+
+test "a bone whose marrow isn't full yet is promised agate" {
+  set_time_limit(3m)
+  var shown = in_usual_grave(:bone)
+  expect for_visitor(soak(edit shown, :silica, 4, until: 40)) == agate
 }
