@@ -18,6 +18,26 @@ pub spec fn is_sealed(cells: [Cell], pocket: [Bool]) -> Bool {
   }
 }
 
+// Water from outside can reach any cell that isn't in a sealed pocket.
+pub spec fn is_reachable(cells: [Cell], at: Int) -> Bool {
+  every pocket: List<Bool> {
+    if is_sealed(cells, pocket) { pocket.get(at) == false }
+  }
+}
+
+pub spec fn reaches_tissue(cells: [Cell]) -> Bool {
+  any at in 0..cells.size { cells[at].fabric == :fresh and is_reachable(cells, at) }
+}
+
+pub spec fn reaches_hollow(cells: [Cell]) -> Bool {
+  any at in 0..cells.size { cells[at].hollow > 0 and is_reachable(cells, at) }
+}
+
+// The crust has closed when the whole specimen is one sealed pocket.
+pub spec fn is_closed(cells: [Cell]) -> Bool { is_sealed(cells, whole_specimen(cells)) }
+
+pub spec fn whole_specimen(cells: [Cell]) -> [Bool] { cells.map(cell => cell.fabric != :sediment) }
+
 // The sum of the amounts in a pocket's cells.
 pub spec fn total(amounts: [Size], pocket: [Bool]) -> Int {
   range_list(0, count).sum(at => part(amounts, pocket, at))

@@ -1,0 +1,30 @@
+// What the advice promises a visitor about the ground as it is now. Only claims use this file.
+import ./advice
+import ./ages { Ages }
+import ./exhibit { Exhibit }
+import ./pocket { is_closed, reaches_hollow, reaches_tissue }
+import ./report { Report }
+
+// What a visitor takes each line to mean while the ages pass. Any tip about the water tells them
+// that there's still tissue to save.
+spec fn is_true(line: Str, past: Ages) -> Bool {
+  cells = past.ground.cells
+  is_open = not past.is_over() and not is_closed(cells)
+  match line {
+    "The ages are over. Dig it up and see." => past.is_over()
+    "The crust has closed. Nothing more can get inside." => not past.is_over() and is_closed(cells)
+    "There's nothing left for the water to fill. Dig it up and see." =>
+      is_open and not reaches_tissue(cells) and not reaches_hollow(cells)
+    "The race is run, but the water can still fill hollows with agate." =>
+      is_open and not reaches_tissue(cells) and reaches_hollow(cells)
+    else => is_open and reaches_tissue(cells)
+  }
+}
+
+pub proof fn advice_is_true(shown: Exhibit) {
+  claim if Report.of(shown) returns report {
+    if advice.for_visitor(report) returns line {
+      if shown.stage() == :soaking and shown.ages is some(past) { is_true(line, past) }
+    }
+  }
+}
