@@ -20,12 +20,21 @@ The ground is a grid of 144 by 96 cells, whose amounts are whole numbers. Other 
 - **A cell keeps its texture only if it's replaced before it decays.** It counts as copied exactly when all of its tissue has been replaced, and that can only happen while it has some freshness left. A cell that has rotted is never copied, and a copy never rots. No water slows decay by more than three fifths.
 - **A sealed pocket receives nothing more.** Take any set of the specimen's cells, of any shape, that has a cell with no pores left on one side or the other all along its border. It stays sealed, and the amount of each mineral in it never changes.
 
+The line of advice is **proved** to be true on every tick of the ages. The water can reach any cell that isn't in a sealed pocket, and the line is the first of these that applies:
+
+- The ages are over.
+- The crust has closed, if the water can reach no part of the specimen. It then stays closed, and the amount of each mineral in the specimen never changes. That counts what's dissolved inside, which can still turn to stone.
+- A tip about the water, if it can reach some fresh tissue.
+- The water can still fill hollows, if it can reach one that isn't full.
+- There's nothing left for it to fill.
+
 These are **only tested**:
 
 - That minerals move at all, and that the water flows through sand and around clay.
 - That every cell is given its turn to decay, and that clay and copper slow that.
 - The balance of the race: each specimen can be won, thin water loses, and brine seals.
-- Finding the sealed pockets for the advice line, and the percentages in the panel.
+- Which tip is given, out of crust, rot, thin water and color.
+- The percentages in the panel, and that it says "Surface sealed 100%" just when the crust has closed.
 - The burial, the saw, the polishing, and running by itself.
 - The page's text and the picture. Tests open the page on a software GPU, read the ledger and the panel, and look for each kind of thing by its color. The picture blends neighboring cells, so it follows them only to within a cell or so.
 
@@ -37,7 +46,7 @@ It's all in site/src. There are no images: every shape and texture is worked out
 
 | Part | Files |
 |-|-|
-| The proved rules | cell, stock, ground and pocket, over grid and mineral |
+| The proved rules | cell, stock, ground, pocket and reach, over grid and mineral. promises says what each line of advice means |
 | The simulation | exhibit runs the three stages, which are burial, ages and bench. specimen and bed make the cells by way of grave, aquifer proposes the flow, survey counts, and nature plays the visitor |
 | The picture | picture draws the cutaway (landscape, earth, groundwater) or the workshop (saw, slab). Both show the specimen by stone and grain, which read its cells from remains |
 | The page | app has the frame loop, and trades orders and reports with the views through desk. The views are stage, panel, soaking, finishing, ledger and keys |

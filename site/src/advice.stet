@@ -11,15 +11,19 @@ pub fn for_visitor(report: Report) -> Text {
   }
 }
 
-// The most urgent thing comes first.
 fn while_soaking(report: Report) -> Str {
-  survey = report.survey
   if report.is_over { return "The ages are over. Dig it up and see." }
-  if survey.cut_off > 0 { return "The crust has closed. Nothing more can get inside." }
-  if survey.fresh == 0 {
-    return "The race is run, but the water can still fill hollows with agate."
+  match report.reach {
+    :tissue => to_save_tissue(report)
+    :hollow => "The race is run, but the water can still fill hollows with agate."
+    :stone => "There's nothing left for the water to fill. Dig it up and see."
+    :nothing => "The crust has closed. Nothing more can get inside."
   }
+}
 
+// The most urgent thing comes first.
+fn to_save_tissue(report: Report) -> Str {
+  survey = report.survey
   if report.water.strength > 4 and survey.percent_sealed() >= 20 {
     return "A crust is sealing the outside. Weaker water would keep the way in open."
   }

@@ -2,6 +2,7 @@ import shading { vec2 }
 import ./ages { Strength, ticks_per_million_years }
 import ./exhibit { Exhibit, Pointer }
 import ./mineral { Mineral }
+import ./reach { Reach }
 import ./specimen { Specimen }
 import ./survey { Survey }
 
@@ -15,8 +16,13 @@ const coloring = "Change the water to change the color. Press on the ground to o
 
 const healthy = Survey { fresh: 10, freshness: 9_000_000, surface: 10 }
 
-fn advice(survey: Survey, strength: Strength = 4, is_over: Bool = false) -> Text {
-  var report = Report { ..Report.of(Exhibit(:bone)), stage: :soaking, survey, is_over }
+fn advice(
+  survey: Survey,
+  strength: Strength = 4,
+  reach: Reach = :tissue,
+  is_over: Bool = false,
+) -> Text {
+  var report = Report { ..Report.of(Exhibit(:bone)), stage: :soaking, survey, reach, is_over }
   report.water.strength = strength
   for_visitor(report)
 }
@@ -27,9 +33,9 @@ test "the advice names the most urgent danger" {
   expect advice(Survey { ..healthy, freshness: 3_000_000 }, strength: 2).starts_with("Rot is close")
   expect advice(Survey { ..healthy, sealed: 2 }).starts_with("Change the water")
   expect advice(Survey { ..healthy, sealed: 2 }, strength: 5).starts_with("A crust is sealing")
-  expect advice(Survey { copied: 10 }).starts_with("The race is run")
-  expect advice(Survey { ..healthy, cut_off: 1 }).starts_with("The crust has closed")
-  expect advice(Survey { ..healthy, cut_off: 1 }, is_over: true).starts_with("The ages are over")
+  expect advice(Survey { copied: 10 }, reach: :hollow).starts_with("The race is run")
+  expect advice(healthy, reach: :nothing).starts_with("The crust has closed")
+  expect advice(healthy, reach: :nothing, is_over: true).starts_with("The ages are over")
 }
 
 test "it doesn't suggest copper to someone who has chosen it" {
@@ -110,4 +116,33 @@ test "a bone whose marrow isn't full yet is promised agate" {
   set_time_limit(3m)
   var shown = in_usual_grave(:bone)
   expect for_visitor(soak(edit shown, :silica, 4, until: 40)) == agate
+}
+
+// How much of each mineral is in the specimen, in its water and in its stone.
+fn minerals_inside(shown: Exhibit) -> List<Int> {
+  past = shown.ages else panic("it has been buried")
+  past.ground.stocks.map(stock => past.body.sum(at => stock.dissolved[at] + stock.deposited[at]))
+}
+
+test "the line and the panel say that the crust has closed on the same tick, and it stays so" (
+  specimen: Specimen,
+) {
+  set_time_limit(3m)
+  var shown = in_usual_grave(specimen)
+  var report = soak(edit shown, :calcite, 10, until: 0)
+  while report.survey.percent_sealed() < 100 {
+    expect for_visitor(report) != closed and not report.is_over
+    shown.step(none)
+    report = Report.of(shown)
+  }
+
+  sealed_in = minerals_inside(shown)
+  shown.obey(:choose_mineral(:iron))
+  while not report.is_over {
+    expect (report.survey.percent_sealed(), for_visitor(report)) == (100, closed)
+    shown.step(Pointer { at: vec2(72.0, 30.0), is_pressed: true })
+    report = Report.of(shown)
+  }
+
+  expect minerals_inside(shown) == sealed_in
 }

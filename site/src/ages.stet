@@ -4,8 +4,9 @@ import ./aquifer { Aquifer }
 import ./bed { Bed }
 import ./grave
 import ./grid { Place, count }
-import ./ground { Account, Ground }
+import ./ground { Account, Ground, stays_closed }
 import ./mineral { Mineral }
+import ./reach { Reach }
 import ./specimen { Specimen }
 import ./survey { Survey }
 
@@ -43,7 +44,12 @@ pub type Ages {
   pub readonly history: List<Water> = [],
   pub readonly survey: Survey = Survey {},
   pub readonly ledger: List<Account> = [],
+  pub readonly reach: Reach,
 }
+  // A visitor can pause on any tick and read the advice, so this is never out of date.
+  claim @reach.describes(@ground.cells)
+  // A closed crust stays closed, and the specimen never gains or loses any of any mineral.
+  claim every method { stays_closed((old self).ground, @ground) }
 
 pub fn Ages.new(buried: Specimen, bed: Bed) -> Ages {
   plots = List.filled_by(count, at => grave.plot(buried, bed, at))
@@ -54,7 +60,8 @@ pub fn Ages.new(buried: Specimen, bed: Bed) -> Ages {
   }
 
   aquifer = Aquifer(plots.map(plot => plot.medium), cells)
-  var ages = Ages { ground: Ground(cells), aquifer, body, losses: plots.map(plot => plot.loss) }
+  (ground, losses) = (Ground(cells), plots.map(plot => plot.loss))
+  var ages = Ages { reach: Reach.of(ground.cells), ground, aquifer, body, losses }
   ages.take_survey()
   ages
 }
@@ -71,7 +78,11 @@ pub fn Ages.tick(edit self, water: Water, spring: Vec2? = none) {
 
   @move_water(water, spring)
   for at in @body { @ground.react(at, @losses[at], @groundwater) }
+  @reach = Reach.of(@ground.cells)
   if @ticks % round_ticks == 0 { @take_survey() }
+
+  // The panel has to say that it's all sealed as soon as the advice does.
+  if @reach == :nothing { @survey.sealed = @survey.surface }
 }
 
 pub fn Ages.take_survey(edit self) {

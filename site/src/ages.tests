@@ -1,3 +1,5 @@
+import ./cell { Cell }
+
 const layer_loads = grid.width * bed.loads_per_cell
 
 // Sand until the specimen is covered, and then `lid` over that.
@@ -16,6 +18,12 @@ fn percent_kept(specimen: Specimen, strength: Strength, lid: bed.Sediment = :cla
   var ages = buried(specimen, lid)
   run(edit ages, :silica, strength, 2400)
   ages.survey.percent(ages.survey.copied)
+}
+
+// How many cells still have room for mineral, but lie in a sealed pocket.
+pub fn unfilled_and_cut_off(cells: [Cell]) -> Int {
+  is_cut_off = reach.cut_off(cells)
+  List.filled_by(count, at => at).count(at => is_cut_off[at] and not cells[at].is_solid())
 }
 
 test "every specimen can be won, with middling water under a lid of clay" (specimen: Specimen) {
@@ -37,7 +45,7 @@ test "strong water seals the outside, so the middle rots and gets none of the ne
   set_time_limit(3m)
   var ages = buried(:log)
   run(edit ages, :calcite, 10, 1500)
-  expect ages.survey.cut_off > ages.body.size / 2
+  expect unfilled_and_cut_off(ages.ground.cells) > ages.body.size / 2
 
   run(edit ages, :iron, 5, 900)
   heart = grid.place(72, 45)

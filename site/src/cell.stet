@@ -29,6 +29,7 @@ pub type Cell {
   // Mineral only goes where there's room for it.
   claim @tissue + @replica + @hollow + @filling == if @fabric == :sediment { 0 } else { body_size }
   claim @pores + @crust == pore_size
+  claim if @fabric == :sediment { @crust == 0 }
   // A cell has its texture in stone only if all of its tissue was replaced before it decayed.
   claim (@fabric == :copied) == (@replica == body_size)
   claim (@fabric == :fresh) == (@tissue > 0)

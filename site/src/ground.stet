@@ -3,7 +3,7 @@
 import ./cell { Cell, follows }
 import ./grid { Place, count }
 import ./mineral { Mineral, Rate, mineral_count }
-import ./pocket { is_sealed }
+import ./pocket { is_closed, is_sealed, whole_specimen }
 import ./stock { Outflow, Stock }
 
 // There's a Stock for each mineral, in the order of `Mineral.all`.
@@ -26,6 +26,15 @@ spec fn keeps_pockets(before: Ground, after: Ground) -> Bool {
       is_sealed(after.cells, pocket) and every k in 0..mineral_count {
         after.stocks[k].held_in(pocket) == before.stocks[k].held_in(pocket)
       }
+    }
+  }
+}
+
+pub spec fn stays_closed(before: Ground, after: Ground) -> Bool {
+  specimen = whole_specimen(before.cells)
+  if is_closed(before.cells) {
+    is_closed(after.cells) and every k in 0..mineral_count {
+      after.stocks[k].held_in(specimen) == before.stocks[k].held_in(specimen)
     }
   }
 }

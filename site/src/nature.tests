@@ -31,5 +31,5 @@ test "now and then it shows what brine does" {
   set_time_limit(3m)
   var shown = Exhibit(:bone, visit: 3)
   _ = leave_until(edit shown, :sawing)
-  expect (shown.ages?.survey.cut_off else 0) > 300
+  expect ages.unfilled_and_cut_off(shown.ages?.ground.cells else []) > 300
 }

@@ -3,6 +3,7 @@ import ./ages { Water }
 import ./bed { Sediment }
 import ./exhibit { Exhibit, Pace, Stage }
 import ./ground { Account }
+import ./reach { Reach }
 import ./specimen { Specimen }
 import ./survey { Survey }
 
@@ -18,6 +19,7 @@ pub data Report {
   million_years: Int,
   is_over: Bool,
   survey: Survey,
+  reach: Reach,
   ledger: List<Account>,
   history: List<Water>,
   work_done: Int,
@@ -35,6 +37,7 @@ pub fn Report.of(shown: Exhibit) -> Report {
     million_years: (shown.ages?.ticks else 0) / ages.ticks_per_million_years,
     is_over: shown.ages?.is_over() == true,
     survey: shown.ages?.survey else Survey {},
+    reach: shown.ages?.reach else :tissue,
     ledger: shown.ages?.ledger else [],
     history: shown.ages?.history else [],
     work_done: shown.bench.map(bench => bench.percent()) else 0,

@@ -1,18 +1,17 @@
-// How the race is going: which cells have won it or lost it, and which the water can't reach.
+// How the race is going: which cells have won it or lost it, and how much of the surface is sealed.
 import ./cell { Cell, full_freshness }
-import ./grid { Place, count }
+import ./grid { Place }
 
 // A copy has its finest detail if the tissue was at least this fresh when it was done.
 const crisp_freshness = full_freshness * 2 / 5
 
 // Counts of cells. All that began as tissue is now `fresh`, `copied` or `rotted`, and the `crisp`
-// copies have their finest detail. `cut_off` are those that still have room for mineral, but lie in
-// a sealed pocket. `surface` touch the sediment. `freshness` is the sum for all the fresh cells.
+// copies have their finest detail. `surface` touch the sediment. `freshness` is the sum for all
+// the fresh cells.
 pub data Survey {
   fresh: Int = 0,
   copied: Int = 0,
   rotted: Int = 0,
-  cut_off: Int = 0,
   crisp: Int = 0,
   surface: Int = 0,
   sealed: Int = 0,
@@ -20,7 +19,6 @@ pub data Survey {
 }
 
 pub fn Survey.of(cells: [Cell]) -> Survey {
-  reached = reach(cells)
   var survey = Survey {}
   for at, cell in cells {
     match cell.fabric {
@@ -34,7 +32,6 @@ pub fn Survey.of(cells: [Cell]) -> Survey {
     if cell.fabric == :copied and cell.freshness >= crisp_freshness { survey.crisp += 1 }
     if is_surface(cells, at) { survey.surface += 1 }
     if cell.is_sealed() { survey.sealed += 1 }
-    if not reached[at] and not cell.is_solid() { survey.cut_off += 1 }
   }
 
   survey
@@ -50,22 +47,4 @@ pub fn Survey.percent_fresh(self) -> Int { @freshness * 100 / max(@fresh * full_
 
 pub fn is_surface(cells: [Cell], at: Place) -> Bool {
   cells[at].fabric != :sediment and grid.neighbors(at).any(next => cells[next].fabric == :sediment)
-}
-
-// Which cells water can get to from the sediment, through cells that aren't sealed.
-fn reach(cells: [Cell]) -> List<Bool> {
-  var reached = cells.map(cell => cell.fabric == :sediment), frontier = List<Place>()
-  for at in 0..count {
-    if reached[at] { frontier.push(at) }
-  }
-
-  while frontier.pop() is some(at) {
-    for next in grid.neighbors(at) {
-      if reached[next] or cells[next].is_sealed() { continue }
-      reached[next] = true
-      frontier.push(next)
-    }
-  }
-
-  reached
 }

@@ -1,4 +1,7 @@
-fn sealed_cell() -> Cell {
+import ./ages { unfilled_and_cut_off }
+import ./grid { count }
+
+pub fn sealed_cell() -> Cell {
   var sealed = Cell.fresh()
   _ = sealed.absorb(:calcite, 9_000_000, 9_000_000, 0)
   sealed
@@ -11,7 +14,7 @@ test "a cell is cut off when it's walled in on all four sides, and not on three"
   cells[inside] = Cell.fresh()
   for wall in grid.neighbors(inside)[..walls] { cells[wall] = sealed_cell() }
   found = Survey.of(cells)
-  expect (found.fresh, found.copied, found.cut_off) == (1, walls, walls - 3)
+  expect (found.fresh, found.copied, unfilled_and_cut_off(cells)) == (1, walls, walls - 3)
   expect (found.percent_sealed(), found.percent_fresh()) == (walls * 25, 100)
 }
 
