@@ -132,6 +132,19 @@ test "brine puts a crust on the log, and the middle rots black" {
   expect tab.texts(css(".advice")) == ["The crust has closed. Nothing more can get inside."]
 }
 
+test "the advice follows a bone that's saved after a patch of it has sealed" {
+  set_time_limit(12m)
+  tab = open_exhibit()
+  bury(tab)
+  hurry(tab, "Copper", 10, 2)
+  hurry(tab, "Iron", 3, 28)
+  expect tab.texts(css(".advice")) == ["Rot is close. Copper in the water would hold it back."]
+
+  hurry(tab, "Iron", 3, 20)
+  expect tab.texts(css(".advice"))
+    == ["The race is run, but the water can still fill hollows with agate."]
+}
+
 test "the country above follows the water" {
   set_time_limit(12m)
   tab = open_exhibit()
