@@ -227,6 +227,33 @@ test "the finished slice can be zoomed in on, and the next specimen is seen whol
   expect is_sky(color(tab, 60.0, -20.0))
 }
 
+test "the advice is clear of the zoom buttons, in a window of any shape" {
+  set_time_limit(12m)
+  tab = open_exhibit()
+  bury(tab)
+  tab.click("Dig it up")
+  wait(200ms)
+  tab.click("Let the machine do it")
+  wait(20s)
+  expect tab.texts(css(".advice")) == ["Zoom in to see how much detail the stone has kept."]
+
+  var covered = List<(Int, Int, Str)>()
+  for width in [320, 390, 480, 568, 640, 720, 844, 920, 1024, 1920] {
+    for height in [240, 320, 390, 640, 800, 1200] {
+      tab.resize(width, height)
+      line = tab.bounding_box(css(".advice"))
+      for name in ["Zoom in", "Zoom out", "Show all"] {
+        button = tab.bounding_box(name)
+        is_clear = line.x + line.width <= button.x or line.y + line.height <= button.y
+        is_in_view = line.x >= 0.0 and line.y >= 0.0 and button.x >= 0.0
+        if not (is_clear and is_in_view) { covered.push((width, height, name)) }
+      }
+    }
+  }
+
+  expect covered == []
+}
+
 test "the ledger accounts for every microgram, and has none of a mineral that wasn't chosen" {
   set_time_limit(12m)
   tab = open_exhibit()
