@@ -36,6 +36,7 @@ These are **only tested**:
 - Which tip is given, out of crust, rot, thin water and color.
 - The percentages in the panel, and that it says "Surface sealed 100%" just when the crust has closed.
 - The burial, the saw, the polishing, and running by itself.
+- That the advice is clear of the zoom buttons, in sixty windows from 320 pixels wide up. To leave them room, the panel goes under the picture in any window up to 560 wide.
 - The page's text and the picture. Tests open the page on a software GPU, read the ledger and the panel, and look for each kind of thing by its color. The picture blends neighboring cells, so it follows them only to within a cell or so.
 
 No test looks at the crystals, the lamp's reflection or how sharp the fine detail is. It hasn't been run on a real GPU. The minerals' habits are tuned for play, and aren't real chemistry.

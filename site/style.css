@@ -21,6 +21,8 @@ canvas { position: absolute; inset: 0; width: 100%; height: 100%; touch-action: 
 .glass { width: 100cqw; height: 100cqh; }
 .clock { position: absolute; top: 10px; left: 16px; margin: 0; font: 1.7rem var(--font-heading); color: white; text-shadow: 0 1px 8px #000a; pointer-events: none; }
 .advice { position: absolute; inset: auto 0 12px; width: fit-content; max-width: calc(100% - 110px); margin: 0 auto; padding: 4px 14px; border-radius: 16px; color: white; background: #000a; text-align: center; pointer-events: none; }
+/* The zoom buttons have the bottom right corner. The advice stays centered while there's room. */
+.lens ~ .advice { --corner: max(120px, 7.5rem); right: var(--corner); left: clamp(8px, 100% - 520px, var(--corner)); max-width: none; }
 .no-gpu { position: absolute; inset: 40% 1rem auto; text-align: center; }
 
 aside { display: flex; flex-direction: column; gap: 14px; padding: 18px 20px 12px; overflow-y: auto; border-left: 1px solid var(--border); }
@@ -57,8 +59,8 @@ aside .grade { font: italic 1.7rem var(--font-heading); color: var(--primary-tex
 
 dialog.ledger { width: min(46rem, 94vw); max-width: none; font-variant-numeric: tabular-nums; }
 
-/* On a phone, the panel goes under the picture. */
-@media (max-aspect-ratio: 1/1) {
+/* On a phone, or in any window too narrow for both, the panel goes under the picture. */
+@media (max-aspect-ratio: 1/1), (max-width: 560px) {
   main { height: 100dvh; grid-template: min(88vw, 58dvh) minmax(0, 1fr) / 100%; }
   .advice { bottom: 5px; padding: 2px 10px; font-size: 0.75rem; line-height: 1.3; }
   .clock { font-size: 1.2rem; }
