@@ -60,8 +60,6 @@ pub fn cut_off(cells: [Cell]) -> List<Bool> {
   // The sediment needs no search, since any of the specimen that's beside it is on the surface.
   prove every at in 0..count {
     if cells[at].fabric == :sediment { has_spread(cells, dry, grid.neighbors(at)) }
-  } by {
-    sediment_is_touched(cells, at)
   }
 
   while frontier.pop() is some(at) {
@@ -90,19 +88,6 @@ pub fn cut_off(cells: [Cell]) -> List<Bool> {
 
 spec fn touches_sediment(cells: [Cell], at: Place) -> Bool {
   any side in 0..4 { cells[grid.neighbors(at)[side]].fabric == :sediment }
-}
-
-proof fn sediment_is_touched(cells: [Cell], at: Place) {
-  require cells.size == count
-  claim if cells[at].fabric == :sediment {
-    every next in grid.neighbors(at) { touches_sediment(cells, next) }
-  }
-
-  spec around = grid.neighbors(at)
-  prove around[0] == at or grid.neighbors(around[0])[1] == at
-  prove around[1] == at or grid.neighbors(around[1])[0] == at
-  prove around[2] == at or grid.neighbors(around[2])[3] == at
-  prove around[3] == at or grid.neighbors(around[3])[2] == at
 }
 
 // All of the sediment is wet, and so far the water has only been let into cells that it can reach.
