@@ -47,8 +47,28 @@ spec fn keeps_totals(before: Ground, after: Ground) -> Bool {
   }
 }
 
+// Every cell is as it was, and so are the books of every other mineral.
+spec fn only_moves(mineral: Mineral, before: Ground, after: Ground) -> Bool {
+  after.cells == before.cells
+    and every k in 0..mineral_count { k == Int(mineral) or after.stocks[k] == before.stocks[k] }
+}
+
+// Every other cell is as it was, and has the same minerals in its water and in its stone.
+spec fn only_changes(at: Place, before: Ground, after: Ground) -> Bool {
+  every other in 0..count {
+    if other != at {
+      after.cells[other] == before.cells[other] and every k in 0..mineral_count {
+        after.stocks[k].dissolved[other] == before.stocks[k].dissolved[other]
+          and after.stocks[k].deposited[other] == before.stocks[k].deposited[other]
+      }
+    }
+  }
+}
+
 pub fn Ground.new(take cells: List<Cell>) -> Ground {
   require cells.size == count and cells.all(cell => cell.stone() == 0)
+  claim result.cells == old cells
+  claim every stock in result.stocks { stock.supplied == 0 }
 
   Ground { cells, stocks: List.filled(mineral_count, Stock()) }
 }
@@ -75,19 +95,33 @@ pub fn Ground.account(self, mineral: Mineral) -> Account {
 pub fn Ground.pour(edit self, mineral: Mineral, at: Place, amount: Size) {
   claim @stocks[Int(mineral)].supplied
     == old @stocks[Int(mineral)].supplied + if @cells[at].fabric == :sediment { amount } else { 0 }
+  claim @stocks[Int(mineral)].carried_away == old @stocks[Int(mineral)].carried_away
+  claim only_moves(mineral, old self, self) and only_changes(at, old self, self)
 
   if @cells[at].fabric == :sediment { @stocks[Int(mineral)].pour(at, amount) }
 }
 
 // It only leaves by the sediment too.
 pub fn Ground.drain(edit self, at: Place, share: Rate) {
+  claim @cells == old @cells and only_changes(at, old self, self)
+
+  // It brings nothing in, and all that the cell's water loses is carried away.
+  claim every k in 0..mineral_count {
+    (before, after) = (old @stocks[k], @stocks[k])
+    lost = if @cells[at].fabric == :sediment { before.dissolved[at] * share / 1000 } else { 0 }
+    after.supplied == before.supplied
+      and after.dissolved[at] == before.dissolved[at] - lost
+      and after.carried_away == before.carried_away + lost
+  }
+
   if @cells[at].fabric != :sediment { return }
   for edit stock in @stocks { stock.drain(at, share) }
 }
 
 pub fn Ground.seep(edit self, mineral: Mineral, outflows: [Outflow]) {
   require outflows.size == count
-  claim keeps_totals(old self, self)
+  claim keeps_totals(old self, self) and only_moves(mineral, old self, self)
+  claim @stocks[Int(mineral)].deposited == old @stocks[Int(mineral)].deposited
 
   @stocks[Int(mineral)].seep(@cells, outflows)
 }
@@ -95,7 +129,7 @@ pub fn Ground.seep(edit self, mineral: Mineral, outflows: [Outflow]) {
 // Runs one tick of the race in a cell, which loses `loss` of its freshness unless its water
 // protects it. `groundwater` is the strength of the water that's flowing past.
 pub fn Ground.react(edit self, at: Place, loss: Size, groundwater: Size) {
-  claim keeps_totals(old self, self)
+  claim keeps_totals(old self, self) and only_changes(at, old self, self)
 
   // No water stops decay altogether, so tissue that isn't replaced can't wait for ever.
   claim if old @cells[at].fabric == :fresh {

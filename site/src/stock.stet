@@ -44,6 +44,8 @@ pub fn Stock.pour(edit self, at: Place, amount: Size) {
 // Lets a share of the mineral in a cell's water flow out of the world.
 pub fn Stock.drain(edit self, at: Place, share: Rate) {
   claim @carried_away == old @carried_away + old @dissolved[at] * share / 1000
+  claim @dissolved
+    == (old @dissolved).with_item_at(at, old @dissolved[at] - old @dissolved[at] * share / 1000)
   claim @supplied == old @supplied and @deposited == old @deposited
   claim every pocket: List<Bool> {
     if pocket.get(at) == false { @held_in(pocket) == (old self).held_in(pocket) }
@@ -57,6 +59,7 @@ pub fn Stock.drain(edit self, at: Place, share: Rate) {
 // Turns some of the mineral in a cell's water to stone, in that cell.
 pub fn Stock.deposit(edit self, at: Place, amount: Size) {
   require amount <= @dissolved[at]
+  claim @dissolved == (old @dissolved).with_item_at(at, old @dissolved[at] - amount)
   claim @deposited == (old @deposited).with_item_at(at, old @deposited[at] + amount)
   claim @supplied == old @supplied and @carried_away == old @carried_away
   claim every pocket: List<Bool> { @held_in(pocket) == (old self).held_in(pocket) }
