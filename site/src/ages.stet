@@ -4,7 +4,7 @@ import ./aquifer { Aquifer }
 import ./bed { Bed }
 import ./grave
 import ./grid { Place, count }
-import ./ground { Account, Ground, stays_closed }
+import ./ground { Account, Ground, leads_to, stays_closed }
 import ./mineral { Mineral }
 import ./reach { Reach }
 import ./specimen { Specimen }
@@ -48,6 +48,8 @@ pub type Ages {
 }
   // A visitor can pause on any tick and read the advice, so this is never out of date.
   claim @reach.describes(@ground.cells)
+  // The ground's rules hold across a whole tick, so it can't be swapped for another on the way.
+  claim every method { leads_to((old self).ground, @ground) }
   // A closed crust stays closed, and the specimen never gains or loses any of any mineral.
   claim every method { stays_closed((old self).ground, @ground) }
 

@@ -5,6 +5,7 @@ import ./bed { Sediment }
 import ./bench { Bench }
 import ./burial { Burial }
 import ./grid
+import ./ground { leads_to }
 import ./mineral { Mineral }
 import ./specimen { Specimen }
 
@@ -49,12 +50,28 @@ pub type Exhibit {
   owed: Int = 0,
   pub readonly bench: Bench? = none,
 }
+  // Nothing that a visitor or nature does gets around the ground's rules.
+  claim every method except [obey] { goes_on(old self, self) }
+
+// It's the same visit, and a specimen that was buried is still there, in the same ground.
+spec fn goes_on(before: Exhibit, after: Exhibit) -> Bool {
+  after.visit == before.visit
+    and after.specimen == before.specimen
+    and if before.ages is some(was) { after.ages is some(now) and leads_to(was.ground, now.ground) }
+}
 
 pub fn Exhibit.new(specimen: Specimen, visit: Int = 0) -> Exhibit {
   Exhibit { visit, specimen, burial: Burial(specimen, visit) }
 }
 
 pub fn Exhibit.obey(edit self, order: Order) {
+  // Only starting over replaces the specimen, and no other order changes anything in the ground.
+  claim if order is :start(_) {
+    @visit == old @visit + 1 and @ages is none
+  } else {
+    goes_on(old self, self) and @ages?.ground == old @ages?.ground
+  }
+
   match order {
     :start(specimen) => self = Exhibit(specimen, visit: @visit + 1)
     :choose_sediment(sediment) => @sediment = sediment
@@ -96,6 +113,8 @@ pub fn Exhibit.stage(self) -> Stage {
 }
 
 fn Exhibit.bury(edit self, pressed_at: Vec2?) {
+  proved require @ages is none
+
   @burial.step(@sediment, pressed_at?.x)
   if @burial.bed.is_full() { @ages = Ages(@specimen, @burial.bed) }
 }

@@ -13,13 +13,36 @@ pub type Ground { pub readonly cells: List<Cell>, pub readonly stocks: List<Stoc
   claim every at in 0..count {
     @cells[at].stone() == @stocks.sum(stock => stock.deposited[at])
   }
-  // No cell's fate is ever undone.
-  claim every method {
-    every at in 0..count { follows((old self).cells[at], @cells[at]) }
-  }
-  // A sealed pocket stays sealed, and never gains or loses any of any mineral.
-  claim every method { keeps_pockets(old self, self) }
+  claim every method { leads_to(old self, self) }
 
+// What holds between a ground and the same ground at any later time.
+pub spec fn leads_to(before: Ground, after: Ground) -> Bool {
+  keeps_fates(before, after) and keeps_pockets(before, after) and keeps_books(before, after)
+}
+
+// So a rule about one change holds for any run of them.
+pub proof fn leads_on(first: Ground, second: Ground, third: Ground) {
+  require leads_to(first, second) and leads_to(second, third)
+  claim leads_to(first, third)
+}
+
+// No cell's fate is ever undone.
+spec fn keeps_fates(before: Ground, after: Ground) -> Bool {
+  every at in 0..count { follows(before.cells[at], after.cells[at]) }
+}
+
+// Nothing that has been brought in, deposited or carried away is ever struck off.
+spec fn keeps_books(before: Ground, after: Ground) -> Bool {
+  every k in 0..mineral_count {
+    after.stocks[k].supplied >= before.stocks[k].supplied
+      and after.stocks[k].carried_away >= before.stocks[k].carried_away
+      and every at in 0..count {
+        after.stocks[k].deposited[at] >= before.stocks[k].deposited[at]
+      }
+  }
+}
+
+// A sealed pocket stays sealed, and never gains or loses any of any mineral.
 spec fn keeps_pockets(before: Ground, after: Ground) -> Bool {
   every pocket: List<Bool> {
     if is_sealed(before.cells, pocket) {
