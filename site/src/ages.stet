@@ -2,9 +2,10 @@
 import shading { Vec2 }
 import ./aquifer { Aquifer }
 import ./bed { Bed }
-import ./grave
+import ./cell { Cell }
+import ./grave { Loss, least_loss, most_loss }
 import ./grid { Place, count }
-import ./ground { Account, Ground, leads_to, stays_closed }
+import ./ground { Account, Ground, has_decayed, leads_to, stays_closed }
 import ./mineral { Mineral }
 import ./reach { Reach }
 import ./specimen { Specimen }
@@ -38,7 +39,7 @@ pub type Ages {
   pub readonly ground: Ground,
   pub readonly aquifer: Aquifer,
   pub readonly body: List<Place>,
-  losses: List<Size>,
+  losses: List<Loss>,
   groundwater: Size = 0,
   pub readonly ticks: Int = 0,
   pub readonly history: List<Water> = [],
@@ -46,12 +47,31 @@ pub type Ages {
   pub readonly ledger: List<Account> = [],
   pub readonly reach: Reach,
 }
+  claim @losses.size == count and lists_specimen(@body, @ground.cells)
+  // However bad the grave and the water are, nothing rots in the first ten million years.
+  claim if @ticks < 10 * ticks_per_million_years {
+    every it in @ground.cells { it.fabric != :rotted }
+  }
+  // And however good they are, tissue that hasn't been replaced never stops decaying.
+  claim every it in @ground.cells {
+    lost = cell.full_freshness - it.freshness
+    if it.fabric == :fresh { @ticks * least_loss * 2 / 5 <= lost <= @ticks * most_loss }
+  }
   // A visitor can pause on any tick and read the advice, so this is never out of date.
   claim @reach.describes(@ground.cells)
   // The ground's rules hold across a whole tick, so it can't be swapped for another on the way.
   claim every method { leads_to((old self).ground, @ground) }
+  claim every method { @losses == old @losses }
   // A closed crust stays closed, and the specimen never gains or loses any of any mineral.
   claim every method { stays_closed((old self).ground, @ground) }
+
+// Each of the specimen's cells is in the list just once.
+spec fn lists_specimen(body: [Place], cells: [Cell]) -> Bool {
+  (every at in 0..count { body.has(at) == (cells[at].fabric != :sediment) })
+    and every later in 0..body.size {
+      every earlier in 0..later { body[earlier] < body[later] }
+    }
+}
 
 pub fn Ages.new(buried: Specimen, bed: Bed) -> Ages {
   plots = List.filled_by(count, at => grave.plot(buried, bed, at))
@@ -72,14 +92,24 @@ pub fn Ages.is_over(self) -> Bool { @ticks >= last_tick }
 
 // `spring` is where the visitor is letting in more of the water's mineral, if they are.
 pub fn Ages.tick(edit self, water: Water, spring: Vec2? = none) {
+  // Until the ages are over, every fresh cell gets just one turn to decay, even if it's sealed
+  // away.
+  claim if old @is_over() {
+    identical(self, old self)
+  } else {
+    @ticks == old @ticks + 1 and every at in 0..count {
+      has_decayed(old @ground.cells[at], @ground.cells[at], @losses[at])
+    }
+  }
+
   if @is_over() { return }
   if @ticks % ticks_per_million_years == 0 { @history.push(water) }
-  @ticks += 1
   @groundwater = (@groundwater * (arrival_ticks - 1) + water.strength * dose) / arrival_ticks
-  if @ticks % round_ticks == round_ticks / 2 { @aquifer.update(@ground.cells) }
+  if (@ticks + 1) % round_ticks == round_ticks / 2 { @aquifer.update(@ground.cells) }
 
   @move_water(water, spring)
-  for at in @body { @ground.react(at, @losses[at], @groundwater) }
+  race(edit @ground, @body, @losses, @groundwater)
+  @ticks += 1
   @reach = Reach.of(@ground.cells)
   if @ticks % round_ticks == 0 { @take_survey() }
 
@@ -87,13 +117,39 @@ pub fn Ages.tick(edit self, water: Water, spring: Vec2? = none) {
   if @reach == :nothing { @survey.sealed = @survey.surface }
 }
 
+// Gives each of the specimen's cells its turn.
+fn race(edit ground: Ground, body: [Place], losses: [Loss], groundwater: Size) {
+  proved require losses.size == count and lists_specimen(body, ground.cells)
+  claim leads_to(old ground, ground)
+  claim every at in 0..count {
+    has_decayed(old ground.cells[at], ground.cells[at], losses[at])
+  }
+
+  for done, at in body {
+    invariant leads_to(old ground, ground)
+    invariant every k in 0..count {
+      if body[..done].has(k) {
+        has_decayed(old ground.cells[k], ground.cells[k], losses[k])
+      } else {
+        ground.cells[k] == old ground.cells[k]
+      }
+    }
+
+    ground.react(at, losses[at], groundwater)
+  }
+}
+
 pub fn Ages.take_survey(edit self) {
+  claim identical(self, Ages { ..old self, survey: @survey, ledger: @ledger })
+
   @survey = Survey.of(@ground.cells)
   @ledger = Mineral.all.map(mineral => @ground.account(mineral))
 }
 
 // Water comes in on the left, and leaves on the right.
 fn Ages.move_water(edit self, water: Water, spring: Vec2?) {
+  claim @ground.cells == old @ground.cells and @ticks == old @ticks
+
   for y in 0..grid.height {
     @top_up(water.mineral, grid.place(0, y), water.strength * dose)
   }

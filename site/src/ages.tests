@@ -70,3 +70,18 @@ test "a spring brings mineral to where it's opened, and only downstream of there
   expect ages.ground.strength_at(grid.place(80, 32)) > 3000
   expect ages.ground.strength_at(grid.place(55, 32)) == 0
 }
+
+test "in pure water each cell of tissue decays at its own rate, which no limit has cut short" (
+  specimen: Specimen,
+  has_lid: Bool,
+) {
+  set_time_limit(3m)
+  var ages = buried(specimen, lid: if has_lid { :clay } else { :sand })
+  run(edit ages, :silica, 0, 7)
+  tissue = ages.body.filter(at => ages.ground.cells[at].fabric == :fresh)
+  expect tissue.size > 1000
+  for at in tissue {
+    expect ages.ground.cells[at].freshness == cell.full_freshness - 7 * ages.losses[at]
+    expect least_loss < ages.losses[at] < most_loss
+  }
+}

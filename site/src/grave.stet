@@ -7,8 +7,13 @@ import ./grid { Place }
 import ./shapes { clouds, wobble }
 import ./specimen { Anatomy, Specimen }
 
-// `loss` is how much freshness the cell's tissue loses in a tick.
-pub data Plot { cell: Cell, medium: Medium, loss: Size = 0 }
+// How much freshness tissue loses in a tick, unless its water protects it.
+pub const least_loss = 400
+pub const most_loss = 2000
+pub type Loss = Int where least_loss <= it <= most_loss
+
+// `loss` only matters if the cell has tissue.
+pub data Plot { cell: Cell, medium: Medium, loss: Loss = least_loss }
 
 // How many ticks tissue lasts under bare sand, and under a deep lid of clay that keeps the air out.
 const life_under_sand: F32 = 850
@@ -47,6 +52,6 @@ fn tissue(anatomy: Anatomy, bed: Bed, at: Place) -> Plot {
       permeability: F64(anatomy.openness) * 0.4,
       spreading: F64(anatomy.openness) * 0.16,
     },
-    loss: (F32(cell.full_freshness) / life).to_int_clamped(1, cell.full_freshness),
+    loss: (F32(cell.full_freshness) / life).to_int_clamped(least_loss, most_loss),
   }
 }

@@ -149,14 +149,25 @@ pub fn Ground.seep(edit self, mineral: Mineral, outflows: [Outflow]) {
   @stocks[Int(mineral)].seep(@cells, outflows)
 }
 
+// Fresh tissue has had one turn to decay. No water speeds that up, and none slows it by more than
+// three fifths, so tissue that isn't replaced can't wait for ever.
+pub spec fn has_decayed(before: Cell, after: Cell, loss: Int) -> Bool {
+  if before.fabric == :fresh {
+    before.freshness - loss <= after.freshness <= max(before.freshness - loss * 2 / 5, 0)
+  }
+}
+
 // Runs one tick of the race in a cell, which loses `loss` of its freshness unless its water
 // protects it. `groundwater` is the strength of the water that's flowing past.
 pub fn Ground.react(edit self, at: Place, loss: Size, groundwater: Size) {
   claim keeps_totals(old self, self) and only_changes(at, old self, self)
 
-  // No water stops decay altogether, so tissue that isn't replaced can't wait for ever.
-  claim if old @cells[at].fabric == :fresh {
-    @cells[at].freshness <= max(old @cells[at].freshness - loss * 2 / 5, 0)
+  claim has_decayed(old @cells[at], @cells[at], loss)
+
+  // Only copper and manganese hold decay back.
+  spec protectors = old [Mineral.copper, :manganese].sum(it => @stocks[Int(it)].dissolved[at])
+  claim if protectors == 0 and old @cells[at].fabric == :fresh {
+    @cells[at].freshness == max(old @cells[at].freshness - loss, 0)
   }
 
   (strength, growth) = (@strength_beside(at, groundwater), @growth_at(at))
