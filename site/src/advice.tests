@@ -45,7 +45,7 @@ test "it doesn't suggest copper to someone who has chosen it" {
 }
 
 // Four floods of sand, and then two of clay.
-fn in_usual_grave(specimen: Specimen) -> Exhibit {
+pub fn in_usual_grave(specimen: Specimen) -> Exhibit {
   var shown = Exhibit(specimen)
   for _ in 0..4 { shown.obey(:flood) }
   shown.obey(:choose_sediment(:clay))

@@ -5,7 +5,7 @@ import ./bed { Bed }
 import ./cell { Cell }
 import ./grave { Loss, least_loss, most_loss }
 import ./grid { Place, count }
-import ./ground { Account, Ground, has_decayed, leads_to, stays_closed }
+import ./ground { Ground, has_decayed, leads_to, stays_closed }
 import ./mineral { Mineral }
 import ./reach { Reach }
 import ./specimen { Specimen }
@@ -33,8 +33,7 @@ const spring_radius: F32 = 7
 
 // `body` is the specimen's cells, and `losses` is how fast each cell of the grid decays.
 // `groundwater` is the strength of the water around the specimen, which lags behind the choice.
-// `history` has the water that began each million years. `survey` and `ledger` are a few
-// ticks old.
+// `history` has the water that began each million years. `survey` is a few ticks old.
 pub type Ages {
   pub readonly ground: Ground,
   pub readonly aquifer: Aquifer,
@@ -44,7 +43,6 @@ pub type Ages {
   pub readonly ticks: Int = 0,
   pub readonly history: List<Water> = [],
   pub readonly survey: Survey = Survey {},
-  pub readonly ledger: List<Account> = [],
   pub readonly reach: Reach,
 }
   claim @losses.size == count and lists_specimen(@body, @ground.cells)
@@ -140,10 +138,9 @@ fn race(edit ground: Ground, body: [Place], losses: [Loss], groundwater: Size) {
 }
 
 pub fn Ages.take_survey(edit self) {
-  claim identical(self, Ages { ..old self, survey: @survey, ledger: @ledger })
+  claim identical(self, Ages { ..old self, survey: @survey })
 
   @survey = Survey.of(@ground.cells)
-  @ledger = Mineral.all.map(mineral => @ground.account(mineral))
 }
 
 // Water comes in on the left, and leaves on the right.

@@ -99,20 +99,28 @@ pub fn Ground.new(take cells: List<Cell>) -> Ground {
 // One mineral's line in the ledger.
 pub data Account { supplied: Int, dissolved: Int, deposited: Int, carried_away: Int }
 
+// Each figure is what counting it up, cell by cell, would give.
+pub spec fn Account.describes(self, stock: Stock) -> Bool {
+  @supplied == stock.supplied
+    and @dissolved == stock.dissolved.sum()
+    and @deposited == stock.deposited.sum()
+    and @carried_away == stock.carried_away
+}
+
 pub fn Ground.account(self, mineral: Mineral) -> Account {
   claim result.supplied == result.dissolved + result.deposited + result.carried_away
-  claim result.supplied == @stocks[Int(mineral)].supplied
-  claim result.dissolved == @stocks[Int(mineral)].dissolved.sum()
-  claim result.deposited == @stocks[Int(mineral)].deposited.sum()
+  claim result.describes(@stocks[Int(mineral)])
 
   stock = @stocks[Int(mineral)]
   Account {
     supplied: stock.supplied,
-    dissolved: stock.dissolved.sum(),
-    deposited: stock.deposited.sum(),
+    dissolved: stock.supplied - stock.in_stone - stock.carried_away,
+    deposited: stock.in_stone,
     carried_away: stock.carried_away,
   }
 }
+
+pub fn Ground.ledger(self) -> List<Account> { Mineral.all.map(mineral => @account(mineral)) }
 
 // Water from outside only ever enters the sediment, and has to seep into the specimen from there.
 pub fn Ground.pour(edit self, mineral: Mineral, at: Place, amount: Size) {

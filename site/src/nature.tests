@@ -21,7 +21,7 @@ test "left alone, it makes a good fossil of all five minerals, and then starts t
   expect leave_until(edit shown, :finished) > 90
   past = shown.ages else panic("a finished fossil has had its ages")
   expect past.is_over() and past.survey.percent(past.survey.copied) >= 70
-  expect past.ledger.all(account => account.deposited > 1_000_000)
+  expect past.ground.ledger().all(account => account.deposited > 1_000_000)
 
   expect leave_until(edit shown, :burying) == seconds_on_show
   expect shown.specimen == specimen.next() and shown.ages is none

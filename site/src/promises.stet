@@ -1,7 +1,8 @@
-// What the advice promises a visitor about the ground as it is now. Only claims use this file.
+// What the page promises a visitor about the ground as it is now. Only claims use this file.
 import ./advice
 import ./ages { Ages }
 import ./exhibit { Exhibit }
+import ./mineral { mineral_count }
 import ./pocket { is_closed, reaches_hollow, reaches_tissue }
 import ./report { Report }
 
@@ -25,6 +26,18 @@ pub proof fn advice_is_true(shown: Exhibit) {
   claim if Report.of(shown) returns report {
     if advice.for_visitor(report) returns line {
       if shown.stage() == :soaking and shown.ages is some(past) { is_true(line, past) }
+    }
+  }
+}
+
+// The ledger has a line for each mineral, which is this ground's as it is on this very tick.
+pub proof fn ledger_is_true(shown: Exhibit) {
+  claim if Report.of(shown) returns report {
+    if shown.ages is some(past) {
+      report.ledger.size == mineral_count
+        and every k in 0..mineral_count { report.ledger[k].describes(past.ground.stocks[k]) }
+    } else {
+      report.ledger.is_empty()
     }
   }
 }

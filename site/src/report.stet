@@ -38,7 +38,7 @@ pub fn Report.of(shown: Exhibit) -> Report {
     is_over: shown.ages?.is_over() == true,
     survey: shown.ages?.survey else Survey {},
     reach: shown.ages?.reach else :tissue,
-    ledger: shown.ages?.ledger else [],
+    ledger: shown.ages?.ground.ledger() else [],
     history: shown.ages?.history else [],
     work_done: shown.bench.map(bench => bench.percent()) else 0,
     is_automatic: shown.bench?.is_automatic == true,

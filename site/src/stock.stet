@@ -7,14 +7,17 @@ import ./pocket { is_sealed, one_changes, total }
 // The share of a cell's dissolved mineral that would leave by each side in one tick.
 pub data Outflow { left: Rate = 0, right: Rate = 0, up: Rate = 0, down: Rate = 0 }
 
+// `in_stone` is a running total, so that the ledger can be read on every frame.
 pub type Stock {
   pub readonly dissolved: List<Size>,
   pub readonly deposited: List<Size>,
   pub readonly supplied: Size = 0,
+  pub readonly in_stone: Size = 0,
   pub readonly carried_away: Size = 0,
 } where dissolved.size == count and deposited.size == count
   // All that the water ever brought is dissolved, deposited or carried away.
   claim @supplied == @dissolved.sum() + @deposited.sum() + @carried_away
+  claim @in_stone == @deposited.sum()
 
 pub fn Stock.new() -> Stock {
   claim result.supplied == 0
@@ -66,6 +69,7 @@ pub fn Stock.deposit(edit self, at: Place, amount: Size) {
 
   add(edit @dissolved, at, -amount)
   add(edit @deposited, at, amount)
+  @in_stone += amount
 }
 
 // Moves mineral between neighbors for one tick. The outflows only say what the water would like to

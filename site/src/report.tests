@@ -1,0 +1,21 @@
+import ./advice { in_usual_grave }
+import ./mineral { Mineral }
+
+test "the ledger has this very tick's figures, wherever a visitor pauses" {
+  set_time_limit(3m)
+  var shown = in_usual_grave(:bone)
+  shown.obey(:choose_mineral(:iron))
+  while shown.ages?.ticks != 400 {
+    shown.step(none)
+    stock = shown.ages?.ground.stocks[Int(Mineral.iron)] else panic("it has been buried")
+    expect Report.of(shown).ledger[Int(Mineral.iron)] == Account {
+      supplied: stock.supplied,
+      dissolved: stock.dissolved.sum(),
+      deposited: stock.deposited.sum(),
+      carried_away: stock.carried_away,
+    }
+  }
+
+  iron = Report.of(shown).ledger[Int(Mineral.iron)]
+  expect iron.dissolved > 0 and iron.deposited > 0 and iron.carried_away > 0
+}
