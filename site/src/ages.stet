@@ -5,7 +5,7 @@ import ./bed { Bed }
 import ./cell { Cell }
 import ./grave { Loss, least_loss, most_loss }
 import ./grid { Place, count }
-import ./ground { Ground, has_decayed, leads_to, stays_closed }
+import ./ground { Ground, has_decayed, keeps_totals, leads_to, only_brings, stays_closed }
 import ./mineral { Mineral }
 import ./reach { Reach }
 import ./specimen { Specimen }
@@ -100,6 +100,8 @@ pub fn Ages.tick(edit self, water: Water, spring: Vec2? = none) {
     }
   }
 
+  claim only_brings(water.mineral, old @ground, @ground)
+
   if @is_over() { return }
   if @ticks % ticks_per_million_years == 0 { @history.push(water) }
   @groundwater = (@groundwater * (arrival_ticks - 1) + water.strength * dose) / arrival_ticks
@@ -118,13 +120,13 @@ pub fn Ages.tick(edit self, water: Water, spring: Vec2? = none) {
 // Gives each of the specimen's cells its turn.
 fn race(edit ground: Ground, body: [Place], losses: [Loss], groundwater: Size) {
   proved require losses.size == count and lists_specimen(body, ground.cells)
-  claim leads_to(old ground, ground)
+  claim leads_to(old ground, ground) and keeps_totals(old ground, ground)
   claim every at in 0..count {
     has_decayed(old ground.cells[at], ground.cells[at], losses[at])
   }
 
   for done, at in body {
-    invariant leads_to(old ground, ground)
+    invariant leads_to(old ground, ground) and keeps_totals(old ground, ground)
     invariant every k in 0..count {
       if body[..done].has(k) {
         has_decayed(old ground.cells[k], ground.cells[k], losses[k])
@@ -139,6 +141,7 @@ fn race(edit ground: Ground, body: [Place], losses: [Loss], groundwater: Size) {
 
 pub fn Ages.take_survey(edit self) {
   claim identical(self, Ages { ..old self, survey: @survey })
+  claim @survey.counts(@ground.cells)
 
   @survey = Survey.of(@ground.cells)
 }
@@ -146,17 +149,24 @@ pub fn Ages.take_survey(edit self) {
 // Water comes in on the left, and leaves on the right.
 fn Ages.move_water(edit self, water: Water, spring: Vec2?) {
   claim @ground.cells == old @ground.cells and @ticks == old @ticks
+  claim only_brings(water.mineral, old @ground, @ground)
 
   for y in 0..grid.height {
+    invariant only_brings(water.mineral, old @ground, @ground)
+
     @top_up(water.mineral, grid.place(0, y), water.strength * dose)
   }
 
   if spring is some(source) { @open_spring(water, source) }
   for mineral in Mineral.all {
+    invariant only_brings(water.mineral, old @ground, @ground)
+
     if @ground.stocks[Int(mineral)].supplied > 0 { @ground.seep(mineral, @aquifer.outflows) }
   }
 
   for y in 0..grid.height {
+    invariant only_brings(water.mineral, old @ground, @ground)
+
     @ground.drain(grid.place(grid.width - 1, y), @aquifer.outlet(y))
   }
 }
@@ -164,6 +174,8 @@ fn Ages.move_water(edit self, water: Water, spring: Vec2?) {
 fn Ages.open_spring(edit self, water: Water, source: Vec2) {
   level = (water.strength + spring_boost) * dose
   for at in 0..count {
+    invariant only_brings(water.mineral, old @ground, @ground)
+
     if (grave.center(at) - source).length() < spring_radius { @top_up(water.mineral, at, level) }
   }
 }

@@ -50,6 +50,10 @@ pub type Exhibit {
   owed: Int = 0,
   pub readonly bench: Bench? = none,
 }
+  // Time stops once the fossil is dug up, so its label counts the cells that are in the slice.
+  claim if @bench is not none {
+    @ages is some(past) and past.survey.counts(past.ground.cells)
+  }
   // Nothing that a visitor or nature does gets around the ground's rules.
   claim every method except [obey] { goes_on(old self, self) }
 
@@ -120,6 +124,8 @@ fn Exhibit.bury(edit self, pressed_at: Vec2?) {
 }
 
 fn Exhibit.soak(edit self, pressed_at: Vec2?) {
+  proved require @bench is none
+
   edit ages = @ages else return
 
   // A wide window shows more than the grid, and a press out there opens a spring at its edge.

@@ -63,10 +63,17 @@ pub spec fn stays_closed(before: Ground, after: Ground) -> Bool {
 }
 
 // Nothing has come in from outside, and nothing has gone out.
-spec fn keeps_totals(before: Ground, after: Ground) -> Bool {
+pub spec fn keeps_totals(before: Ground, after: Ground) -> Bool {
   every k in 0..mineral_count {
     after.stocks[k].supplied == before.stocks[k].supplied
       and after.stocks[k].carried_away == before.stocks[k].carried_away
+  }
+}
+
+// No mineral but this one has come in from outside.
+pub spec fn only_brings(mineral: Mineral, before: Ground, after: Ground) -> Bool {
+  every k in 0..mineral_count {
+    k == Int(mineral) or after.stocks[k].supplied == before.stocks[k].supplied
   }
 }
 

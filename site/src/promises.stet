@@ -41,3 +41,12 @@ pub proof fn ledger_is_true(shown: Exhibit) {
     }
   }
 }
+
+// The finished fossil's label is worked out from its own cells.
+pub proof fn label_is_true(shown: Exhibit) {
+  claim if Report.of(shown) returns report {
+    if report.stage == :finished {
+      shown.ages is some(past) and report.survey.counts(past.ground.cells)
+    }
+  }
+}

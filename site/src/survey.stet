@@ -18,7 +18,19 @@ pub data Survey {
   freshness: Int = 0,
 }
 
+// Only a copy counts as kept in stone, and it has its finest detail if it was done while the tissue
+// was at least 40% fresh.
+pub spec fn Survey.counts(self, cells: [Cell]) -> Bool {
+  @fresh == cells.count(it => it.fabric == :fresh)
+    and @copied == cells.count(it => it.fabric == :copied)
+    and @rotted == cells.count(it => it.fabric == :rotted)
+    and @crisp
+      == cells.count(it => it.fabric == :copied and it.freshness * 100 >= full_freshness * 40)
+}
+
 pub fn Survey.of(cells: [Cell]) -> Survey {
+  claim result.counts(cells)
+
   var survey = Survey {}
   for at, cell in cells {
     match cell.fabric {
