@@ -1,9 +1,9 @@
-import test_tabs { css, open_tab, wait }
+import test_tabs { BrowserTab, css, open_tab, wait }
 import ./looks {
   brightness, is_blue, is_chalk, is_clay, is_felt, is_gold, is_gray, is_green, is_ivory, is_lake,
   is_red, is_sand, is_sky, is_violet,
 }
-import ./visitor { bury, color, count_along, hurry, look, open_exhibit, press_at, twinkles }
+import ./visitor { bury, color, count_along, finish, hurry, look, open_exhibit, press_at, twinkles }
 
 with test_tabs
 
@@ -203,14 +203,34 @@ test "the saw cuts while it's pushed, and the slice shows its colors where it's 
   expect is_lake(color(tab, 22.0, 36.0)) and is_ivory(color(tab, 72.0, 22.5))
 }
 
+// Soaks a bone in thin silica, slices it, and counts the spots of stone at its upstream end.
+fn stone_in_slice(tab: BrowserTab, million_years: Int) -> Int {
+  bury(tab)
+  hurry(tab, "Silica", 1, million_years)
+  finish(tab)
+  look(tab)
+  [35.0, 56.0, 65.0].sum(y => count_along(tab, y, 12, 30, is_blue))
+}
+
+test "a slice shows no stone where the tissue was more than half replaced, but not copied" {
+  set_time_limit(12m)
+  tab = open_exhibit()
+  expect stone_in_slice(tab, 8) == 0
+  expect tab.texts(css(".figures span")) == ["0% kept in stone", "0% rotted"]
+}
+
+test "a slice shows stone in the same place once that has been copied" {
+  set_time_limit(12m)
+  tab = open_exhibit()
+  expect stone_in_slice(tab, 14) >= 8
+  expect tab.texts(css(".figures span")) == ["8% kept in stone", "0% rotted"]
+}
+
 test "the finished slice can be zoomed in on, and the next specimen is seen whole again" {
   set_time_limit(12m)
   tab = open_exhibit()
   bury(tab)
-  tab.click("Dig it up")
-  wait(200ms)
-  tab.click("Let the machine do it")
-  wait(20s)
+  finish(tab)
   look(tab)
   expect tab.texts(css(".grade")) == ["A ghost"] and is_felt(color(tab, 72.0, 70.0))
 
@@ -231,10 +251,7 @@ test "the advice is clear of the zoom buttons, in a window of any shape" {
   set_time_limit(12m)
   tab = open_exhibit()
   bury(tab)
-  tab.click("Dig it up")
-  wait(200ms)
-  tab.click("Let the machine do it")
-  wait(20s)
+  finish(tab)
   expect tab.texts(css(".advice")) == ["Zoom in to see how much detail the stone has kept."]
 
   var covered = List<(Int, Int, Str)>()
@@ -362,7 +379,7 @@ test "each mineral leaves its own color, and the tissue that's still waiting tur
   waiting = color(tab, 112.0, 40.0)
   expect waiting.r > waiting.g > waiting.b and waiting.b < fresh.b * 85 / 100
 
-  hurry(tab, "Copper", 4, 20)
+  hurry(tab, "Copper", 4, 28)
   look(tab)
   expect count_along(tab, 52.0, 22, 32, is_blue) >= 6
   expect count_along(tab, 59.0, 46, 62, is_gold) >= 8

@@ -46,11 +46,17 @@ pub fn Remains.show(self, past: Ages) {
   })
 }
 
+// Tissue that's only partly replaced can still rot, so it mustn't be drawn as a copy in stone.
 fn tissue_of(it: Cell) -> Rgba {
+  claim result.g == if it.replica == body_size { 1 } else { 0 }
+  claim result.b == if it.fabric == :rotted { 1 } else { 0 }
+
+  freshness = F32(it.freshness) / full_freshness
   match it.fabric {
     :sediment | :cavity => transparent
+    :fresh => rgba(1, 0, 0, freshness)
+    :copied => rgba(1, 1, 0, freshness)
     :rotted => rgba(1, 0, 1, 0)
-    :fresh | :copied => rgba(1, F32(it.replica) / body_size, 0, F32(it.freshness) / full_freshness)
   }
 }
 
@@ -58,7 +64,8 @@ fn deposit(past: Ages, mineral: Mineral, at: Place) -> F32 {
   F32(past.ground.stocks[Int(mineral)].deposited[at]) / body_size
 }
 
-// Each goes from 0.0 to 1.0. Copied tissue keeps the freshness that it had when the copy was done.
+// `rotted` is the share of the tissue's cells nearby that have rotted, and `copied` is the share of
+// the rest that are copies. A copy keeps the freshness that it had when it was done.
 pub data Tissue { copied: F32, rotted: F32, freshness: F32 }
 
 pub fn Remains.tissue_at(self, at: Vec2) -> Tissue {

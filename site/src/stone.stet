@@ -53,7 +53,8 @@ fn pick_mineral(amounts: [F32; 5], lot: Vec2) -> Shades {
 
 // ## Where the texture is still there
 
-// Stone takes over one natural cell at a time, and each has a lucky number that says when.
+// Where copies meet fresh tissue, stone takes over one natural cell at a time, and each has a lucky
+// number that says when.
 fn Spot.textured(self, remains: Remains, tissue: Tissue) -> Face {
   grain = Grain.of(@specimen, @at - specimen.middle, @anatomy, @blur)
   is_stone = smoothstep(0.0, 0.1, tissue.copied - 0.3 - grain.luck * 0.5)

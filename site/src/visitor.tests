@@ -68,6 +68,14 @@ pub fn hurry(tab: BrowserTab, mineral: Str, strength: Int, million_years: Int) {
   wait(200ms)
 }
 
+// Digs the fossil up, and has the machine saw and polish it.
+pub fn finish(tab: BrowserTab) {
+  tab.click("Dig it up")
+  wait(200ms)
+  tab.click("Let the machine do it")
+  wait(20s)
+}
+
 // How many of the pixels along a row of the grid look a certain way.
 pub fn count_along(
   tab: BrowserTab,
