@@ -7,8 +7,7 @@ import ./exhibit { Exhibit }
 import ./remains { Remains }
 import ./workshop { Workshop }
 
-// `remains_at` says which visit and which moment `remains` shows. Cells change slowly, so it's
-// brought up to date on every third tick.
+// `remains_at` says which visit and which moment `remains` shows.
 pub type Picture {
   cutaway: Cutaway,
   workshop: Workshop,
@@ -41,8 +40,15 @@ pub fn Picture.update(edit self, exhibit: Exhibit, pointer: Vec2?, seconds: F32)
   if exhibit.bench is some(bench) { @workshop.update(exhibit.specimen, bench, pointer, seconds) }
 }
 
+// Cells change slowly, so in the ground they're brought up to date on every third tick. The slice
+// has to show the very cells that its label counts.
+fn moment(exhibit: Exhibit) -> (Int, Int?) {
+  ticks = exhibit.ages?.ticks
+  (exhibit.visit, if exhibit.bench is none { ticks.map(it => it - it % 3) } else { ticks })
+}
+
 fn Picture.update_remains(edit self, exhibit: Exhibit) {
-  now = (exhibit.visit, exhibit.ages.map(past => past.ticks / 3))
+  now = moment(exhibit)
   if @remains_at == now { return }
   @remains_at = now
   if exhibit.ages is some(past) { @remains.show(past) } else { @remains.show_fresh() }
