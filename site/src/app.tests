@@ -3,7 +3,9 @@ import ./looks {
   brightness, is_blue, is_chalk, is_clay, is_felt, is_gold, is_gray, is_green, is_ivory, is_lake,
   is_red, is_sand, is_sky, is_violet,
 }
-import ./visitor { bury, color, count_along, finish, hurry, look, open_exhibit, press_at, twinkles }
+import ./visitor {
+  bury, color, count_along, finish, hurry, look, open_exhibit, press_at, roughness, twinkles,
+}
 
 with test_tabs
 
@@ -224,6 +226,37 @@ test "a slice shows stone in the same place once that has been copied" {
   tab = open_exhibit()
   expect stone_in_slice(tab, 14) >= 8
   expect tab.texts(css(".figures span")) == ["8% kept in stone", "0% rotted"]
+}
+
+// Leaves a log in rain for a time before iron copies it, and zooms in on the slice. The patch
+// that's measured is where the rings run down the canvas, so it's mostly the wood's cells that are
+// rough.
+fn detail_after_rain(tab: BrowserTab, million_years: Int) -> F64 {
+  tab.click("Log")
+  wait(200ms)
+  bury(tab)
+  hurry(tab, "Iron", 0, million_years)
+  hurry(tab, "Iron", 4, 14)
+  finish(tab)
+  tab.click("Zoom in")
+  wait(1s)
+  look(tab)
+  expect [20.0, 50.0, 80.0].all(x => is_red(tab.color_at(css("canvas"), x, 250.0)))
+  roughness(tab, 10, 230)
+}
+
+test "a log that's copied while it's fresh shows the cells of its wood" {
+  set_time_limit(12m)
+  tab = open_exhibit()
+  expect detail_after_rain(tab, 1) > 14.0
+  expect tab.texts(css("#detail")) == ["51% turned to stone soon enough to keep its finest detail."]
+}
+
+test "a log that's copied just before it would have rotted is much less sharp" {
+  set_time_limit(12m)
+  tab = open_exhibit()
+  expect detail_after_rain(tab, 21) < 7.0
+  expect tab.texts(css("#detail")) == ["0% turned to stone soon enough to keep its finest detail."]
 }
 
 test "the finished slice can be zoomed in on, and the next specimen is seen whole again" {

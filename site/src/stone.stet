@@ -73,14 +73,18 @@ fn Spot.decaying(self, grain: Grain, freshness: F32) -> Rgb {
   (living * srgb(0x9a8450).mix(white, freshness)).mix(srgb(0x2b2a14), mold * 0.85)
 }
 
-// The fresher the tissue was when it was copied, the finer the detail that the copy has.
 fn Spot.replica(self, remains: Remains, grain: Grain, freshness: F32) -> Rgb {
-  crisp = smoothstep(0.05, 0.55, freshness)
   unit = grain.unit + specimen.middle
   shades = pick_mineral(
     remains.minerals_at(unit),
     unit * 0.16 + drift(unit * 0.7) * 0.8 + vec2(grain.luck * 0.6, 0.0),
   )
+  @copy_in(shades, grain, freshness)
+}
+
+// The fresher the tissue was when it was copied, the finer the detail that the copy has.
+fn Spot.copy_in(self, shades: Shades, grain: Grain, freshness: F32) -> Rgb {
+  crisp = smoothstep(0.05, 0.55, freshness)
   tone = mix(0.5, grain.broad, 0.5 + crisp * 0.5) + grain.fine * crisp * 0.13
   color = shades.at(tone + (clouds(@at * 0.13) - 0.5) * 0.45 + @mottling())
   hue = @anatomy.cavity * 0.4 + grain.luck * 0.2 + clouds(@at * 0.12) * 2 + @glint * 0.3

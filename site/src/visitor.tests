@@ -1,5 +1,6 @@
 // The steps that a visitor takes, for the tests of the page.
 import test_tabs { BrowserTab, TestColor, becomes_true, css, open_blank_tab, wait }
+import ./looks { brightness }
 
 // The GPU is drawn in software, so these tabs only draw when they're looked at.
 pub fn open_exhibit() -> BrowserTab {
@@ -85,6 +86,18 @@ pub fn count_along(
   looks: fn(TestColor) -> Bool,
 ) -> Int {
   List.filled_by(to - from, k => color(tab, F64(from + k), y)).count(looks)
+}
+
+// How much the brightness changes from one pixel to the next, on average, down a patch of the
+// canvas that's 100 pixels wide and 60 high.
+pub fn roughness(tab: BrowserTab, left: Int, top: Int) -> F64 {
+  var steps = List<Int>()
+  for x in left..left + 100 by 10 {
+    column = List.filled_by(61, k => brightness(tab.color_at(css("canvas"), F64(x), F64(top + k))))
+    for k in 1..column.size { steps.push((column[k] - column[k - 1]).abs()) }
+  }
+
+  F64(steps.sum()) / F64(steps.size)
 }
 
 // How many of the pixels along a row of sand have changed a lot after a moment.
