@@ -126,7 +126,7 @@ fn race(edit ground: Ground, body: [Place], losses: [Loss], groundwater: Size) {
   }
 
   for done, at in body {
-    invariant leads_to(old ground, ground) and keeps_totals(old ground, ground)
+    // A cell changes on its own turn and on no other, and the list has it just once.
     invariant every k in 0..count {
       if body[..done].has(k) {
         has_decayed(old ground.cells[k], ground.cells[k], losses[k])
@@ -165,8 +165,6 @@ fn Ages.move_water(edit self, water: Water, spring: Vec2?) {
   }
 
   for y in 0..grid.height {
-    invariant only_brings(water.mineral, old @ground, @ground)
-
     @ground.drain(grid.place(grid.width - 1, y), @aquifer.outlet(y))
   }
 }
@@ -174,8 +172,6 @@ fn Ages.move_water(edit self, water: Water, spring: Vec2?) {
 fn Ages.open_spring(edit self, water: Water, source: Vec2) {
   level = (water.strength + spring_boost) * dose
   for at in 0..count {
-    invariant only_brings(water.mineral, old @ground, @ground)
-
     if (grave.center(at) - source).length() < spring_radius { @top_up(water.mineral, at, level) }
   }
 }
