@@ -16,9 +16,20 @@ Left alone, it runs itself, with one specimen after another. Help lists the keys
 
 The ground is a grid of 144 by 96 cells, whose amounts are whole numbers. Other modules can only change it through the methods in ground.stet, and these are **proved** of all of those, whatever they're passed:
 
-- **Each mineral is counted exactly.** All that has been brought in is dissolved, deposited or carried away, and the figures that are handed to the ledger are those sums. Seeping and depositing bring in nothing and carry away nothing. The stone in each cell is just what the books say was deposited there, and never more than the cell has room for.
-- **A cell keeps its texture only if it's replaced before it decays.** It counts as copied exactly when all of its tissue has been replaced, and that can only happen while it has some freshness left. A cell that has rotted is never copied, and a copy never rots. No water slows decay by more than three fifths.
+- **Each mineral is counted exactly.** All that has been brought in is dissolved, deposited or carried away, and nothing that was brought in, deposited or carried away is ever struck off. Only pouring brings any in, and only draining carries any away. The stone in each cell is just what the books say was deposited there, and never more than the cell has room for.
+- **A cell keeps its texture only if it's replaced before it decays.** It counts as copied exactly when all of its tissue has been replaced, and that can only happen while it has some freshness left. A cell that has rotted is never copied, and a copy never rots.
 - **A sealed pocket receives nothing more.** Take any set of the specimen's cells, of any shape, that has a cell with no pores left on one side or the other all along its border. It stays sealed, and the amount of each mineral in it never changes.
+
+They're also **proved** of the whole exhibit, across any tick, any press of the pointer and any order, whether that's a visitor's or nature's. Only starting over replaces the ground, and no other order changes anything in it. And these are **proved** of a tick and its parts:
+
+- **Each part leaves the rest alone.** Pouring changes one mineral in the water of one cell of sediment. Draining takes from one cell of sediment, and counts all that it takes as carried away. Seeping moves one mineral, and changes no cell's tissue or stone. A cell's turn in the race changes no other cell. A whole tick brings in no mineral but its water's.
+- **Every fresh cell decays on every tick,** even in a sealed pocket, until the ages are over. Each has its own fixed rate. No water speeds that up, only copper and manganese slow it, and by no more than three fifths.
+- **Decay has a least and a greatest rate.** Tissue that's still waiting has lost between 0.8% and 10% of its freshness for each million years, and nothing rots in the first ten million.
+
+The page's text is written from a report, of which these are **proved**:
+
+- **The ledger is this ground's, on this very tick.** What it gives as dissolved and as deposited is what counting cell by cell would give, and its other figures are the books' own.
+- **The finished slice's label is worked out from its own cells.** Only copies are counted as kept in stone, and only those that were done while at least 40% fresh as having their finest detail.
 
 The line of advice is **proved** to be true on every tick of the ages. The water can reach any cell that isn't in a sealed pocket, and the line is the first of these that applies:
 
@@ -28,18 +39,24 @@ The line of advice is **proved** to be true on every tick of the ages. The water
 - The water can still fill hollows, if it can reach one that isn't full.
 - There's nothing left for it to fill.
 
+The picture is **proved** to mark a cell as a copy just when all of its tissue has been replaced, and as rotted just when it has rotted. That proof ends at the cell's value. Sending it to the GPU and shading it, so that partly replaced tissue looks like tissue and not like stone, are only tested.
+
+The other proofs stop at the exhibit's methods, its report and the advice. The frame loop that calls those and the views that show them are only tested. Most claims are about calls that return, so they don't say that the page never stops: overflow, and any bound or `require` that the compiler hasn't proved, are **checked at run time**. The prover assumes that GPUs behave as Stet's model of them says.
+
 These are **only tested**:
 
 - That minerals move at all, and that the water flows through sand and around clay.
-- That every cell is given its turn to decay, and that clay and copper slow that.
+- That clay and copper do slow decay, and that the limits on a cell's rate cut none short.
 - The balance of the race: each specimen can be won, thin water loses, and brine seals.
 - Which tip is given, out of crust, rot, thin water and color.
-- The percentages in the panel, and that it says "Surface sealed 100%" just when the crust has closed.
+- Turning counts into the percentages in the panel and on the label, and that the panel says "Surface sealed 100%" just when the crust has closed. While the ages pass, its gauges are up to nine ticks old, which is under a fifth of a million years.
+- That the water and the pace that are chosen are the ones that the ages get.
 - The burial, the saw, the polishing, and running by itself.
 - That the advice is clear of the zoom buttons, in sixty windows from 320 pixels wide up. To leave them room, the panel goes under the picture in any window up to 560 wide.
-- The page's text and the picture. Tests open the page on a software GPU, read the ledger and the panel, and look for each kind of thing by its color. The picture blends neighboring cells, so it follows them only to within a cell or so.
+- The page's text and the picture. Tests open the page on a software GPU, read the ledger and the panel, and look for each kind of thing by its color. The picture blends neighboring cells, so it follows them only to within a cell or so. In the ground it's up to two ticks behind, and the slice is up to date.
+- How sharp the fine detail is. For each specimen and mineral, the shader's own code shows less of it the later a copy was made, and none at 5% fresh. On the page, a zoomed slice of a log that was copied fresh is over twice as rough, from pixel to pixel, as one that was copied late.
 
-No test looks at the crystals, the lamp's reflection or how sharp the fine detail is. It hasn't been run on a real GPU. The minerals' habits are tuned for play, and aren't real chemistry.
+No test looks at the crystals or the lamp's reflection. It hasn't been run on a real GPU. The minerals' habits are tuned for play, and aren't real chemistry.
 
 ## The code
 
@@ -47,7 +64,7 @@ It's all in site/src. There are no images: every shape and texture is worked out
 
 | Part | Files |
 |-|-|
-| The proved rules | cell, stock, ground, pocket and reach, over grid and mineral. promises says what each line of advice means |
+| The proved rules | cell, stock, ground, pocket and reach, over grid and mineral. promises says what the ledger, the label and each line of advice mean |
 | The simulation | exhibit runs the three stages, which are burial, ages and bench. specimen and bed make the cells by way of grave, aquifer proposes the flow, survey counts, and nature plays the visitor |
 | The picture | picture draws the cutaway (landscape, earth, groundwater) or the workshop (saw, slab). Both show the specimen by stone and grain, which read its cells from remains |
 | The page | app has the frame loop, and trades orders and reports with the views through desk. The views are stage, panel, soaking, finishing, ledger and keys |
