@@ -19,3 +19,16 @@ test "the ledger has this very tick's figures, wherever a visitor pauses" {
   iron = Report.of(shown).ledger[Int(Mineral.iron)]
   expect iron.dissolved > 0 and iron.deposited > 0 and iron.carried_away > 0
 }
+
+test "the race's figures don't change when a visitor pauses and then digs the fossil up" {
+  set_time_limit(3m)
+  var shown = in_usual_grave(:bone)
+  shown.obey(:choose_mineral(:iron))
+  while shown.ages?.ticks != 409 { shown.step(none) }
+  shown.obey(:choose_pace(:paused))
+  paused = Report.of(shown).survey
+  shown.obey(:dig_up)
+  dug_up = Report.of(shown).survey
+  expect paused.percent(paused.copied) == dug_up.percent(dug_up.copied)
+  expect paused == dug_up
+}
