@@ -55,8 +55,10 @@ pub type Ages {
     lost = cell.full_freshness - it.freshness
     if it.fabric == :fresh { @ticks * least_loss * 2 / 5 <= lost <= @ticks * most_loss }
   }
-  // A visitor can pause on any tick and read the advice, so this is never out of date.
+  // A visitor can pause on any tick and read the advice and the panel, so these are never out of
+  // date.
   claim @reach.describes(@ground.cells)
+  claim @survey.counts(@ground.cells)
   // The ground's rules hold across a whole tick, so it can't be swapped for another on the way.
   claim every method { leads_to((old self).ground, @ground) }
   claim every method { @losses == old @losses }

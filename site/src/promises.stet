@@ -42,10 +42,10 @@ pub proof fn ledger_is_true(shown: Exhibit) {
   }
 }
 
-// The finished fossil's label is worked out from its own cells.
-pub proof fn label_is_true(shown: Exhibit) {
+// The panel's figures, and the finished fossil's label, are worked out from the cells as they are.
+pub proof fn figures_are_true(shown: Exhibit) {
   claim if Report.of(shown) returns report {
-    if report.stage == :finished {
+    if report.stage != :burying {
       shown.ages is some(past) and report.survey.counts(past.ground.cells)
     }
   }
