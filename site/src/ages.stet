@@ -24,7 +24,7 @@ pub const dose = 2500
 // About how long new water takes to reach the specimen.
 const arrival_ticks = 150
 
-// Two slow jobs, the flow and the survey, are each done once in this many ticks, and take turns.
+// The flow is slow to work out, so that's done once in this many ticks.
 const round_ticks = 10
 
 // A spring is this many steps stronger than the water around it.
@@ -33,7 +33,7 @@ const spring_radius: F32 = 7
 
 // `body` is the specimen's cells, and `losses` is how fast each cell of the grid decays.
 // `groundwater` is the strength of the water around the specimen, which lags behind the choice.
-// `history` has the water that began each million years. `survey` is a few ticks old.
+// `history` has the water that began each million years.
 pub type Ages {
   pub readonly ground: Ground,
   pub readonly aquifer: Aquifer,
@@ -42,7 +42,7 @@ pub type Ages {
   groundwater: Size = 0,
   pub readonly ticks: Int = 0,
   pub readonly history: List<Water> = [],
-  pub readonly survey: Survey = Survey {},
+  pub readonly survey: Survey,
   pub readonly reach: Reach,
 }
   claim @losses.size == count and lists_specimen(@body, @ground.cells)
@@ -83,9 +83,8 @@ pub fn Ages.new(buried: Specimen, bed: Bed) -> Ages {
 
   aquifer = Aquifer(plots.map(plot => plot.medium), cells)
   (ground, losses) = (Ground(cells), plots.map(plot => plot.loss))
-  var ages = Ages { reach: Reach.of(ground.cells), ground, aquifer, body, losses }
-  ages.take_survey()
-  ages
+  (survey, reach) = (Survey.of(ground.cells), Reach.of(ground.cells))
+  Ages { ground, aquifer, body, losses, survey, reach }
 }
 
 pub fn Ages.is_over(self) -> Bool { @ticks >= last_tick }
@@ -112,11 +111,7 @@ pub fn Ages.tick(edit self, water: Water, spring: Vec2? = none) {
   @move_water(water, spring)
   race(edit @ground, @body, @losses, @groundwater)
   @ticks += 1
-  @reach = Reach.of(@ground.cells)
-  if @ticks % round_ticks == 0 { @take_survey() }
-
-  // The panel has to say that it's all sealed as soon as the advice does.
-  if @reach == :nothing { @survey.sealed = @survey.surface }
+  (@survey, @reach) = (Survey.of(@ground.cells), Reach.of(@ground.cells))
 }
 
 // Gives each of the specimen's cells its turn.
@@ -139,13 +134,6 @@ fn race(edit ground: Ground, body: [Place], losses: [Loss], groundwater: Size) {
 
     ground.react(at, losses[at], groundwater)
   }
-}
-
-pub fn Ages.take_survey(edit self) {
-  claim identical(self, Ages { ..old self, survey: @survey })
-  claim @survey.counts(@ground.cells)
-
-  @survey = Survey.of(@ground.cells)
 }
 
 // Water comes in on the left, and leaves on the right.

@@ -50,10 +50,8 @@ pub type Exhibit {
   owed: Int = 0,
   pub readonly bench: Bench? = none,
 }
-  // Time stops once the fossil is dug up, so its label counts the cells that are in the slice.
-  claim if @bench is not none {
-    @ages is some(past) and past.survey.counts(past.ground.cells)
-  }
+  // A fossil on the bench has been through the ages, whose survey is its label.
+  claim if @bench is not none { @ages is not none }
   // Nothing that a visitor or nature does gets around the ground's rules.
   claim every method except [obey] { goes_on(old self, self) }
 
@@ -90,9 +88,8 @@ pub fn Exhibit.obey(edit self, order: Order) {
 
 fn Exhibit.dig_up(edit self) {
   if @bench is not none { return }
-  edit ages = @ages else return
+  ages = @ages else return
   @spring = none
-  ages.take_survey()
   @bench = Bench(@specimen, ages.body)
 }
 

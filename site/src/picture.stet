@@ -40,11 +40,12 @@ pub fn Picture.update(edit self, exhibit: Exhibit, pointer: Vec2?, seconds: F32)
   if exhibit.bench is some(bench) { @workshop.update(exhibit.specimen, bench, pointer, seconds) }
 }
 
-// Cells change slowly, so in the ground they're brought up to date on every third tick. The slice
-// has to show the very cells that its label counts.
+// Cells change slowly, so while time passes they're brought up to date on every third tick. Once it
+// has stopped, the picture has to show the very cells that the panel counts.
 fn moment(exhibit: Exhibit) -> (Int, Int?) {
   ticks = exhibit.ages?.ticks
-  (exhibit.visit, if exhibit.bench is none { ticks.map(it => it - it % 3) } else { ticks })
+  is_moving = exhibit.bench is none and exhibit.pace != :paused
+  (exhibit.visit, if is_moving { ticks.map(it => it - it % 3) } else { ticks })
 }
 
 fn Picture.update_remains(edit self, exhibit: Exhibit) {
