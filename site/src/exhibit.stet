@@ -5,7 +5,7 @@ import ./bed { Sediment }
 import ./bench { Bench }
 import ./burial { Burial }
 import ./grid
-import ./ground { leads_to }
+import ./ground { leads_to, only_brings }
 import ./mineral { Mineral }
 import ./specimen { Specimen }
 
@@ -52,6 +52,8 @@ pub type Exhibit {
 }
   // A fossil on the bench has been through the ages, whose survey is its label.
   claim if @bench is not none { @ages is not none }
+  // No tick is left over to run during a pause.
+  claim 0 <= @owed < steps_per_second
   // Nothing that a visitor or nature does gets around the ground's rules.
   claim every method except [obey] { goes_on(old self, self) }
 
@@ -74,6 +76,13 @@ pub fn Exhibit.obey(edit self, order: Order) {
     goes_on(old self, self) and @ages?.ground == old @ages?.ground
   }
 
+  // A choice is kept until the next one, and changes no other.
+  claim if order is not :start(_) {
+    @water.mineral == (if order is :choose_mineral(it) { it } else { old @water.mineral })
+      and @water.strength == (if order is :choose_strength(it) { it } else { old @water.strength })
+      and @pace == (if order is :choose_pace(it) { it } else { old @pace })
+  }
+
   match order {
     :start(specimen) => self = Exhibit(specimen, visit: @visit + 1)
     :choose_sediment(sediment) => @sediment = sediment
@@ -94,6 +103,15 @@ fn Exhibit.dig_up(edit self) {
 }
 
 pub fn Exhibit.step(edit self, pointer: Pointer?) {
+  claim @water == old @water and @pace == old @pace
+
+  // Only the chosen mineral comes in, and time stands still at a pause and on the bench.
+  claim if old @ages is some(was) {
+    @ages is some(now)
+      and only_brings(@water.mineral, was.ground, now.ground)
+      and if @pace == :paused or old @bench is not none { identical(now, was) }
+  }
+
   pressed_at = if pointer is some(seen) and seen.is_pressed { seen.at } else { none }
   if edit @bench is some(bench) {
     bench.step(pressed_at)

@@ -1,7 +1,7 @@
 // What it means for a pocket to be sealed. Only claims use this file.
 // A pocket is any set of cells, of any shape, and is given as a Bool for each place in the grid.
 import ./cell { Cell }
-import ./grid { count, width }
+import ./grid { Place, count, width }
 
 // Whether water could pass between these two cells, from outside the pocket to inside or back.
 pub spec fn leaks(cells: [Cell], pocket: [Bool], a: Int, b: Int) -> Bool {
@@ -37,6 +37,26 @@ pub spec fn reaches_hollow(cells: [Cell]) -> Bool {
 pub spec fn is_closed(cells: [Cell]) -> Bool { is_sealed(cells, whole_specimen(cells)) }
 
 pub spec fn whole_specimen(cells: [Cell]) -> [Bool] { cells.map(cell => cell.fabric != :sediment) }
+
+pub spec fn touches_sediment(cells: [Cell], at: Place) -> Bool {
+  any side in 0..4 { cells[grid.neighbors(at)[side]].fabric == :sediment }
+}
+
+// Sediment never seals, so the crust has closed just when every cell beside it has.
+pub proof fn closes_with_surface(cells: [Cell]) {
+  require cells.size == count
+  claim is_closed(cells) == every at in 0..count {
+    if touches_sediment(cells, at) { cells[at].fabric == :sediment or cells[at].is_sealed() }
+  }
+
+  prove every at in 0..count {
+    is_beside_sediment = (at % width > 0 and cells[at - 1].fabric == :sediment)
+      or (at % width < width - 1 and cells[at + 1].fabric == :sediment)
+      or (at >= width and cells[at - width].fabric == :sediment)
+      or (at < count - width and cells[at + width].fabric == :sediment)
+    cells[at].fabric == :sediment or touches_sediment(cells, at) == is_beside_sediment
+  }
+}
 
 // The sum of the amounts in a pocket's cells.
 pub spec fn total(amounts: [Size], pocket: [Bool]) -> Int {

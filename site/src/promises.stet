@@ -50,3 +50,10 @@ pub proof fn figures_are_true(shown: Exhibit) {
     }
   }
 }
+
+// The panel says "Surface sealed 100%" just when the advice says that the crust has closed.
+pub proof fn seal_is_true(past: Ages) {
+  claim if past.survey.surface > 0 {
+    if past.survey.percent_sealed() returns percent { (percent == 100) == (past.reach == :nothing) }
+  }
+}

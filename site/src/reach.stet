@@ -1,7 +1,9 @@
 // How far into the specimen water from outside can get.
 import ./cell { Cell }
 import ./grid { Place, count }
-import ./pocket { is_closed, is_reachable, is_sealed, reaches_hollow, reaches_tissue }
+import ./pocket {
+  is_closed, is_reachable, is_sealed, reaches_hollow, reaches_tissue, touches_sediment,
+}
 import ./survey { is_surface }
 
 // The first of these that the water can get to: fresh tissue, a hollow that isn't full, or just
@@ -84,10 +86,6 @@ pub fn cut_off(cells: [Cell]) -> List<Bool> {
   }
 
   dry
-}
-
-spec fn touches_sediment(cells: [Cell], at: Place) -> Bool {
-  any side in 0..4 { cells[grid.neighbors(at)[side]].fabric == :sediment }
 }
 
 // All of the sediment is wet, and so far the water has only been let into cells that it can reach.
