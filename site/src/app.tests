@@ -418,3 +418,13 @@ test "each mineral leaves its own color, and the tissue that's still waiting tur
   expect count_along(tab, 59.0, 46, 62, is_gold) >= 8
   expect count_along(tab, 52.0, 106, 120, is_green) >= 7
 }
+
+test "pressing the specimen that's already chosen keeps its layers" {
+  set_time_limit(12m)
+  tab = open_exhibit()
+  tab.click("Send a flood of sand")
+  wait(2s)
+  tab.click("Bone")
+  wait(300ms)
+  expect tab.texts(css("#buried")) == ["The lake is 19% filled in"]
+}
