@@ -428,3 +428,30 @@ test "pressing the specimen that's already chosen keeps its layers" {
   wait(300ms)
   expect tab.texts(css("#buried")) == ["The lake is 19% filled in"]
 }
+
+// Presses each button that's shown as chosen, and returns how many there were.
+fn choose_again(tab: BrowserTab) -> Int {
+  (before, chosen) = (tab.screen(), tab.texts(css("[aria-pressed=true]")))
+  for text in chosen {
+    tab.click(css("[aria-pressed=true]", text: text))
+    wait(300ms)
+    expect tab.screen() == before
+  }
+
+  chosen.size
+}
+
+test "choosing anything that's already chosen changes nothing" {
+  set_time_limit(12m)
+  tab = open_exhibit()
+  for name in ["Shell", "Log", "Bone"] {
+    tab.click(name)
+    tab.click("Send a flood of sand")
+    wait(2s)
+    expect choose_again(tab) == 2
+  }
+
+  bury(tab)
+  hurry(tab, "Iron", 3, 4)
+  expect choose_again(tab) == 2
+}
