@@ -28,6 +28,7 @@ pub table Pace | title: Str | ticks_per_second: Int {
 // All that the panel's controls can ask for.
 pub type Order =
   | start(Specimen)
+  | choose_specimen(Specimen)
   | choose_sediment(Sediment)
   | flood
   | choose_mineral(Mineral)
@@ -69,15 +70,20 @@ pub fn Exhibit.new(specimen: Specimen, visit: Int = 0) -> Exhibit {
 }
 
 pub fn Exhibit.obey(edit self, order: Order) {
-  // Only starting over replaces the specimen, and no other order changes anything in the ground.
-  claim if order is :start(_) {
+  spec starts_over =
+    order is :start(_) or (order is :choose_specimen(it) and it != old @specimen)
+
+  // Only starting over replaces the specimen, and no other order changes its layers or its ground.
+  claim if starts_over {
     @visit == old @visit + 1 and @ages is none
   } else {
-    goes_on(old self, self) and @ages?.ground == old @ages?.ground
+    goes_on(old self, self)
+      and identical(@burial.bed, old @burial.bed)
+      and @ages?.ground == old @ages?.ground
   }
 
   // A choice is kept until the next one, and changes no other.
-  claim if order is not :start(_) {
+  claim if not starts_over {
     @water.mineral == (if order is :choose_mineral(it) { it } else { old @water.mineral })
       and @water.strength == (if order is :choose_strength(it) { it } else { old @water.strength })
       and @pace == (if order is :choose_pace(it) { it } else { old @pace })
@@ -85,6 +91,8 @@ pub fn Exhibit.obey(edit self, order: Order) {
 
   match order {
     :start(specimen) => self = Exhibit(specimen, visit: @visit + 1)
+    :choose_specimen(specimen) =>
+      if specimen != @specimen { self = Exhibit(specimen, visit: @visit + 1) }
     :choose_sediment(sediment) => @sediment = sediment
     :flood => @burial.send_flood(@sediment)
     :choose_mineral(mineral) => @water.mineral = mineral

@@ -58,7 +58,7 @@ view Burying(report: Report) {
     <h2>"Choose something to bury"</h2>
     <div class="segmented" role="group" aria-label="Specimen">
       for choice in Specimen.all {
-        <button aria-pressed={choice == report.specimen} on.click={send(:start(choice))}>
+        <button aria-pressed={choice == report.specimen} on.click={send(:choose_specimen(choice))}>
           {choice.title}
         </button>
       }
