@@ -455,3 +455,27 @@ test "choosing anything that's already chosen changes nothing" {
   hurry(tab, "Iron", 3, 4)
   expect choose_again(tab) == 2
 }
+
+fn is_pouring(tab: BrowserTab) -> Bool {
+  wait(200ms)
+  before = tab.texts(css("#buried"))
+  wait(300ms)
+  tab.texts(css("#buried")) != before
+}
+
+test "a finger goes on pouring when another one has touched the picture and left" {
+  set_time_limit(12m)
+  tab = open_exhibit()
+  tab.finger_down(css("canvas"), 100.0, 150.0, finger: 1)
+  tab.finger_down(css("canvas"), 400.0, 150.0, finger: 2)
+  tab.finger_up(finger: 2)
+  expect is_pouring(tab)
+}
+
+// A browser opens its menu for that button, and then may never say that it was let go.
+test "the right button doesn't press on the picture" {
+  set_time_limit(12m)
+  tab = open_exhibit()
+  tab.right_click(css("canvas"))
+  expect tab.is_checked("Let nature take its course")
+}
