@@ -479,3 +479,22 @@ test "the right button doesn't press on the picture" {
   tab.right_click(css("canvas"))
   expect tab.is_checked("Let nature take its course")
 }
+
+// Each step puts one of three fingers down, or lifts it. Between them, the steps take every way
+// from each set of fingers to the next.
+test "the picture is pressed for just as long as any finger is on it" {
+  set_time_limit(12m)
+  tab = open_exhibit()
+  var down = Set<Int>()
+  for finger in [1, 1, 2, 1, 1, 2, 3, 1, 1, 2, 1, 2, 2, 3, 2, 3, 3, 2, 3, 1, 3, 3, 2, 3] {
+    if down.has(finger) {
+      tab.finger_up(finger: finger)
+      _ = down.swap_remove(finger)
+    } else {
+      tab.finger_down(css("canvas"), F64(finger) * 140.0, 150.0, finger: finger)
+      _ = down.add(finger)
+    }
+
+    expect is_pouring(tab) == (down.size > 0)
+  }
+}
