@@ -498,3 +498,14 @@ test "the picture is pressed for just as long as any finger is on it" {
     expect is_pouring(tab) == (down.size > 0)
   }
 }
+
+test "a finger that's lifted behind a dialog has let go" {
+  set_time_limit(12m)
+  tab = open_exhibit()
+  tab.finger_down(css("canvas"), 20.0, 150.0)
+  tab.click("Help")
+  tab.finger_move(css("dialog"), 30.0, 30.0)
+  tab.finger_up()
+  tab.click("Close")
+  expect not is_pouring(tab)
+}

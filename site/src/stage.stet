@@ -8,26 +8,45 @@ import ./exhibit { Pointer }
 import ./report { Report }
 
 pub var screen: HTMLCanvasElement? = none
-var touch: Touch? = none
 var zoom = Zoom.new()
 
-// `at` runs from (0, 0) to (1, 1) across the canvas.
-data Touch { at: Vec2, is_pressed: Bool }
+// Places here run from (0, 0) to (1, 1) across the canvas. `id` says which finger or mouse it is.
+data Press { id: Int, at: Vec2 }
 
-fn follow(event: PointerEvent, is_pressed: Bool) {
-  at = vec2(F32(event.x / max(event.width, 1.0)), F32(event.y / max(event.height, 1.0)))
-  @touch = Touch { at, is_pressed }
+// The presses that are being held, with the oldest first.
+var presses: List<Press> = []
+var hover: Vec2? = none
+
+fn place_of(event: PointerEvent) -> Vec2 {
+  vec2(F32(event.x / max(event.width, 1.0)), F32(event.y / max(event.height, 1.0)))
 }
 
 fn press(event: PointerEvent) {
+  // These open the browser's menu, which may swallow the release.
+  if event.button != 0 or event.ctrl { return }
   desk.leave_to_nature(false)
-  follow(event, true)
+  release(event.id)
+  @presses.push(Press { id: event.id, at: place_of(event) })
 }
 
-// Where the pointer is in the world, if it's over the canvas.
+fn follow(event: PointerEvent) {
+  @hover = place_of(event)
+  for edit held in @presses {
+    if held.id == event.id { held.at = place_of(event) }
+  }
+}
+
+fn release(id: Int) { @presses.retain(held => held.id != id) }
+
+fn leave(event: PointerEvent) {
+  @hover = none
+  release(event.id)
+}
+
+// Where the pointer is in the world, if it's over the canvas. Of several fingers, it's the first.
 pub fn pointer(camera: Camera2d) -> Pointer? {
-  seen = try @touch
-  Pointer { at: camera.top_left + seen.at * camera.size, is_pressed: seen.is_pressed }
+  at = @presses.first()?.at else try @hover
+  Pointer { at: camera.top_left + at * camera.size, is_pressed: not @presses.is_empty() }
 }
 
 // The part of the camera's view that the visitor has zoomed in on.
@@ -59,10 +78,10 @@ pub view Stage(report: Report?, has_gpu: Bool?) {
       aria-label="The specimen, in the ground or on the bench"
       on.mount={@screen = element}
       on.pointerdown={press(event)}
-      on.pointermove={follow(event, @touch?.is_pressed == true)}
-      on.pointerup={follow(event, false)}
-      on.pointercancel={follow(event, false)}
-      on.pointerleave={@touch = none}
+      on.pointermove={follow(event)}
+      on.pointerup={release(event.id)}
+      on.pointercancel={release(event.id)}
+      on.pointerleave={leave(event)}
     ></canvas>
     // The frame is empty, and only gathers the gestures. The shaders draw the zoomed slice, which
     // keeps it sharp.
@@ -73,8 +92,8 @@ pub view Stage(report: Report?, has_gpu: Bool?) {
         zoom={edit @zoom}
         fills={true}
         wheel_zooms={true}
-        on.pointermove={follow(event, false)}
-        on.pointerleave={@touch = none}
+        on.pointermove={follow(event)}
+        on.pointerleave={leave(event)}
       >
         <div class="glass"></div>
       </Zoomable>
