@@ -509,3 +509,21 @@ test "a finger that's lifted behind a dialog has let go" {
   tab.click("Close")
   expect not is_pouring(tab)
 }
+
+// Switches nature on, and says whether a press in the middle of the picture switches it off.
+fn press_takes_over(tab: BrowserTab) -> Bool {
+  tab.click("Let nature take its course")
+  expect tab.is_checked("Let nature take its course")
+  tab.point_at(css(".stage"), 290.0, 230.0)
+  tab.pointer_down()
+  tab.pointer_up()
+  not tab.is_checked("Let nature take its course")
+}
+
+test "a press on the finished slice takes over from nature" {
+  set_time_limit(12m)
+  tab = open_exhibit()
+  bury(tab)
+  finish(tab)
+  expect press_takes_over(tab)
+}
