@@ -1,4 +1,4 @@
-import test_tabs { BrowserTab, css, open_tab, wait }
+import test_tabs { BrowserTab, becomes_true, css, open_tab, wait }
 import ./looks {
   brightness, is_blue, is_chalk, is_clay, is_felt, is_gold, is_gray, is_green, is_ivory, is_lake,
   is_red, is_sand, is_sky, is_violet,
@@ -520,10 +520,18 @@ fn press_takes_over(tab: BrowserTab) -> Bool {
   not tab.is_checked("Let nature take its course")
 }
 
-test "a press on the finished slice takes over from nature" {
+test "a press on the picture takes over from nature, at every stage" {
   set_time_limit(12m)
   tab = open_exhibit()
-  bury(tab)
-  finish(tab)
+  tab.click("Sand")
   expect press_takes_over(tab)
+  bury(tab)
+  expect press_takes_over(tab)
+  tab.click("Dig it up")
+  wait(200ms)
+  tab.click("Let the machine do it")
+  for heading in ["Saw it open", "Polish the slice", "Its waters"] {
+    expect becomes_true(20s, () => tab.is_visible(heading))
+    expect press_takes_over(tab)
+  }
 }
