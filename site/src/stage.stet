@@ -21,10 +21,11 @@ fn place_of(event: PointerEvent) -> Vec2 {
   vec2(F32(event.x / max(event.width, 1.0)), F32(event.y / max(event.height, 1.0)))
 }
 
+// Another button, or Ctrl on a Mac, opens the browser's menu, which may swallow the release.
+fn is_press(event: PointerEvent) -> Bool { event.button == 0 and not event.ctrl }
+
 fn press(event: PointerEvent) {
-  // These open the browser's menu, which may swallow the release.
-  if event.button != 0 or event.ctrl { return }
-  desk.leave_to_nature(false)
+  if not is_press(event) { return }
   release(event.id)
   @presses.push(Press { id: event.id, at: place_of(event) })
 }
@@ -72,7 +73,7 @@ pub view Stage(report: Report?, has_gpu: Bool?) {
     desk.leave_to_nature(false)
   }
 
-  <div class="stage">
+  <div class="stage" on.pointerdown={if is_press(event) { desk.leave_to_nature(false) }}>
     <canvas
       role="img"
       aria-label="The specimen, in the ground or on the bench"
