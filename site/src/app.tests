@@ -535,3 +535,28 @@ test "a press on the picture takes over from nature, at every stage" {
     expect press_takes_over(tab)
   }
 }
+
+// Goes to the picture with Tab, as someone who has only a keyboard would.
+fn tab_to_picture(tab: BrowserTab) {
+  for _ in 0..20 {
+    if tab.is_focused(css("canvas")) { break }
+    tab.press("tab")
+  }
+
+  expect tab.is_focused(css("canvas"))
+}
+
+test "the keys can open a spring, at the place that the arrows have gone to" {
+  set_time_limit(12m)
+  tab = open_exhibit()
+  bury(tab)
+  hurry(tab, "Copper", 0, 1)
+  tab.click("Play")
+  tab_to_picture(tab)
+  for key in ["left", "left", "left", "up", "up"] { tab.press(key) }
+  tab.key_down("space")
+  wait(2s)
+  look(tab)
+  expect color(tab, 61.0, 29.0).g > 200
+  expect is_green(color(tab, 70.0, 28.0)) and not is_green(color(tab, 40.0, 28.0))
+}
