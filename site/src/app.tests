@@ -560,3 +560,54 @@ test "the keys can open a spring, at the place that the arrows have gone to" {
   expect color(tab, 61.0, 29.0).g > 200
   expect is_green(color(tab, 70.0, 28.0)) and not is_green(color(tab, 40.0, 28.0))
 }
+
+fn hold_space(tab: BrowserTab, time: Duration) {
+  tab_to_picture(tab)
+  tab.key_down("space")
+  wait(time)
+  tab.key_up("space")
+  wait(200ms)
+}
+
+fn work_done(tab: BrowserTab) -> Int {
+  tab.attribute(css(".bench progress"), "value")?.to_int() else panic("the bar has a number")
+}
+
+test "the keys can press on the picture at every stage, for as long as they're held" {
+  set_time_limit(12m)
+  tab = open_exhibit()
+
+  // A second pours 6,600 loads, and the lake holds 81,792.
+  hold_space(tab, 1s)
+  expect tab.texts(css("#buried")) == ["The lake is 8% filled in"] and not is_pouring(tab)
+  expect not tab.is_checked("Let nature take its course")
+
+  bury(tab)
+  tab.press("d")
+  wait(2s)
+  hold_space(tab, 2s)
+  wait(5s)
+  expect tab.is_visible("Saw it open")
+
+  hold_space(tab, 10s)
+  expect tab.is_visible("Polish the slice")
+
+  // Even the pad's soft rim is done by now, so there's only more to polish somewhere else.
+  middle_done = work_done(tab)
+  hold_space(tab, 1s)
+  expect work_done(tab) == middle_done and middle_done > 0
+  for _ in 0..8 { tab.press("left") }
+  hold_space(tab, 1s)
+  expect work_done(tab) > middle_done
+}
+
+// The picture never hears that the key was let go.
+test "leaving the picture lets go of a key that's held" {
+  set_time_limit(12m)
+  tab = open_exhibit()
+  tab_to_picture(tab)
+  tab.key_down("space")
+  expect is_pouring(tab)
+  tab.press("tab")
+  expect not is_pouring(tab)
+}
