@@ -16,6 +16,10 @@ html, body { height: 100%; overflow: hidden; }
 main { display: grid; grid-template: 100dvh / minmax(0, 1fr) 320px; }
 .stage { position: relative; container-type: size; min-height: 0; background: black; }
 canvas { position: absolute; inset: 0; width: 100%; height: 100%; touch-action: none; cursor: crosshair; }
+/* The marker shows where the keys press, while they're being used on the picture. */
+canvas:focus-visible { outline-offset: -3px; }
+.marker { display: none; position: absolute; width: 22px; height: 22px; translate: -50% -50%; border: 2px solid white; border-radius: 50%; box-shadow: 0 0 0 2px #000a; pointer-events: none; }
+canvas:focus-visible + .marker { display: block; }
 .stage .lens { position: absolute; inset: 0; }
 .lens .zoomable-frame { background: none; border: none; border-radius: 0; }
 .glass { width: 100cqw; height: 100cqh; }

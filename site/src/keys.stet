@@ -50,6 +50,9 @@ pub view Help(report: Report, on.close) {
     <p>
       "Thin water is too slow. Strong water crusts the outside, and once that's sealed, nothing more gets in."
     </p>
+    <p>
+      "To press on the picture with the keys, go to it with Tab, aim with the arrows and hold Space."
+    </p>
     <shortcuts.Sheet commands={commands(report)}/>
     <footer><button on.click={on.close()}>"Close"</button></footer>
   </dialog.Dialog>

@@ -10,12 +10,36 @@ import ./report { Report }
 pub var screen: HTMLCanvasElement? = none
 var zoom = Zoom.new()
 
-// Places here run from (0, 0) to (1, 1) across the canvas. `id` says which finger or mouse it is.
-data Press { id: Int, at: Vec2 }
+type Presser = keyboard | pointer(id: Int)
+
+// Places here run from (0, 0) to (1, 1) across the canvas.
+data Press { by: Presser, at: Vec2 }
 
 // The presses that are being held, with the oldest first.
 var presses: List<Press> = []
 var hover: Vec2? = none
+
+// Where the arrow keys have gone to, and how far each one moves that.
+var marker = vec2(0.5, 0.5)
+const stride: F32 = 0.025
+
+fn press(by: Presser, at: Vec2) {
+  if not @presses.any(held => held.by == by) { @presses.push(Press { by, at }) }
+}
+
+fn follow(by: Presser, at: Vec2) {
+  @hover = at
+  for edit held in @presses {
+    if held.by == by { held.at = at }
+  }
+}
+
+fn release(by: Presser) { @presses.retain(held => held.by != by) }
+
+fn leave(by: Presser) {
+  @hover = none
+  release(by)
+}
 
 fn place_of(event: PointerEvent) -> Vec2 {
   vec2(F32(event.x / max(event.width, 1.0)), F32(event.y / max(event.height, 1.0)))
@@ -24,24 +48,14 @@ fn place_of(event: PointerEvent) -> Vec2 {
 // Another button, or Ctrl on a Mac, opens the browser's menu, which may swallow the release.
 fn is_press(event: PointerEvent) -> Bool { event.button == 0 and not event.ctrl }
 
-fn press(event: PointerEvent) {
-  if not is_press(event) { return }
-  release(event.id)
-  @presses.push(Press { id: event.id, at: place_of(event) })
+fn move_marker(across: F32, down: F32) {
+  @marker = (@marker + vec2(across, down) * stride).max(Vec2.zero()).min(vec2(1.0, 1.0))
+  follow(:keyboard, @marker)
 }
 
-fn follow(event: PointerEvent) {
-  @hover = place_of(event)
-  for edit held in @presses {
-    if held.id == event.id { held.at = place_of(event) }
-  }
-}
-
-fn release(id: Int) { @presses.retain(held => held.id != id) }
-
-fn leave(event: PointerEvent) {
-  @hover = none
-  release(event.id)
+fn press_marker() {
+  desk.leave_to_nature(false)
+  press(:keyboard, @marker)
 }
 
 // Where the pointer is in the world, if it's over the canvas. Of several fingers, it's the first.
@@ -75,15 +89,24 @@ pub view Stage(report: Report?, has_gpu: Bool?) {
 
   <div class="stage" on.pointerdown={if is_press(event) { desk.leave_to_nature(false) }}>
     <canvas
-      role="img"
+      role="application"
       aria-label="The specimen, in the ground or on the bench"
+      tabindex="0"
       on.mount={@screen = element}
-      on.pointerdown={press(event)}
-      on.pointermove={follow(event)}
-      on.pointerup={release(event.id)}
-      on.pointercancel={release(event.id)}
-      on.pointerleave={leave(event)}
+      on.pointerdown={if is_press(event) { press(:pointer(event.id), place_of(event)) }}
+      on.pointermove={follow(:pointer(event.id), place_of(event))}
+      on.pointerup={release(:pointer(event.id))}
+      on.pointercancel={release(:pointer(event.id))}
+      on.pointerleave={leave(:pointer(event.id))}
+      on.keydown.left={move_marker(-1, 0)}
+      on.keydown.right={move_marker(1, 0)}
+      on.keydown.up={move_marker(0, -1)}
+      on.keydown.down={move_marker(0, 1)}
+      on.keydown.space={press_marker()}
+      on.keyup={if event.key == " " { release(:keyboard) }}
+      on.blur={leave(:keyboard)}
     ></canvas>
+    <i class="marker" style.left="{@marker.x * 100}%" style.top="{@marker.y * 100}%"></i>
     // The frame is empty, and only gathers the gestures. The shaders draw the zoomed slice, which
     // keeps it sharp.
     if @is_finished {
@@ -93,8 +116,8 @@ pub view Stage(report: Report?, has_gpu: Bool?) {
         zoom={edit @zoom}
         fills={true}
         wheel_zooms={true}
-        on.pointermove={follow(event)}
-        on.pointerleave={leave(event)}
+        on.pointermove={@hover = place_of(event)}
+        on.pointerleave={@hover = none}
       >
         <div class="glass"></div>
       </Zoomable>
