@@ -38,30 +38,34 @@ pub fn camera(shown: Specimen, aspect: F32) -> Camera2d {
   Camera2d { top_left: specimen.middle - size / 2, size }
 }
 
-// The lamp's reflection follows the pointer, and wanders if there isn't one.
 pub fn Workshop.update(edit self, shown: Specimen, at_work: Bench, pointer: Vec2?, seconds: F32) {
   @shine.write(at => rgba(at_work.shine[at], 0, 0, 0))
-  (before, ease) = (@scene, saturate(seconds * 8))
-  time = before.time + seconds
+  @scene = @scene.next(shown, at_work, pointer, seconds)
+}
+
+// The lamp's reflection follows the pointer, and wanders if there isn't one.
+fn Scene.next(self, shown: Specimen, at_work: Bench, pointer: Vec2?, seconds: F32) -> Scene {
+  ease = saturate(seconds * 8)
+  time = @time + seconds
   (arrived, parted) = (at_work.progress_of(:lifting), at_work.progress_of(:parting))
   effort: F32 = if at_work.hand is none { 0 } else { 1 }
-  spray = mix(before.saw.spray, if at_work.job == :sawing { effort } else { 0 }, ease)
+  spray = mix(@saw.spray, if at_work.job == :sawing { effort } else { 0 }, ease)
   opacity = smoothstep(0.6, 1.0, arrived) * smoothstep(0.5, 0.1, parted)
   wandering = specimen.middle + vec2(sin(time * 0.31) * shown.reach_x, cos(time * 0.23) * 14) * 0.7
-  @scene = Scene {
+  Scene {
     specimen: shown,
     arrived,
     parted,
     saw: Saw(
       shown,
       at_work.progress_of(:sawing) + parted,
-      before.saw.spin + seconds * (0.7 + spray * 6),
+      @saw.spin + seconds * (0.7 + spray * 6),
       spray,
       opacity,
     ),
-    pad: at_work.hand else before.pad,
-    rubbing: mix(before.rubbing, if at_work.job == :polishing { effort } else { 0 }, ease),
-    lamp: before.lamp.mix(pointer else wandering, ease * 0.5),
+    pad: at_work.hand else @pad,
+    rubbing: mix(@rubbing, if at_work.job == :polishing { effort } else { 0 }, ease),
+    lamp: @lamp.mix(pointer else wandering, ease * 0.5),
     time,
   }
 }
