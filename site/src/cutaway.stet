@@ -10,6 +10,7 @@ import ./earth { Earth, Silt }
 import ./exhibit { Exhibit }
 import ./groundwater { Groundwater, Spring }
 import ./landscape { Landscape }
+import ./phase { Phase }
 import ./remains { Remains }
 import ./shapes { coverage }
 import ./specimen { Specimen }
@@ -25,7 +26,7 @@ pub type Cutaway {
   specimen: Specimen = :bone,
   silt: Silt = Silt { color: earth.silt_color(:sand) },
   landscape: Landscape = landscape.lakeside,
-  time: F32 = 0.0,
+  time: Phase = 0.0,
   shown_bed: (Int, Int)? = none,
   shown_tick: (Int, Int)? = none,
 }

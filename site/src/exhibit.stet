@@ -70,8 +70,7 @@ pub fn Exhibit.new(specimen: Specimen, visit: Int = 0) -> Exhibit {
 }
 
 pub fn Exhibit.obey(edit self, order: Order) {
-  spec starts_over =
-    order is :start(_) or (order is :choose_specimen(it) and it != old @specimen)
+  spec starts_over = order is :start(_) or (order is :choose_specimen(it) and it != old @specimen)
 
   // Only starting over replaces the specimen, and no other order changes its layers or its ground.
   claim if starts_over {
@@ -91,8 +90,9 @@ pub fn Exhibit.obey(edit self, order: Order) {
 
   match order {
     :start(specimen) => self = Exhibit(specimen, visit: @visit + 1)
-    :choose_specimen(specimen) =>
-      if specimen != @specimen { self = Exhibit(specimen, visit: @visit + 1) }
+    :choose_specimen(specimen) => if specimen != @specimen {
+      self = Exhibit(specimen, visit: @visit + 1)
+    }
     :choose_sediment(sediment) => @sediment = sediment
     :flood => @burial.send_flood(@sediment)
     :choose_mineral(mineral) => @water.mineral = mineral

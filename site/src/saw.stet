@@ -3,16 +3,17 @@ import math { tau }
 import shading {
   Quad, Rgba, Vec2, abs, cos, direction, fract, mix, random, saturate, smoothstep, srgb, vec2,
 }
+import ./phase { Phase }
 import ./shapes { coverage, distance_to_line, wobble }
 import ./specimen { Specimen }
 
 pub const drop_count = 700
 
 // `spray` goes from 0.0 to 1.0 as the blade bites.
-pub data Saw { center: Vec2, radius: F32, spin: F32, spray: F32, opacity: F32 }
+pub data Saw { center: Vec2, radius: F32, spin: Phase, spray: F32, opacity: F32 }
 
 // `cut` is how far through the fossil it is, from 0.0 to 1.0.
-pub fn Saw.new(cutting: Specimen, cut: F32, spin: F32, spray: F32, opacity: F32) -> Saw {
+pub fn Saw.new(cutting: Specimen, cut: F32, spin: Phase, spray: F32, opacity: F32) -> Saw {
   radius = cutting.reach_y + 9
   x = mix(-cutting.reach_x - radius * 0.8, cutting.reach_x - radius * 0.85, cut)
   Saw { center: specimen.middle + vec2(x, 0.0), radius, spin, spray, opacity }

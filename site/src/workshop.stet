@@ -7,6 +7,7 @@ import shading {
 }
 import ./bench { Bench }
 import ./field { Field }
+import ./phase { Phase }
 import ./remains { Remains }
 import ./saw { Saw }
 import ./slab
@@ -23,7 +24,7 @@ data Scene {
   pad: Vec2 = Vec2.zero(),
   rubbing: F32 = 0.0,
   lamp: Vec2 = specimen.middle,
-  time: F32 = 0.0,
+  time: Phase = 0.0,
 }
 
 pub type Workshop { shine: Field, drops: gpu.Buffer<i32>, scene: Scene = Scene {} }
