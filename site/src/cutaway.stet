@@ -41,7 +41,7 @@ pub fn camera(aspect: F32) -> Camera2d {
 
 // Catches up with the exhibit, `seconds` after the last time.
 pub fn Cutaway.update(edit self, exhibit: Exhibit, seconds: F32) {
-  @time += seconds
+  @time = phase.advance(@time, seconds)
   @specimen = exhibit.specimen
   country = if exhibit.ages is none {
     landscape.lakeside

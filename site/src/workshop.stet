@@ -47,7 +47,7 @@ pub fn Workshop.update(edit self, shown: Specimen, at_work: Bench, pointer: Vec2
 // The lamp's reflection follows the pointer, and wanders if there isn't one.
 fn Scene.next(self, shown: Specimen, at_work: Bench, pointer: Vec2?, seconds: F32) -> Scene {
   ease = saturate(seconds * 8)
-  time = @time + seconds
+  time = phase.advance(@time, seconds)
   (arrived, parted) = (at_work.progress_of(:lifting), at_work.progress_of(:parting))
   effort: F32 = if at_work.hand is none { 0 } else { 1 }
   spray = mix(@saw.spray, if at_work.job == :sawing { effort } else { 0 }, ease)
@@ -60,7 +60,7 @@ fn Scene.next(self, shown: Specimen, at_work: Bench, pointer: Vec2?, seconds: F3
     saw: Saw(
       shown,
       at_work.progress_of(:sawing) + parted,
-      @saw.spin + seconds * (0.7 + spray * 6),
+      phase.advance(@saw.spin, seconds * (0.7 + spray * 6)),
       spray,
       opacity,
     ),
