@@ -611,3 +611,22 @@ test "leaving the picture lets go of a key that's held" {
   tab.press("tab")
   expect not is_pouring(tab)
 }
+
+// How bright the bone's two ends are, with the pointer resting at `x` pixels across the canvas.
+fn ends_lit_from(tab: BrowserTab, x: F64) -> (Int, Int) {
+  tab.point_at(css(".lens"), x, 232.0)
+  wait(2s)
+  look(tab)
+  (left, right) = (List.filled_by(9, k => F64(26 + k)), List.filled_by(9, k => F64(110 + k)))
+  (left.sum(it => color(tab, it, 52.0).b) / 9, right.sum(it => color(tab, it, 52.0).b) / 9)
+}
+
+test "the lamp's reflection follows the pointer across the polished slice" {
+  set_time_limit(12m)
+  tab = open_exhibit()
+  bury(tab)
+  hurry(tab, "Iron", 3, 36)
+  finish(tab)
+  (from_left, from_right) = (ends_lit_from(tab, 116.0), ends_lit_from(tab, 464.0))
+  expect from_left.0 > from_right.0 + 15 and from_right.1 > from_left.1 + 15
+}
