@@ -6,11 +6,21 @@ A museum exhibit in the browser, drawn by WebGPU. Bury a bone, a shell or a log,
 - **Soak it.** Choose among five minerals, each with its own color and habits, and set the water's strength. Thin water is too slow. Strong water crusts the outside shut, and the middle rots. Hollows fill with banded agate. Press on the ground to open a spring, and open the ledger to see where every microgram went.
 - **Saw it.** Hold to push the saw through, rub to polish, and zoom in on the slice.
 
-Left alone, it runs itself, with one specimen after another. Help lists the keys.
+It runs itself, with one specimen after another, until a visitor gives an order or presses on the picture. Help lists the keys, which can press on the picture too. Of several fingers, the first one down leads. The clouds and the waves skip once in about 52 minutes, as their clock starts again.
 
     stet run     # builds it, and serves it at http://127.0.0.1:8080
     stet prove   # proves the claims
     stet test    # runs the tests, some of which need Chromium and take a few minutes
+
+## Open questions
+
+The spec doesn't settle these, so they're for the owner.
+
+1. **May the water get stronger than it was chosen to be?** Once cells begin to seal, the flow lags behind them, and mineral piles up in the sediment. Iron at strength 3 reaches nearly six times its dose beside a log. The books still balance, but the crust goes by that stronger water. In 18 races, settling the flow after every seal changed "kept in stone" by up to 8 points, took four times as long, and still left up to three times the dose. The alternative is a flow that's balanced in every cell, and tuning the race again.
+2. **Should the tips warn sooner?** "Rot is close" goes by the average freshness, and in 59 of 90 uneven graves the rot began before it was due. The crust tip needs strength 5, but calcite at 4, which is called "gentle", seals half of a log in 20 million years and keeps 84% of it, where 3 keeps 99%. The alternative is to go by the least fresh cell, and by how fast the crust grows.
+3. **Should a fossil be harder to lose?** Start over, Bury another, choosing another specimen and a reload each discard it at once, and Dig it up can't be undone. That suits a queue at a museum. The alternative is to ask first, and to save it.
+4. **Should nature come back when a visitor walks away?** Today the exhibit waits until someone switches it on again. The alternative is to do that after a few idle minutes, which would discard the fossil.
+5. **Is the label fair?** Its grade only counts copies, so a whole bone that's dug up at once is "A ghost". Figures are rounded down, so a small hole is "0% rotted". "Its waters" has the one that began each million years, and leaves out springs and shorter spells.
 
 ## Its rules
 
@@ -20,7 +30,7 @@ The ground is a grid of 144 by 96 cells, whose amounts are whole numbers. Other 
 - **A cell keeps its texture only if it's replaced before it decays.** It counts as copied exactly when all of its tissue has been replaced, and that can only happen while it has some freshness left. A cell that has rotted is never copied, and a copy never rots.
 - **A sealed pocket receives nothing more.** Take any set of the specimen's cells, of any shape, that has a cell with no pores left on one side or the other all along its border. It stays sealed, and the amount of each mineral in it never changes.
 
-They're also **proved** of the whole exhibit, across any tick, any press of the pointer and any order, whether that's a visitor's or nature's. Only starting over replaces the ground, and no other order changes anything in it. And these are **proved** of a tick and its parts:
+They're also **proved** of the whole exhibit, across any tick, any press of the pointer and any order, whether that's a visitor's or nature's. Only starting over or choosing another specimen replaces the ground, and no other order changes anything in it or in the layers. The water and the pace stay as they were last chosen, no mineral but the chosen one comes in, and the ages stand still at a pause and on the bench. And these are **proved** of a tick and its parts:
 
 - **Each part leaves the rest alone.** Pouring changes one mineral in the water of one cell of sediment. Draining takes from one cell of sediment, and counts all that it takes as carried away. Seeping moves one mineral, and changes no cell's tissue or stone. A cell's turn in the race changes no other cell. A whole tick brings in no mineral but its water's.
 - **Every fresh cell decays on every tick,** even in a sealed pocket, until the ages are over. Each has its own fixed rate. No water speeds that up, only copper and manganese slow it, and by no more than three fifths.
@@ -29,13 +39,14 @@ They're also **proved** of the whole exhibit, across any tick, any press of the 
 The page's text is written from a report, of which these are **proved**:
 
 - **The ledger is this ground's, on this very tick.** What it gives as dissolved and as deposited is what counting cell by cell would give, and its other figures are the books' own.
-- **The finished slice's label is worked out from its own cells.** Only copies are counted as kept in stone, and only those that were done while at least 40% fresh as having their finest detail.
+- **The panel's figures and the slice's label are worked out from the cells as they are on this very tick.** Only copies are counted as kept in stone, and only those that were done while at least 40% fresh as having their finest detail. Each percentage is its counts' share, rounded down.
+- **The panel says "Surface sealed 100%" just when the crust has closed,** for any specimen that has a surface. The counts behind a smaller figure are only tested.
 
-The line of advice is **proved** to be true on every tick of the ages. The water can reach any cell that isn't in a sealed pocket, and the line is the first of these that applies:
+On every tick of the ages, the line of advice is **proved** to be the first of these that applies. The water can reach any cell that isn't in a sealed pocket.
 
 - The ages are over.
 - The crust has closed, if the water can reach no part of the specimen. It then stays closed, and the amount of each mineral in the specimen never changes. That counts what's dissolved inside, which can still turn to stone.
-- A tip about the water, if it can reach some fresh tissue.
+- A tip about the water, if it can reach some fresh tissue. What the tip says isn't proved.
 - The water can still fill hollows, if it can reach one that isn't full.
 - There's nothing left for it to fill.
 
@@ -49,14 +60,14 @@ These are **only tested**:
 - That clay and copper do slow decay, and that the limits on a cell's rate cut none short.
 - The balance of the race: each specimen can be won, thin water loses, and brine seals.
 - Which tip is given, out of crust, rot, thin water and color.
-- Turning counts into the percentages in the panel and on the label, and that the panel says "Surface sealed 100%" just when the crust has closed. While the ages pass, its gauges are up to nine ticks old, which is under a fifth of a million years.
-- That the water and the pace that are chosen are the ones that the ages get.
+- That the ages get the strength that's chosen, and pass at the chosen speed.
 - The burial, the saw, the polishing, and running by itself.
+- Pressing on the picture with a mouse, with several fingers and with the keys.
 - That the advice is clear of the zoom buttons, in sixty windows from 320 pixels wide up. To leave them room, the panel goes under the picture in any window up to 560 wide.
-- The page's text and the picture. Tests open the page on a software GPU, read the ledger and the panel, and look for each kind of thing by its color. The picture blends neighboring cells, so it follows them only to within a cell or so. In the ground it's up to two ticks behind, and the slice is up to date.
+- The page's text and the picture. Tests open the page on a software GPU, read the ledger and the panel, and look for each kind of thing by its color. The picture blends neighboring cells, so it follows them only to within a cell or so. It's up to two ticks behind while the ages pass, and up to date at a pause and on the bench.
 - How sharp the fine detail is. For each specimen and mineral, the shader's own code shows less of it the later a copy was made, and none at 5% fresh. On the page, a zoomed slice of a log that was copied fresh is over twice as rough, from pixel to pixel, as one that was copied late.
 
-No test looks at the crystals or the lamp's reflection. It hasn't been run on a real GPU. The minerals' habits are tuned for play, and aren't real chemistry.
+No test looks at the crystals. It hasn't been run on a real GPU. The minerals' habits are tuned for play, and aren't real chemistry.
 
 ## The code
 
@@ -66,7 +77,7 @@ It's all in site/src. There are no images: every shape and texture is worked out
 |-|-|
 | The proved rules | cell, stock, ground, pocket and reach, over grid and mineral. promises says what the ledger, the label and each line of advice mean |
 | The simulation | exhibit runs the three stages, which are burial, ages and bench. specimen and bed make the cells by way of grave, aquifer proposes the flow, survey counts, and nature plays the visitor |
-| The picture | picture draws the cutaway (landscape, earth, groundwater) or the workshop (saw, slab). Both show the specimen by stone and grain, which read its cells from remains |
+| The picture | picture draws the cutaway (landscape, earth, groundwater) or the workshop (saw, slab). Both show the specimen by stone and grain, which read its cells from remains. phase keeps their clocks small |
 | The page | app has the frame loop, and trades orders and reports with the views through desk. The views are stage, panel, soaking, finishing, ledger and keys |
 
 The page uses Stet's look, icons, dialog, shortcuts, data_table and zoomable. It leaves out tabs, since the stages come in order and can't be chosen; toasts, since the advice describes a state and should stay while that lasts; and tooltips, since every control has its words beside it.

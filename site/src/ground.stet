@@ -200,7 +200,8 @@ fn Ground.deposit(edit self, mineral: Mineral, at: Place, strength: Size, growth
 pub fn Ground.strength_at(self, at: Place) -> Size { @stocks.sum(stock => stock.dissolved[at]) }
 
 // A crust only forms where the specimen meets the sediment. It goes by the strength of the
-// groundwater, or of the water right there if a spring has made that stronger.
+// groundwater, or of the water right there if that's stronger, as it is by a spring or where
+// mineral has piled up.
 fn Ground.strength_beside(self, at: Place, groundwater: Size) -> Size {
   var strongest: Size = 0
   for next in grid.neighbors(at) {
