@@ -30,7 +30,7 @@ The ground is a grid of 144 by 96 cells, whose amounts are whole numbers. Other 
 - **A cell keeps its texture only if it's replaced before it decays.** It counts as copied exactly when all of its tissue has been replaced, and that can only happen while it has some freshness left. A cell that has rotted is never copied, and a copy never rots.
 - **A sealed pocket receives nothing more.** Take any set of the specimen's cells, of any shape, that has a cell with no pores left on one side or the other all along its border. It stays sealed, and the amount of each mineral in it never changes.
 
-They're also **proved** of the whole exhibit, across any tick, any press of the pointer and any order, whether that's a visitor's or nature's. Only starting over or choosing another specimen replaces the ground, and no other order changes anything in it or in the layers. The water and the pace stay as they were last chosen, no mineral but the chosen one comes in, and the ages stand still at a pause and on the bench. And these are **proved** of a tick and its parts:
+They're also **proved** of the whole exhibit, across any tick, any press of the pointer and any order, whether that's a visitor's or nature's. Only starting over or choosing another specimen replaces the ground, and no other order changes anything in it or in the layers. For each specimen, the water and the pace stay as they were last chosen, no mineral but the chosen one comes in, and the ages stand still at a pause and on the bench. And these are **proved** of a tick and its parts:
 
 - **Each part leaves the rest alone.** Pouring changes one mineral in the water of one cell of sediment. Draining takes from one cell of sediment, and counts all that it takes as carried away. Seeping moves one mineral, and changes no cell's tissue or stone. A cell's turn in the race changes no other cell. A whole tick brings in no mineral but its water's.
 - **Every fresh cell decays on every tick,** even in a sealed pocket, until the ages are over. Each has its own fixed rate. No water speeds that up, only copper and manganese slow it, and by no more than three fifths.

@@ -48,14 +48,6 @@ pub proof fn closes_with_surface(cells: [Cell]) {
   claim is_closed(cells) == every at in 0..count {
     if touches_sediment(cells, at) { cells[at].fabric == :sediment or cells[at].is_sealed() }
   }
-
-  prove every at in 0..count {
-    is_beside_sediment = (at % width > 0 and cells[at - 1].fabric == :sediment)
-      or (at % width < width - 1 and cells[at + 1].fabric == :sediment)
-      or (at >= width and cells[at - width].fabric == :sediment)
-      or (at < count - width and cells[at + width].fabric == :sediment)
-    cells[at].fabric == :sediment or touches_sediment(cells, at) == is_beside_sediment
-  }
 }
 
 // The sum of the amounts in a pocket's cells.
