@@ -8,19 +8,20 @@ A museum exhibit in the browser, drawn by WebGPU. Bury a bone, a shell or a log,
 
 It runs itself, with one specimen after another, until a visitor gives an order or presses on the picture. Help lists the keys, which can press on the picture too. Of several fingers, the first one down leads. The clouds and the waves skip once in about 52 minutes, as their clock starts again.
 
+Nature comes back after 3 minutes with no press, key, wheel or pointer movement anywhere on the page, and goes on from where things stand. Its switch shows on, any dialog closes, and the zoom goes back out. A held press counts as use, and time in a hidden tab doesn't count. For the last 15 seconds there's a notice, which any use removes.
+
     stet run     # builds it, and serves it at http://127.0.0.1:8080
     stet prove   # proves the claims
     stet test    # runs the tests, some of which need Chromium and take a few minutes
 
-## Open questions
+## Its limits
 
-The spec doesn't settle these, so they're for the owner.
+The owner has decided to keep these.
 
-1. **May the water get stronger than it was chosen to be?** Once cells begin to seal, the flow lags behind them, and mineral piles up in the sediment. Iron at strength 3 reaches nearly six times its dose beside a log. The books still balance, but the crust goes by that stronger water. In 18 races, settling the flow after every seal changed "kept in stone" by up to 8 points, took four times as long, and still left up to three times the dose. The alternative is a flow that's balanced in every cell, and tuning the race again.
-2. **Should the tips warn sooner?** "Rot is close" goes by the average freshness, and in 59 of 90 uneven graves the rot began before it was due. The crust tip needs strength 5, but calcite at 4, which is called "gentle", seals half of a log in 20 million years and keeps 84% of it, where 3 keeps 99%. The alternative is to go by the least fresh cell, and by how fast the crust grows.
-3. **Should a fossil be harder to lose?** Start over, Bury another, choosing another specimen and a reload each discard it at once, and Dig it up can't be undone. That suits a queue at a museum. The alternative is to ask first, and to save it.
-4. **Should nature come back when a visitor walks away?** Today the exhibit waits until someone switches it on again. The alternative is to do that after a few idle minutes, which would discard the fossil.
-5. **Is the label fair?** Its grade only counts copies, so a whole bone that's dug up at once is "A ghost". Figures are rounded down, so a small hole is "0% rotted". "Its waters" has the one that began each million years, and leaves out springs and shorter spells.
+- Mineral may pile up beyond the chosen strength beside a crust, since the flow lags behind the cells that seal. Iron at strength 3 reaches nearly six times its dose beside a log. The books still balance.
+- Start over, Bury another and Dig it up don't ask first.
+- "Its waters" shows only the water that began each million years, so it leaves out springs and shorter spells.
+- A closed specimen's amount of each mineral counts dissolved and deposited together. What's dissolved inside can still turn to stone.
 
 ## Its rules
 
@@ -45,7 +46,7 @@ The page's text is written from a report, of which these are **proved**:
 On every tick of the ages, the line of advice is **proved** to be the first of these that applies. The water can reach any cell that isn't in a sealed pocket.
 
 - The ages are over.
-- The crust has closed, if the water can reach no part of the specimen. It then stays closed, and the amount of each mineral in the specimen never changes. That counts what's dissolved inside, which can still turn to stone.
+- The crust has closed, if the water can reach no part of the specimen. It then stays closed, and the amount of each mineral in the specimen never changes.
 - A tip about the water, if it can reach some fresh tissue. What the tip says isn't proved.
 - The water can still fill hollows, if it can reach one that isn't full.
 - There's nothing left for it to fill.
