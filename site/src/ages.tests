@@ -1,3 +1,5 @@
+import codec
+import sha256
 import ./cell { Cell }
 
 const layer_loads = grid.width * bed.loads_per_cell
@@ -84,4 +86,34 @@ test "in pure water each cell of tissue decays at its own rate, which no limit h
     expect ages.ground.cells[at].freshness == cell.full_freshness - 7 * ages.losses[at]
     expect least_loss < ages.losses[at] < most_loss
   }
+}
+
+// A digest of every cell, and of each mineral's stone in it.
+fn fingerprint(past: Ages) -> Text {
+  var numbers = List<Int>()
+  for it in past.ground.cells {
+    numbers.extend([Int(it.fabric), it.freshness, it.replica, it.filling, it.crust])
+  }
+
+  for stock in past.ground.stocks {
+    for amount in stock.deposited { numbers.push(amount) }
+  }
+
+  codec.hex(sha256.sha256(numbers.map(n => "{n}").join(","))[..8])
+}
+
+// Between them, these waters copy, crust, seal off, rot and fill.
+test "the same grave and waters give the same fossil as they always have, cell for cell" {
+  set_time_limit(3m)
+  fossils = Specimen.all.map(specimen => {
+    var ages = buried(specimen)
+    for (mineral, strength) in [(Mineral.silica, 4), (:copper, 3), (:iron, 1), (:manganese, 5)] {
+      run(edit ages, mineral, strength, 300)
+    }
+
+    run(edit ages, :calcite, 8, 1800)
+    fingerprint(ages)
+  })
+
+  expect fossils == ["5a6a9b7c9a60a8be", "dabc675f572996e0", "30dad4a33157f9dc"]
 }
