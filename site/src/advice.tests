@@ -10,7 +10,9 @@ const over = "The ages are over. Dig it up and see."
 const closed = "The crust has closed. Nothing more can get inside."
 const full = "There's nothing left for the water to fill. Dig it up and see."
 const agate = "The race is run, but the water can still fill hollows with agate."
+const warning = "This water will crust the outside. Weaker water would keep the way in open."
 const crusting = "A crust is sealing the outside. Weaker water would keep the way in open."
+const thin = "This water is too thin to keep ahead of the rot."
 const rotting = "Rot is close. Copper in the water would hold it back."
 const coloring = "Change the water to change the color. Press on the ground to open a spring."
 
@@ -66,6 +68,26 @@ fn soak(
   shown.obey(:choose_strength(strength))
   while shown.ages?.ticks != until * ticks_per_million_years { shown.step(pointer) }
   Report.of(shown)
+}
+
+test "calcite at strength 4 gets its warning before there's a crust" {
+  set_time_limit(3m)
+  var shown = in_usual_grave(:log)
+  expect for_visitor(soak(edit shown, :calcite, 4, until: 1)) == warning
+
+  later = soak(edit shown, :calcite, 4, until: 20)
+  expect 45 <= later.survey.percent_sealed() <= 55 and for_visitor(later) == crusting
+}
+
+test "rot is close once any one cell is nearly gone, whatever the gauge says" {
+  set_time_limit(3m)
+  var shown = in_usual_grave(:bone)
+  expect for_visitor(soak(edit shown, :silica, 3, until: 15)) == coloring
+
+  report = soak(edit shown, :silica, 3, until: 20)
+  expect (report.survey.percent_fresh(), for_visitor(report)) == (43, rotting)
+  expect for_visitor(soak(edit shown, :silica, 2, until: 20)) == thin
+  expect for_visitor(soak(edit shown, :copper, 3, until: 20)) == coloring
 }
 
 test "a sealed patch doesn't hide the advice that would save the bone" {

@@ -147,6 +147,31 @@ test "the advice follows a bone that's saved after a patch of it has sealed" {
     == ["The race is run, but the water can still fill hollows with agate."]
 }
 
+// What the slider and the line of advice say about a water.
+fn verdict_on(tab: BrowserTab, mineral: Str, strength: Int) -> List<Text> {
+  tab.click(mineral)
+  tab.type("Strength", "{strength}")
+  wait(200ms)
+  tab.texts(css("#strength")) + tab.texts(css(".advice"))
+}
+
+test "the slider and the advice agree on where each mineral's water turns strong" {
+  set_time_limit(12m)
+  tab = open_exhibit()
+  bury(tab)
+  for (mineral, gentle) in [("Calcite", 3), ("Copper", 3), ("Iron", 4), ("Manganese", 4), ("Silica", 4)] {
+    expect verdict_on(tab, mineral, gentle) == [
+      "Strength {gentle}: gentle",
+      "Change the water to change the color. Press on the ground to open a spring.",
+    ]
+
+    expect verdict_on(tab, mineral, gentle + 1) == [
+      "Strength {gentle + 1}: strong",
+      "This water will crust the outside. Weaker water would keep the way in open.",
+    ]
+  }
+}
+
 test "the country above follows the water" {
   set_time_limit(12m)
   tab = open_exhibit()
