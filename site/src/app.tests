@@ -159,7 +159,9 @@ test "the slider and the advice agree on where each mineral's water turns strong
   set_time_limit(12m)
   tab = open_exhibit()
   bury(tab)
-  for (mineral, gentle) in [("Calcite", 3), ("Copper", 3), ("Iron", 4), ("Manganese", 4), ("Silica", 4)] {
+  for (mineral, gentle) in [
+    ("Calcite", 3), ("Copper", 3), ("Iron", 4), ("Manganese", 4), ("Silica", 4),
+  ] {
     expect verdict_on(tab, mineral, gentle) == [
       "Strength {gentle}: gentle",
       "Change the water to change the color. Press on the ground to open a spring.",

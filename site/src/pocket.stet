@@ -29,6 +29,13 @@ pub spec fn reaches_tissue(cells: [Cell]) -> Bool {
   any at in 0..cells.size { cells[at].fabric == :fresh and is_reachable(cells, at) }
 }
 
+// Whether the water can reach a cell of fresh tissue that's less fresh than this.
+pub spec fn reaches_tissue_under(cells: [Cell], freshness: Int) -> Bool {
+  any at in 0..cells.size {
+    cells[at].fabric == :fresh and cells[at].freshness < freshness and is_reachable(cells, at)
+  }
+}
+
 pub spec fn reaches_hollow(cells: [Cell]) -> Bool {
   any at in 0..cells.size { cells[at].hollow > 0 and is_reachable(cells, at) }
 }
@@ -40,6 +47,11 @@ pub spec fn whole_specimen(cells: [Cell]) -> [Bool] { cells.map(cell => cell.fab
 
 pub spec fn touches_sediment(cells: [Cell], at: Place) -> Bool {
   any side in 0..4 { cells[grid.neighbors(at)[side]].fabric == :sediment }
+}
+
+// The specimen's cells that lie beside the sediment.
+pub spec fn surface_of(cells: [Cell]) -> [Int] {
+  range_list(0, count).filter(at => cells[at].fabric != :sediment and touches_sediment(cells, at))
 }
 
 // Sediment never seals, so the crust has closed just when every cell beside it has.

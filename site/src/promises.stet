@@ -1,9 +1,10 @@
 // What the page promises a visitor about the ground as it is now. Only claims use this file.
 import ./advice
-import ./ages { Ages }
+import ./ages { Ages, Water }
+import ./cell { Cell, full_freshness }
 import ./exhibit { Exhibit }
 import ./mineral { mineral_count }
-import ./pocket { is_closed, reaches_hollow, reaches_tissue }
+import ./pocket { is_closed, reaches_hollow, reaches_tissue, reaches_tissue_under, surface_of }
 import ./report { Report }
 
 // What a visitor takes each line to mean while the ages pass. Any tip about the water tells them
@@ -26,6 +27,38 @@ pub proof fn advice_is_true(shown: Exhibit) {
   claim if Report.of(shown) returns report {
     if advice.for_visitor(report) returns line {
       if shown.stage() == :soaking and shown.ages is some(past) { is_true(line, past) }
+    }
+  }
+}
+
+spec fn will_crust(water: Water) -> Bool {
+  water.strength >= if water.mineral is :calcite | :copper { 4 } else { 5 }
+}
+
+spec fn tip_for(water: Water, cells: [Cell]) -> Str {
+  surface = surface_of(cells)
+  percent_sealed = surface.count(at => cells[at].pores == 0) * 100 / max(surface.size, 1)
+  if will_crust(water) and percent_sealed < 20 {
+    "This water will crust the outside. Weaker water would keep the way in open."
+  } else if will_crust(water) {
+    "A crust is sealing the outside. Weaker water would keep the way in open."
+  } else if water.strength < 3 {
+    "This water is too thin to keep ahead of the rot."
+  } else if water.mineral != :copper and reaches_tissue_under(cells, full_freshness * 35 / 100) {
+    "Rot is close. Copper in the water would hold it back."
+  } else {
+    "Change the water to change the color. Press on the ground to open a spring."
+  }
+}
+
+// While there's tissue to save, the tip goes by the water and the cells as they are on this very
+// tick.
+pub proof fn tip_is_timely(shown: Exhibit) {
+  claim if Report.of(shown) returns report {
+    if advice.for_visitor(report) returns line {
+      if shown.stage() == :soaking and shown.ages is some(past) and not past.is_over() {
+        if reaches_tissue(past.ground.cells) { line == tip_for(shown.water, past.ground.cells) }
+      }
     }
   }
 }
