@@ -41,13 +41,17 @@ The page's text is written from a report, of which these are **proved**:
 
 - **The ledger is this ground's, on this very tick.** What it gives as dissolved and as deposited is what counting cell by cell would give, and its other figures are the books' own.
 - **The panel's figures and the slice's label are worked out from the cells as they are on this very tick.** Only copies are counted as kept in stone, and only those that were done while at least 40% fresh as having their finest detail. Each percentage is its counts' share, rounded down.
-- **The panel says "Surface sealed 100%" just when the crust has closed,** for any specimen that has a surface. The counts behind a smaller figure are only tested.
+- **The panel says "Surface sealed 100%" just when the crust has closed,** for any specimen that has a surface. A smaller figure is the share of the cells beside the sediment that have no pores left.
 
 On every tick of the ages, the line of advice is **proved** to be the first of these that applies. The water can reach any cell that isn't in a sealed pocket.
 
 - The ages are over.
 - The crust has closed, if the water can reach no part of the specimen. It then stays closed, and the amount of each mineral in the specimen never changes.
-- A tip about the water, if it can reach some fresh tissue. What the tip says isn't proved.
+- A tip about the water, if it can reach some fresh tissue. That too is the first that applies:
+  - The water is too strong, which is from strength 4 for calcite and copper, and from 5 for the others. It "will crust the outside" while under 20% of the surface is sealed, and from 20% "a crust is sealing" it.
+  - The water is too thin, which is under strength 3.
+  - Rot is close, if the mineral isn't copper and any fresh cell that the water can reach is under 35% fresh.
+  - Changing the water changes the color.
 - The water can still fill hollows, if it can reach one that isn't full.
 - There's nothing left for it to fill.
 
@@ -60,7 +64,7 @@ These are **only tested**:
 - That minerals move at all, and that the water flows through sand and around clay.
 - That clay and copper do slow decay, and that the limits on a cell's rate cut none short.
 - The balance of the race: each specimen can be won, thin water loses, and brine seals.
-- Which tip is given, out of crust, rot, thin water and color.
+- That the slider calls a water strong from the same strength as the tip does.
 - That the ages get the strength that's chosen, and pass at the chosen speed.
 - The burial, the saw, the polishing, and running by itself.
 - Pressing on the picture with a mouse, with several fingers and with the keys.

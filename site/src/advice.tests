@@ -21,7 +21,7 @@ const healthy = Survey { fresh: 10, freshness: 9_000_000, surface: 10 }
 fn advice(
   survey: Survey,
   strength: Strength = 4,
-  reach: Reach = :tissue,
+  reach: Reach = :tissue(900_000),
   is_over: Bool = false,
 ) -> Text {
   var report = Report { ..Report.of(Exhibit(:bone)), stage: :soaking, survey, reach, is_over }
@@ -30,19 +30,22 @@ fn advice(
 }
 
 test "the advice names the most urgent danger" {
-  expect advice(healthy).starts_with("Change the water")
-  expect advice(healthy, strength: 2).starts_with("This water is too thin")
-  expect advice(Survey { ..healthy, freshness: 3_000_000 }, strength: 2).starts_with("Rot is close")
-  expect advice(Survey { ..healthy, sealed: 2 }).starts_with("Change the water")
-  expect advice(Survey { ..healthy, sealed: 2 }, strength: 5).starts_with("A crust is sealing")
+  expect advice(healthy) == coloring
+  expect advice(healthy, strength: 2) == thin
+  expect advice(healthy, reach: :tissue(350_000)) == coloring
+  expect advice(healthy, reach: :tissue(349_999)) == rotting
+  expect advice(healthy, strength: 2, reach: :tissue(1)) == thin
+  expect advice(Survey { ..healthy, sealed: 2 }) == coloring
+  expect advice(Survey { ..healthy, sealed: 1 }, strength: 5, reach: :tissue(1)) == warning
+  expect advice(Survey { ..healthy, sealed: 2 }, strength: 5, reach: :tissue(1)) == crusting
   expect advice(Survey { copied: 10 }, reach: :hollow).starts_with("The race is run")
   expect advice(healthy, reach: :nothing).starts_with("The crust has closed")
   expect advice(healthy, reach: :nothing, is_over: true).starts_with("The ages are over")
 }
 
 test "it doesn't suggest copper to someone who has chosen it" {
-  var report = Report { ..Report.of(Exhibit(:bone)), stage: :soaking, survey: Survey { fresh: 10 } }
-  report.water.mineral = :copper
+  var report = Report { ..Report.of(Exhibit(:bone)), stage: :soaking, reach: :tissue(1) }
+  report.water = ages.Water { mineral: :copper, strength: 3 }
   expect not for_visitor(report).contains("Copper")
 }
 
@@ -82,12 +85,41 @@ test "calcite at strength 4 gets its warning before there's a crust" {
 test "rot is close once any one cell is nearly gone, whatever the gauge says" {
   set_time_limit(3m)
   var shown = in_usual_grave(:bone)
-  expect for_visitor(soak(edit shown, :silica, 3, until: 15)) == coloring
+  early = soak(edit shown, :silica, 3, until: 15)
+  expect early.reach is :tissue(430_000..=439_999) and for_visitor(early) == coloring
 
   report = soak(edit shown, :silica, 3, until: 20)
+  expect report.reach is :tissue(240_000..=249_999)
   expect (report.survey.percent_fresh(), for_visitor(report)) == (43, rotting)
   expect for_visitor(soak(edit shown, :silica, 2, until: 20)) == thin
   expect for_visitor(soak(edit shown, :copper, 3, until: 20)) == coloring
+}
+
+// A heap of clay over one end leaves the other end to rot much sooner.
+test "in an uneven grave, the warning comes millions of years before any rot" (specimen: Specimen) {
+  set_time_limit(3m)
+  var shown = Exhibit(specimen)
+  shown.obey(:choose_sediment(:clay))
+  for _ in 0..200 {
+    shown.step(Pointer { at: vec2(135.0, 0.0), is_pressed: true })
+  }
+
+  for _ in 0..6 {
+    shown.obey(:choose_sediment(:sand))
+    shown.obey(:flood)
+  }
+
+  shown.obey(:choose_strength(3))
+
+  var report = Report.of(shown), warned_at: Int? = none
+  while report.survey.rotted == 0 {
+    expect not report.is_over
+    if warned_at is none and for_visitor(report) == rotting { warned_at = report.million_years }
+    shown.step(none)
+    report = Report.of(shown)
+  }
+
+  expect warned_at is some(time) and time + 3 <= report.million_years
 }
 
 test "a sealed patch doesn't hide the advice that would save the bone" {
@@ -95,11 +127,12 @@ test "a sealed patch doesn't hide the advice that would save the bone" {
   var shown = in_usual_grave(:bone)
   patched = soak(edit shown, :copper, 10, until: 2)
   expect patched.survey.percent_sealed() == 9
-  expect for_visitor(patched) == coloring
+  expect for_visitor(patched) == warning
 
+  expect for_visitor(soak(edit shown, :iron, 3, until: 15)) == coloring
   saving = soak(edit shown, :iron, 3, until: 20)
   expect saving.survey.percent(saving.survey.copied) == 41
-  expect for_visitor(saving) == coloring
+  expect for_visitor(saving) == rotting
   expect for_visitor(soak(edit shown, :iron, 3, until: 30)) == rotting
   expect for_visitor(soak(edit shown, :iron, 3, until: 50)) == agate
 }
@@ -123,7 +156,7 @@ test "a spring that seals one spot hasn't closed the crust" {
   above_shaft = Pointer { at: vec2(72.0, 34.0), is_pressed: true }
   _ = soak(edit shown, :copper, 4, until: 5, pointer: above_shaft)
   report = soak(edit shown, :copper, 4, until: 10)
-  expect (report.survey.percent_sealed(), for_visitor(report)) == (15, coloring)
+  expect (report.survey.percent_sealed(), for_visitor(report)) == (15, warning)
 }
 
 test "a log that's solid stone isn't promised agate" {

@@ -18,6 +18,14 @@ pub const strongest = 10
 pub type Strength = Int where 0 <= it <= strongest
 pub data Water { mineral: Mineral, strength: Strength }
 
+// The slider's words and the advice both go by this.
+pub fn Water.is_too_strong(self) -> Bool { @strength > strongest_gentle(@mineral) }
+
+table strongest_gentle(mineral: Mineral) -> Strength {
+  :calcite or :copper => 3
+  :silica or :iron or :manganese => 4
+}
+
 // The micrograms in a cell's water for each step of strength.
 pub const dose = 2500
 

@@ -49,9 +49,21 @@ pub spec fn touches_sediment(cells: [Cell], at: Place) -> Bool {
   any side in 0..4 { cells[grid.neighbors(at)[side]].fabric == :sediment }
 }
 
-// The specimen's cells that lie beside the sediment.
-pub spec fn surface_of(cells: [Cell]) -> [Int] {
-  range_list(0, count).filter(at => cells[at].fabric != :sediment and touches_sediment(cells, at))
+// How many of the specimen's cells lie beside the sediment, of those before the place `end`.
+pub spec fn surface_count(cells: [Cell], end: Int) -> Int {
+  range_list(0, end).count(at => is_on_surface(cells, at))
+}
+
+// How many of those have no pores left.
+pub spec fn sealed_count(cells: [Cell], end: Int) -> Int {
+  range_list(0, end).count(at => is_on_surface(cells, at) and cells[at].pores == 0)
+}
+
+spec fn is_on_surface(cells: [Cell], at: Int) -> Bool {
+  cells.size == count
+    and 0 <= at < count
+    and cells[at].fabric != :sediment
+    and touches_sediment(cells, at)
 }
 
 // Sediment never seals, so the crust has closed just when every cell beside it has.

@@ -3,8 +3,11 @@ import ./advice
 import ./ages { Ages, Water }
 import ./cell { Cell, full_freshness }
 import ./exhibit { Exhibit }
+import ./grid
 import ./mineral { mineral_count }
-import ./pocket { is_closed, reaches_hollow, reaches_tissue, reaches_tissue_under, surface_of }
+import ./pocket {
+  is_closed, reaches_hollow, reaches_tissue, reaches_tissue_under, sealed_count, surface_count,
+}
 import ./report { Report }
 
 // What a visitor takes each line to mean while the ages pass. Any tip about the water tells them
@@ -36,8 +39,7 @@ spec fn will_crust(water: Water) -> Bool {
 }
 
 spec fn tip_for(water: Water, cells: [Cell]) -> Str {
-  surface = surface_of(cells)
-  percent_sealed = surface.count(at => cells[at].pores == 0) * 100 / max(surface.size, 1)
+  percent_sealed = sealed_count(cells, grid.count) * 100 / max(surface_count(cells, grid.count), 1)
   if will_crust(water) and percent_sealed < 20 {
     "This water will crust the outside. Weaker water would keep the way in open."
   } else if will_crust(water) {

@@ -1,19 +1,24 @@
 // How far into the specimen water from outside can get.
-import ./cell { Cell }
+import ./cell { Cell, Freshness }
 import ./grid { Place, count }
 import ./pocket {
-  is_closed, is_reachable, is_sealed, reaches_hollow, reaches_tissue, touches_sediment,
+  is_closed, is_reachable, is_sealed, reaches_hollow, reaches_tissue, reaches_tissue_under,
+  touches_sediment,
 }
 import ./survey { is_surface }
 
 // The first of these that the water can get to: fresh tissue, a hollow that isn't full, or just
-// solid stone. Once the crust has closed, it's nothing.
-pub type Reach = tissue | hollow | stone | nothing
+// solid stone. Once the crust has closed, it's nothing. `least_fresh` is of the cell that has the
+// least freshness left, out of those that it can get to.
+pub type Reach = tissue(least_fresh: Freshness) | hollow | stone | nothing
 
 pub spec fn Reach.describes(self, cells: [Cell]) -> Bool {
   (self == :nothing) == is_closed(cells)
-    and (self == :tissue) == reaches_tissue(cells)
+    and (self is :tissue(_)) == reaches_tissue(cells)
     and (self == :hollow) == (reaches_hollow(cells) and not reaches_tissue(cells))
+    and if self is :tissue(least) {
+      reaches_tissue_under(cells, least + 1) and not reaches_tissue_under(cells, least)
+    }
 }
 
 pub fn Reach.of(cells: [Cell]) -> Reach {
@@ -21,22 +26,45 @@ pub fn Reach.of(cells: [Cell]) -> Reach {
   claim result.describes(cells)
 
   is_cut_off = cut_off(cells)
+  if least_fresh(cells, is_cut_off) is some(least) { return :tissue(least) }
+
   var best = Reach.nothing
   for at in 0..count {
-    invariant best != :tissue
-    invariant every k in 0..at { is_cut_off[k] or cells[k].fabric != :fresh }
+    invariant best is not :tissue(_)
     invariant (best == :hollow) == any k in 0..at { not is_cut_off[k] and cells[k].hollow > 0 }
     invariant (best == :nothing)
       == every k in 0..at { is_cut_off[k] or cells[k].fabric == :sediment }
 
     if is_cut_off[at] or cells[at].fabric == :sediment { continue }
-    if cells[at].fabric == :fresh { return :tissue }
     if best != :hollow {
       best = if cells[at].hollow > 0 { :hollow } else { :stone }
     }
   }
 
   best
+}
+
+// The least freshness of any tissue that isn't cut off, if there is any.
+fn least_fresh(cells: [Cell], is_cut_off: [Bool]) -> Freshness? {
+  var least: Freshness? = none
+  for at, cell in cells {
+    invariant every k in 0..at {
+      if cells[k].fabric == :fresh and not is_cut_off[k] {
+        least is some(it) and it <= cells[k].freshness
+      }
+    }
+
+    invariant if least is some(it) {
+      any k in 0..at {
+        cells[k].fabric == :fresh and not is_cut_off[k] and cells[k].freshness == it
+      }
+    }
+
+    if cell.fabric != :fresh or is_cut_off[at] { continue }
+    least = min(cell.freshness, least else cell.freshness)
+  }
+
+  least
 }
 
 // Which cells water can't get to from the sediment, through cells that aren't sealed.

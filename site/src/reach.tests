@@ -21,5 +21,18 @@ test "tissue and hollows only count where the water can get to them" (is_tissue_
   expect reach_with(walled, [filled]) == :stone
   expect reach_with(walled, [Cell.cavity(), filled]) == :hollow
   expect reach_with(walled, [filled, rotted]) == :hollow
-  expect reach_with(walled, [rotted, Cell.fresh(), filled]) == :tissue
+  expect reach_with(walled, [rotted, Cell.fresh(), filled]) == :tissue(cell.full_freshness)
+}
+
+fn decayed_to(freshness: Freshness) -> Cell {
+  var tissue = Cell.fresh()
+  tissue.decay(cell.full_freshness - freshness)
+  tissue
+}
+
+test "the least fresh cell is the least of the tissue that the water can get to" {
+  var copied = decayed_to(20)
+  _ = copied.absorb(:iron, 1_000_000, 0, 0)
+  open = [decayed_to(900), decayed_to(0), decayed_to(300), copied, decayed_to(600)]
+  expect reach_with(decayed_to(10), open) == :tissue(300)
 }

@@ -1,6 +1,7 @@
 // What the page's text says about the exhibit at one moment.
 import ./ages { Water }
 import ./bed { Sediment }
+import ./cell { full_freshness }
 import ./exhibit { Exhibit, Pace, Stage }
 import ./ground { Account }
 import ./reach { Reach }
@@ -37,7 +38,7 @@ pub fn Report.of(shown: Exhibit) -> Report {
     million_years: (shown.ages?.ticks else 0) / ages.ticks_per_million_years,
     is_over: shown.ages?.is_over() == true,
     survey: shown.ages?.survey else Survey {},
-    reach: shown.ages?.reach else :tissue,
+    reach: shown.ages?.reach else :tissue(full_freshness),
     ledger: shown.ages?.ground.ledger() else [],
     history: shown.ages?.history else [],
     work_done: shown.bench.map(bench => bench.percent()) else 0,

@@ -15,12 +15,12 @@ table mineral_hint(mineral: Mineral) -> Str {
   :manganese => "Holds rot back a little"
 }
 
-table strength_name(strength: ages.Strength) -> Str {
-  0     => "pure rain"
-  1..=2 => "thin"
-  3..=4 => "gentle"
-  5..=7 => "strong"
-  else  => "brine"
+table strength_name(strength: ages.Strength, is_too_strong: Bool) -> Str {
+  0      | _     => "pure rain"
+  1..=2  | _     => "thin"
+  8..=10 | _     => "brine"
+  _      | true  => "strong"
+  _      | false => "gentle"
 }
 
 pub view Soaking(report: Report) {
@@ -40,7 +40,8 @@ pub view Soaking(report: Report) {
     </div>
     <label>
       <span id="strength">
-        "Strength {report.water.strength}: {strength_name(report.water.strength)}"
+        water = report.water
+        "Strength {water.strength}: {strength_name(water.strength, water.is_too_strong())}"
       </span>
       <input
         type="range"

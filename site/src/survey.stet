@@ -1,7 +1,7 @@
 // How the race is going: which cells have won it or lost it, and how much of the surface is sealed.
 import ./cell { Cell, full_freshness }
 import ./grid { Place, count }
-import ./pocket { closes_with_surface, is_closed, touches_sediment }
+import ./pocket { closes_with_surface, is_closed, sealed_count, surface_count, touches_sediment }
 
 // A copy has its finest detail if the tissue was at least this fresh when it was done.
 const crisp_freshness = full_freshness * 2 / 5
@@ -28,6 +28,8 @@ pub spec fn Survey.counts(self, cells: [Cell]) -> Bool {
     and @crisp
       == cells.count(it => it.fabric == :copied and it.freshness * 100 >= full_freshness * 40)
     and @freshness == cells.sum(it => if it.fabric == :fresh { it.freshness } else { 0 })
+    and @surface == surface_count(cells, count)
+    and @sealed == sealed_count(cells, count)
     and 0 <= @sealed <= @surface
     and (@sealed == @surface) == is_closed(cells)
 }
@@ -38,6 +40,8 @@ pub fn Survey.of(cells: [Cell]) -> Survey {
 
   var survey = Survey {}
   for at, cell in cells {
+    invariant survey.surface == surface_count(cells, at)
+      and survey.sealed == sealed_count(cells, at)
     invariant (survey.sealed == survey.surface) == every k in 0..at {
       if touches_sediment(cells, k) { cells[k].fabric == :sediment or cells[k].is_sealed() }
     }
