@@ -22,7 +22,7 @@ pub data Water { mineral: Mineral, strength: Strength }
 pub fn Water.is_too_strong(self) -> Bool { @strength > strongest_gentle(@mineral) }
 
 table strongest_gentle(mineral: Mineral) -> Strength {
-  :calcite or :copper => 3
+  :calcite or :copper            => 3
   :silica or :iron or :manganese => 4
 }
 

@@ -232,6 +232,35 @@ test "the saw cuts while it's pushed, and the slice shows its colors where it's 
   expect is_lake(color(tab, 22.0, 36.0)) and is_ivory(color(tab, 72.0, 22.5))
 }
 
+// The grade, the figures and the line about detail.
+fn label(tab: BrowserTab) -> List<Text> { tab.texts(css(".grade, .figures span, #detail")) }
+
+test "a whole bone that's dug up at once is unfinished, and no ghost" {
+  set_time_limit(12m)
+  tab = open_exhibit()
+  bury(tab)
+  racing = tab.texts(css(".figures span"))
+  finish(tab)
+  expect label(tab) == [
+    "Unfinished",
+    "0% kept in stone",
+    "0% rotted",
+    "100% not yet stone",
+    "0% turned to stone soon enough to keep its finest detail.",
+  ]
+  expect racing == tab.texts(css(".figures span"))
+}
+
+test "a bone with a few rotted cells isn't said to have none" {
+  set_time_limit(12m)
+  tab = open_exhibit()
+  bury(tab)
+  hurry(tab, "Silica", 4, 60)
+  finish(tab)
+  expect label(tab)[..3] == ["A museum piece", "99% kept in stone", "under 1% rotted"]
+  expect tab.count(css(".figures span")) == 2
+}
+
 // Soaks a bone in thin silica, slices it, and counts the spots of stone at its upstream end.
 fn stone_in_slice(tab: BrowserTab, million_years: Int) -> Int {
   bury(tab)
