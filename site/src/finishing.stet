@@ -3,6 +3,7 @@ import icons { Icon }
 import ./desk { send }
 import ./report { Report }
 import ./soaking { History, Race }
+import ./wording { Wording }
 
 pub view Finishing(report: Report) {
   <section class="bench">
@@ -16,21 +17,15 @@ pub view Finishing(report: Report) {
   </section>
 }
 
-table grade(percent_kept: Int) -> Str {
-  97..=100 => "A museum piece"
-  80..=96  => "A fine specimen"
-  50..=79  => "Worth keeping"
-  15..=49  => "Mostly lost"
-  else     => "A ghost"
-}
-
 pub view Label(report: Report) {
+  live words = Wording.of(report.survey)
+
   <section class="bench">
     <h2>"Fossil {report.specimen.name}, {report.million_years} million years"</h2>
-    <p class="grade">{grade(report.survey.percent(report.survey.copied))}</p>
+    <p class="grade">{@words.grade}</p>
     <Race survey={report.survey}/>
     <p id="detail">
-      "{report.survey.percent(report.survey.crisp)}% turned to stone soon enough to keep its finest detail."
+      "{@words.finest_detail} turned to stone soon enough to keep its finest detail."
     </p>
     <h2>"Its waters"</h2>
     <History waters={report.history}/>

@@ -6,6 +6,7 @@ import ./exhibit { Pace }
 import ./mineral { Mineral }
 import ./report { Report }
 import ./survey
+import ./wording { Wording }
 
 table mineral_hint(mineral: Mineral) -> Str {
   :silica    => "Slow, but seldom seals"
@@ -86,14 +87,16 @@ fn pace_icon(pace: Pace) -> icons.Drawing {
 
 // Stone advances from the left of the bar, and rot from the right.
 pub view Race(survey: survey.Survey) {
+  live words = Wording.of(survey)
+
   <div class="race" aria-hidden="true">
     <i class="copied" style.flex-grow={survey.copied}></i>
     <i class="fresh" style.flex-grow={survey.fresh}></i>
     <i class="rotted" style.flex-grow={survey.rotted}></i>
   </div>
   <p class="figures">
-    <span>"{survey.percent(survey.copied)}% kept in stone"</span>
-    <span>"{survey.percent(survey.rotted)}% rotted"</span>
+    <span>"{@words.kept} kept in stone"</span>
+    <span>"{@words.rotted} rotted"</span>
   </p>
 }
 

@@ -1,0 +1,59 @@
+// How the race and the label put a survey into words.
+import ./survey { Survey }
+
+// Each figure is a share of all that began as tissue, such as "12%".
+pub data Wording {
+  grade: Text,
+  kept: Text,
+  rotted: Text,
+  not_yet_stone: Text?,
+  finest_detail: Text,
+}
+
+pub fn Wording.of(survey: Survey) -> Wording {
+  spec tissue = survey.fresh + survey.copied + survey.rotted
+
+  claim reads_as(result.kept, survey.copied, tissue)
+  claim reads_as(result.rotted, survey.rotted, tissue)
+  claim reads_as(result.finest_detail, survey.crisp, tissue)
+  claim if result.not_yet_stone is some(figure) {
+    survey.fresh > 0 and reads_as(figure, survey.fresh, tissue)
+  } else {
+    survey.fresh <= 0
+  }
+
+  claim if survey.copied >= 0 and tissue > 0 {
+    (result.grade == "Unfinished")
+      == (survey.copied * 100 < tissue * 80 and survey.fresh > survey.rotted)
+  }
+
+  // A specimen is never called lost unless over a quarter of it has rotted.
+  claim if survey.copied >= 0 and tissue > 0 and result.grade is "A ghost" | "Mostly lost" {
+    survey.rotted * 4 > tissue
+  }
+
+  Wording {
+    grade: grade(survey.percent(survey.copied)),
+    kept: share(survey, survey.copied),
+    rotted: share(survey, survey.rotted),
+    not_yet_stone: none,
+    finest_detail: share(survey, survey.crisp),
+  }
+}
+
+// A figure is rounded down, but something is never shown as nothing.
+spec fn reads_as(figure: Str, part: Int, whole: Int) -> Bool {
+  if part >= 0 and whole > 0 {
+    if 0 < part * 100 < whole { figure == "under 1%" } else { figure == "{part * 100 / whole}%" }
+  }
+}
+
+fn share(survey: Survey, cells: Int) -> Text { "{survey.percent(cells)}%" }
+
+table grade(percent_kept: Int) -> Str {
+  97..=100 => "A museum piece"
+  80..=96  => "A fine specimen"
+  50..=79  => "Worth keeping"
+  15..=49  => "Mostly lost"
+  else     => "A ghost"
+}
