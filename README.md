@@ -41,6 +41,8 @@ The page's text is written from a report, of which these are **proved**:
 
 - **The ledger is this ground's, on this very tick.** What it gives as dissolved and as deposited is what counting cell by cell would give, and its other figures are the books' own.
 - **The panel's figures and the slice's label are worked out from the cells as they are on this very tick.** Only copies are counted as kept in stone, and only those that were done while at least 40% fresh as having their finest detail. Each percentage is its counts' share, rounded down.
+- **Something is never shown as nothing.** For kept, rotted, not yet stone and finest detail, a share above nothing and below 1% reads "under 1%". There's a figure for "not yet stone" just while any tissue is fresh.
+- **The grade is "Unfinished" just when under 80% is kept, and more cells are still fresh than have rotted.** It's never "A ghost" or "Mostly lost" unless over a quarter has rotted. Where the other grades begin is only tested.
 - **The panel says "Surface sealed 100%" just when the crust has closed,** for any specimen that has a surface. A smaller figure is the share of the cells beside the sediment that have no pores left.
 
 On every tick of the ages, the line of advice is **proved** to be the first of these that applies. The water can reach any cell that isn't in a sealed pocket.
@@ -83,6 +85,6 @@ It's all in site/src. There are no images: every shape and texture is worked out
 | The proved rules | cell, stock, ground, pocket and reach, over grid and mineral. promises says what the ledger, the label and each line of advice mean |
 | The simulation | exhibit runs the three stages, which are burial, ages and bench. specimen and bed make the cells by way of grave, aquifer proposes the flow, survey counts, and nature plays the visitor |
 | The picture | picture draws the cutaway (landscape, earth, groundwater) or the workshop (saw, slab). Both show the specimen by stone and grain, which read its cells from remains. phase keeps their clocks small |
-| The page | app has the frame loop, and trades orders and reports with the views through desk. The views are stage, panel, soaking, finishing, ledger and keys |
+| The page | app has the frame loop, and trades orders and reports with the views through desk. advice and wording turn a report into words. The views are stage, panel, soaking, finishing, ledger and keys |
 
 The page uses Stet's look, icons, dialog, shortcuts, data_table and zoomable. It leaves out tabs, since the stages come in order and can't be chosen; toasts, since the advice describes a state and should stay while that lasts; and tooltips, since every control has its words beside it.

@@ -54,7 +54,10 @@ progress { width: 100%; }
 .race .copied { background: linear-gradient(90deg, #6fa3d8, #0fae8a); }
 .race .fresh { background: #e9dcc3; }
 .race .rotted { background: #54382a; }
-aside .figures { display: flex; justify-content: space-between; margin-top: -5px; font-variant-numeric: tabular-nums; }
+/* The third figure has a row that's kept for it, so the buttons below don't move when it goes. */
+aside .figures { display: grid; grid-template: auto minmax(1lh, auto) / auto auto; margin-top: -5px; font-variant-numeric: tabular-nums; }
+.figures :nth-child(2) { text-align: end; }
+.figures :nth-child(3) { grid-column: span 2; text-align: center; }
 .gauges { display: grid; grid-template-columns: 1fr 1fr; gap: 14px; font-variant-numeric: tabular-nums; }
 .history { display: grid; grid-template: 100% / repeat(60, 1fr); align-items: end; height: 30px; border-radius: 3px; background: var(--muted); overflow: hidden; }
 .history i { background: var(--tint); }

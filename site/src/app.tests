@@ -251,6 +251,16 @@ test "a whole bone that's dug up at once is unfinished, and no ghost" {
   expect racing == tab.texts(css(".figures span"))
 }
 
+test "a bone that has had nothing but rain is a ghost, and has no third figure" {
+  set_time_limit(12m)
+  tab = open_exhibit()
+  bury(tab)
+  hurry(tab, "Silica", 0, 60)
+  finish(tab)
+  expect label(tab)[..3] == ["A ghost", "0% kept in stone", "100% rotted"]
+  expect tab.count(css(".figures span")) == 2
+}
+
 test "a bone with a few rotted cells isn't said to have none" {
   set_time_limit(12m)
   tab = open_exhibit()
@@ -274,14 +284,14 @@ test "a slice shows no stone where the tissue was more than half replaced, but n
   set_time_limit(12m)
   tab = open_exhibit()
   expect stone_in_slice(tab, 8) == 0
-  expect tab.texts(css(".figures span")) == ["0% kept in stone", "0% rotted"]
+  expect tab.texts(css(".figures span")) == ["0% kept in stone", "0% rotted", "100% not yet stone"]
 }
 
 test "a slice shows stone in the same place once that has been copied" {
   set_time_limit(12m)
   tab = open_exhibit()
   expect stone_in_slice(tab, 14) >= 8
-  expect tab.texts(css(".figures span")) == ["8% kept in stone", "0% rotted"]
+  expect tab.texts(css(".figures span")) == ["8% kept in stone", "0% rotted", "91% not yet stone"]
 }
 
 // Leaves a log in rain for a time before iron copies it, and zooms in on the slice. The patch
@@ -312,7 +322,8 @@ test "a log that's copied just before it would have rotted is much less sharp" {
   set_time_limit(12m)
   tab = open_exhibit()
   expect detail_after_rain(tab, 21) < 7.0
-  expect tab.texts(css("#detail")) == ["0% turned to stone soon enough to keep its finest detail."]
+  expect tab.texts(css("#detail"))
+    == ["under 1% turned to stone soon enough to keep its finest detail."]
 }
 
 test "the finished slice can be zoomed in on, and the next specimen is seen whole again" {
@@ -321,7 +332,7 @@ test "the finished slice can be zoomed in on, and the next specimen is seen whol
   bury(tab)
   finish(tab)
   look(tab)
-  expect tab.texts(css(".grade")) == ["A ghost"] and is_felt(color(tab, 72.0, 70.0))
+  expect tab.texts(css(".grade")) == ["Unfinished"] and is_felt(color(tab, 72.0, 70.0))
 
   // At twice the size, the lower wall of the shaft is twice as far below the middle.
   tab.click("Zoom in")

@@ -97,6 +97,7 @@ pub view Race(survey: survey.Survey) {
   <p class="figures">
     <span>"{@words.kept} kept in stone"</span>
     <span>"{@words.rotted} rotted"</span>
+    if @words.not_yet_stone is some(figure) { <span>"{figure} not yet stone"</span> }
   </p>
 }
 

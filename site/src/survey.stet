@@ -10,13 +10,13 @@ const crisp_freshness = full_freshness * 2 / 5
 // copies have their finest detail. `surface` touch the sediment. `freshness` is the sum for all
 // the fresh cells.
 pub data Survey {
-  fresh: Int = 0,
-  copied: Int = 0,
-  rotted: Int = 0,
-  crisp: Int = 0,
-  surface: Int = 0,
-  sealed: Int = 0,
-  freshness: Int = 0,
+  fresh: Size = 0,
+  copied: Size = 0,
+  rotted: Size = 0,
+  crisp: Size = 0,
+  surface: Size = 0,
+  sealed: Size = 0,
+  freshness: Size = 0,
 }
 
 // Only a copy counts as kept in stone, and it has its finest detail if it was done while the tissue

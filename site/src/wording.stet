@@ -19,41 +19,43 @@ pub fn Wording.of(survey: Survey) -> Wording {
   claim if result.not_yet_stone is some(figure) {
     survey.fresh > 0 and reads_as(figure, survey.fresh, tissue)
   } else {
-    survey.fresh <= 0
+    survey.fresh == 0
   }
 
-  claim if survey.copied >= 0 and tissue > 0 {
+  claim if tissue > 0 {
     (result.grade == "Unfinished")
       == (survey.copied * 100 < tissue * 80 and survey.fresh > survey.rotted)
   }
 
   // A specimen is never called lost unless over a quarter of it has rotted.
-  claim if survey.copied >= 0 and tissue > 0 and result.grade is "A ghost" | "Mostly lost" {
-    survey.rotted * 4 > tissue
-  }
+  claim if tissue > 0 and result.grade is "A ghost" | "Mostly lost" { survey.rotted * 4 > tissue }
 
   Wording {
-    grade: grade(survey.percent(survey.copied)),
+    grade: grade(survey.percent(survey.copied), survey.fresh > survey.rotted),
     kept: share(survey, survey.copied),
     rotted: share(survey, survey.rotted),
-    not_yet_stone: none,
+    not_yet_stone: if survey.fresh > 0 { share(survey, survey.fresh) } else { none },
     finest_detail: share(survey, survey.crisp),
   }
 }
 
 // A figure is rounded down, but something is never shown as nothing.
 spec fn reads_as(figure: Str, part: Int, whole: Int) -> Bool {
-  if part >= 0 and whole > 0 {
+  if whole > 0 {
     if 0 < part * 100 < whole { figure == "under 1%" } else { figure == "{part * 100 / whole}%" }
   }
 }
 
-fn share(survey: Survey, cells: Int) -> Text { "{survey.percent(cells)}%" }
+fn share(survey: Survey, cells: Int) -> Text {
+  percent = survey.percent(cells)
+  if percent == 0 and cells > 0 { "under 1%" } else { "{percent}%" }
+}
 
-table grade(percent_kept: Int) -> Str {
-  97..=100 => "A museum piece"
-  80..=96  => "A fine specimen"
-  50..=79  => "Worth keeping"
-  15..=49  => "Mostly lost"
-  else     => "A ghost"
+table grade(percent_kept: Int, is_more_fresh_than_rotted: Bool) -> Str {
+  97..=100 | _     => "A museum piece"
+  80..=96  | _     => "A fine specimen"
+  _        | true  => "Unfinished"
+  50..=79  | false => "Worth keeping"
+  15..=49  | false => "Mostly lost"
+  _        | false => "A ghost"
 }
