@@ -73,8 +73,9 @@ These are **only tested**:
 - That the advice is clear of the zoom buttons, in sixty windows from 320 pixels wide up. To leave them room, the panel goes under the picture in any window up to 560 wide.
 - The page's text and the picture. Tests open the page on a software GPU, read the ledger and the panel, and look for each kind of thing by its color. The picture blends neighboring cells, so it follows them only to within a cell or so. It's up to two ticks behind while the ages pass, and up to date at a pause and on the bench.
 - How sharp the fine detail is. For each specimen and mineral, the shader's own code shows less of it the later a copy was made, and none at 5% fresh. On the page, a zoomed slice of a log that was copied fresh is over twice as rough, from pixel to pixel, as one that was copied late.
+- The crystals. In the polished slice of a bone whose marrow has begun to fill, they jut out from the edge of the agate.
 
-No test looks at the crystals. It hasn't been run on a real GPU. The minerals' habits are tuned for play, and aren't real chemistry.
+It hasn't been run on a real GPU. The minerals' habits are tuned for play, and aren't real chemistry.
 
 ## The code
 

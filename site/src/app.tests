@@ -326,6 +326,35 @@ test "a log that's copied just before it would have rotted is much less sharp" {
     == ["under 1% turned to stone soon enough to keep its finest detail."]
 }
 
+// Goes from the dark middle of the marrow toward its wall, a quarter of a cell at a time. It gives
+// the number of steps to the first blue stone, and `toward` is -1 for up or 1 for down.
+fn steps_to_stone(tab: BrowserTab, x: F64, toward: Int) -> Int {
+  for steps in 0..40 {
+    if is_blue(color(tab, x, 51.0 + F64(steps * toward) / 4.0)) { return steps }
+  }
+
+  panic("the marrow's wall is stone here")
+}
+
+// The marrow widens from its upstream end, and the agate alone has a smooth edge. Only a crystal
+// juts out from that by half a cell at once.
+test "crystals grow along the edge of the agate in a marrow that has begun to fill" {
+  set_time_limit(12m)
+  tab = open_exhibit()
+  bury(tab)
+  hurry(tab, "Silica", 4, 20)
+  finish(tab)
+  look(tab)
+  expect tab.is_visible("Fossil bone, 20 million years")
+  for toward in [-1, 1] {
+    gaps = List.filled_by(36, k => steps_to_stone(tab, 50.0 + F64(k) / 2.0, toward))
+    crystals = List.filled_by(gaps.size - 1, k => gaps[k] - gaps[k + 1]).count(jut => jut >= 2)
+    expect crystals >= 2
+  }
+
+  expect count_along(tab, 51.0, 56, 92, is_blue) == 0
+}
+
 test "the finished slice can be zoomed in on, and the next specimen is seen whole again" {
   set_time_limit(12m)
   tab = open_exhibit()
