@@ -5,12 +5,11 @@ import extra/zoomable { Zoom, Zoomable }
 import ./advice
 import ./desk
 import ./exhibit { Pointer }
+import ./lull { Presser }
 import ./report { Report }
 
 pub var screen: HTMLCanvasElement? = none
 var zoom = Zoom.new()
-
-type Presser = keyboard | pointer(id: Int)
 
 // Places here run from (0, 0) to (1, 1) across the canvas.
 data Press { by: Presser, at: Vec2 }
