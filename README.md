@@ -8,7 +8,7 @@ A museum exhibit in the browser, drawn by WebGPU. Bury a bone, a shell or a log,
 
 It runs itself, with one specimen after another, until a visitor gives an order or presses on the picture. Help lists the keys, which can press on the picture too. Of several fingers, the first one down leads. The clouds and the waves skip once in about 52 minutes, as their clock starts again.
 
-Nature comes back after 3 minutes with no press, key, wheel or pointer movement anywhere on the page, and goes on from where things stand. Its switch shows on, any dialog closes, and the zoom goes back out. A held press counts as use, and time in a hidden tab doesn't count. For the last 15 seconds there's a notice, which any use removes.
+Nature comes back after 3 minutes with no press, key, wheel or pointer movement anywhere on the page, and goes on from where things stand. Its switch shows on, any dialog closes, and the zoom goes back out. A held press counts as use, and time in a hidden tab doesn't count. For the last 15 seconds there's a notice, which any use removes. A held press is a finger, the main button or Space. If nature is already on, there's only a notice when a dialog has been left open, and that's then closed.
 
     stet run     # builds it, and serves it at http://127.0.0.1:8080
     stet prove   # proves the claims
@@ -57,9 +57,11 @@ On every tick of the ages, the line of advice is **proved** to be the first of t
 - The water can still fill hollows, if it can reach one that isn't full.
 - There's nothing left for it to fill.
 
+The wait for nature's return is **proved** of the uses that the page hears. It's over just when 3 minutes have passed in a visible tab since the last use, and so never sooner or while a press is held. The notice is due for just its last 15 seconds. Hearing each use, and acting when the wait is over, are only tested.
+
 The picture is **proved** to mark a cell as a copy just when all of its tissue has been replaced, and as rotted just when it has rotted. That proof ends at the cell's value. Sending it to the GPU and shading it, so that partly replaced tissue looks like tissue and not like stone, are only tested.
 
-The other proofs stop at the exhibit's methods, its report and the advice. The frame loop that calls those and the views that show them are only tested. Most claims are about calls that return, so they don't say that the page never stops: overflow, and any bound or `require` that the compiler hasn't proved, are **checked at run time**. The prover assumes that GPUs behave as Stet's model of them says.
+The other proofs stop at the exhibit's methods, its report, the advice, the label's words and that wait. The frame loop that calls those and the views that show them are only tested. Most claims are about calls that return, so they don't say that the page never stops: overflow, and any bound or `require` that the compiler hasn't proved, are **checked at run time**. The prover assumes that GPUs behave as Stet's model of them says.
 
 These are **only tested**:
 
@@ -69,6 +71,9 @@ These are **only tested**:
 - That the slider calls a water strong from the same strength as the tip does.
 - That the ages get the strength that's chosen, and pass at the chosen speed.
 - The burial, the saw, the polishing, and running by itself.
+- That each kind of use is heard, on the picture, on the panel and in a dialog, and that nature then takes over on time. Uses by a screen reader, and by a finger that's scrolling, are listened for but not tested.
+- That the notice is clear of the advice, the controls and a dialog, in 28 windows from 320 pixels wide up. In a narrow one it covers the clock.
+- That three fossils come out as they always have, cell for cell.
 - Pressing on the picture with a mouse, with several fingers and with the keys.
 - That the advice is clear of the zoom buttons, in sixty windows from 320 pixels wide up. To leave them room, the panel goes under the picture in any window up to 560 wide.
 - The page's text and the picture. Tests open the page on a software GPU, read the ledger and the panel, and look for each kind of thing by its color. The picture blends neighboring cells, so it follows them only to within a cell or so. It's up to two ticks behind while the ages pass, and up to date at a pause and on the bench.
@@ -86,6 +91,6 @@ It's all in site/src. There are no images: every shape and texture is worked out
 | The proved rules | cell, stock, ground, pocket and reach, over grid and mineral. promises says what the ledger, the label and each line of advice mean |
 | The simulation | exhibit runs the three stages, which are burial, ages and bench. specimen and bed make the cells by way of grave, aquifer proposes the flow, survey counts, and nature plays the visitor |
 | The picture | picture draws the cutaway (landscape, earth, groundwater) or the workshop (saw, slab). Both show the specimen by stone and grain, which read its cells from remains. phase keeps their clocks small |
-| The page | app has the frame loop, and trades orders and reports with the views through desk. advice and wording turn a report into words. The views are stage, panel, soaking, finishing, ledger and keys |
+| The page | app has the frame loop, and trades orders and reports with the views through desk. attendant listens for use and brings nature back when lull says that it's time. advice and wording turn a report into words. The views are stage, panel, soaking, finishing, ledger and keys |
 
-The page uses Stet's look, icons, dialog, shortcuts, data_table and zoomable. It leaves out tabs, since the stages come in order and can't be chosen; toasts, since the advice describes a state and should stay while that lasts; and tooltips, since every control has its words beside it.
+The page uses Stet's look, icons, dialog, shortcuts, data_table and zoomable. It leaves out tabs, since the stages come in order and can't be chosen; toasts, since the advice and the notice describe a state and should stay just while that lasts, with no timer or button of their own; and tooltips, since every control has its words beside it.

@@ -13,7 +13,7 @@ html, body { height: 100%; overflow: hidden; }
 .manganese { --tint: #a85bc4; }
 
 /* The picture fills the window, apart from the panel at its side. */
-main { display: grid; grid-template: 100dvh / minmax(0, 1fr) 320px; }
+main { --beside: 320px; display: grid; grid-template: 100dvh / minmax(0, 1fr) var(--beside); }
 .stage { position: relative; container-type: size; min-height: 0; background: black; }
 canvas { position: absolute; inset: 0; width: 100%; height: 100%; touch-action: none; cursor: crosshair; }
 /* The marker shows where the keys press, while they're being used on the picture. */
@@ -66,9 +66,17 @@ aside .grade { font: italic 1.7rem var(--font-heading); color: var(--primary-tex
 
 dialog.ledger { width: min(46rem, 94vw); max-width: none; font-variant-numeric: tabular-nums; }
 
+/* The notice has the picture's top right corner, and even a tall dialog stays clear of that. */
+.notice { position: fixed; inset: 4px calc(var(--beside) + 8px) auto auto; max-width: calc(100% - var(--beside) - 16px); margin: 0; padding: 3px 12px; border: none; border-radius: 12px; font-size: 14px; line-height: 18px; color: black; background: #f3d9a0; text-align: center; pointer-events: none; }
+dialog { --above: 32px; inset-block: var(--above) 4px; max-height: calc(100dvh - var(--above) - 4px); }
+@media (max-width: 800px) {
+  /* The notice may take two lines here. */
+  dialog { --above: 50px; }
+}
+
 /* On a phone, or in any window too narrow for both, the panel goes under the picture. */
 @media (max-aspect-ratio: 1/1), (max-width: 560px) {
-  main { height: 100dvh; grid-template: min(88vw, 58dvh) minmax(0, 1fr) / 100%; }
+  main { --beside: 0px; height: 100dvh; grid-template: min(88vw, 58dvh) minmax(0, 1fr) / 100%; }
   .advice { bottom: 5px; padding: 2px 10px; font-size: 0.75rem; line-height: 1.3; }
   .clock { font-size: 1.2rem; }
   aside { padding: 12px 16px; border-left: none; }

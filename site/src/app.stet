@@ -3,6 +3,7 @@ import browser
 import gpu
 import graphics
 import widgets/shortcuts
+import ./attendant { Notice }
 import ./desk
 import ./exhibit { Exhibit, Pointer }
 import ./keys
@@ -97,5 +98,6 @@ view Page() {
   <main class="dark" on.keydown={press(event)}>
     <Stage report={desk.latest} has_gpu={@has_gpu}/>
     if desk.latest is some(report) { <Panel report={report}/> }
+    <Notice/>
   </main>
 }

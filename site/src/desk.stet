@@ -12,6 +12,14 @@ pub var is_left_to_nature = true
 
 pub fn leave_to_nature(is_left: Bool) { @is_left_to_nature = is_left }
 
+pub type Dialog = ledger | help
+
+pub var dialog: Dialog? = none
+
+pub fn open_dialog(which: Dialog) { @dialog = which }
+
+pub fn close_dialog() { @dialog = none }
+
 pub fn send(order: Order) {
   @is_left_to_nature = false
   @orders.push(order)

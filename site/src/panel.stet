@@ -10,9 +10,6 @@ import ./soaking { Soaking }
 import ./specimen { Specimen }
 
 pub view Panel(report: Report) {
-  var shows_ledger = false
-  var shows_help = false
-
   <aside>
     <h1>"Bone Turning to Stone"</h1>
     match report.stage {
@@ -31,20 +28,20 @@ pub view Panel(report: Report) {
         />
         "Let nature take its course"
       </label>
-      <button class="ghost small" on.click={@shows_ledger = true}>
+      <button class="ghost small" on.click={desk.open_dialog(:ledger)}>
         <Icon name={icons.scale}/>"Ledger"
       </button>
       <button class="ghost small" on.click={send(:start(report.specimen))}>
         <Icon name={icons.rotate_ccw}/>"Start over"
       </button>
-      <button class="ghost small" on.click={@shows_help = true}>
+      <button class="ghost small" on.click={desk.open_dialog(:help)}>
         <Icon name={icons.info}/>"Help"
       </button>
     </footer>
   </aside>
-  if @shows_help { <Help report={report} on.close={@shows_help = false}/> }
-  if @shows_ledger {
-    <Ledger accounts={report.ledger} on.close={@shows_ledger = false}/>
+  if desk.dialog == :help { <Help report={report} on.close={desk.close_dialog()}/> }
+  if desk.dialog == :ledger {
+    <Ledger accounts={report.ledger} on.close={desk.close_dialog()}/>
   }
 }
 

@@ -70,13 +70,15 @@ pub fn zoomed(camera: Camera2d) -> Camera2d {
   Camera2d { top_left: middle - size / 2, size }
 }
 
+pub fn zoom_out() { @zoom = Zoom.new() }
+
 pub view Stage(report: Report?, has_gpu: Bool?) {
   live is_finished = report?.stage == :finished
 
-  task zoom_out {
+  task start_zoomed_out {
     restart on @is_finished
 
-    @zoom = Zoom.new()
+    zoom_out()
   }
 
   // Nature mustn't take the slice away from someone who's looking closely at it.
