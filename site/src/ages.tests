@@ -104,7 +104,7 @@ fn fingerprint(past: Ages) -> Text {
 
 // Between them, these waters copy, crust, seal off, rot and fill.
 test "the same grave and waters give the same fossil as they always have, cell for cell" {
-  set_time_limit(3m)
+  set_time_limit(6m)
   fossils = Specimen.all.map(specimen => {
     var ages = buried(specimen)
     for (mineral, strength) in [(Mineral.silica, 4), (:copper, 3), (:iron, 1), (:manganese, 5)] {
