@@ -5,6 +5,7 @@ A museum exhibit in the browser, drawn by WebGPU. Bury a bone, a shell or a log,
 - **Bury it.** Press on the lake to pour sand or clay, or send floods. Sand lets the water in, and a lid of clay keeps the air out and slows the rot.
 - **Soak it.** Choose among five minerals, each with its own color and habits, and set the water's strength. Thin water is too slow. Strong water crusts the outside shut, and the middle rots. Hollows fill with banded agate. Press on the ground to open a spring, and open the ledger to see where every microgram went.
 - **Saw it.** Hold to push the saw through, rub to polish, and zoom in on the slice.
+- **Show it.** The curator has six requests, each with a place in the cabinet. Take one on, meet its conditions, and your fossil goes on show.
 
 It runs itself, with one specimen after another, until a visitor gives an order or presses on the picture. Help lists the keys, which can press on the picture too. Of several fingers, the first one down leads. The clouds and the waves skip once in about 52 minutes, as their clock starts again.
 
@@ -13,6 +14,24 @@ Nature comes back after 3 minutes with no press, key, wheel or pointer movement 
     stet run     # builds it, and serves it at http://127.0.0.1:8080
     stet prove   # proves the claims
     stet test    # runs the tests, some of which need Chromium and take a few minutes
+
+## The curator's cabinet
+
+A mineral's share is its part of all that the ledger gives as deposited, or 0% while that's nothing. "Hollow" is the share of the whole specimen that's unfilled cavity or unfilled rot, not counting pores. Both are rounded down. Every label gives "hollow" and each deposited mineral, with the largest share first. Shares that round to the same figure are a tie, and go in the panel's order. The race bar's stone has the minerals' colors, in proportion.
+
+| Request | Its conditions, where a bare figure means "at least" |
+|-|-|
+| Green shell | 90% kept, and 70% copper |
+| Three-color log | 90% kept, and 20% each of silica, iron and copper |
+| Rainbow shell | 90% kept, and 10% of each mineral |
+| Geode bone | 80% kept, 10% hollow, and the crust closed |
+| Agate log | 75% rotted, and under 25% hollow |
+| Flawless bone | 82% with its finest detail |
+
+- **"Take it on"** starts over with the request's specimen. "Start over" and "Try again" keep the request. "Give it up", another specimen, "Bury another" and another request end it. So does nature taking over, by its switch or after 3 minutes, unless the fossil has been dug up. Nature never takes one on.
+- **The verdict** goes by the fossil as it was dug up, and comes when the polishing is finished. One that meets every condition takes its request's place, replacing any earlier one. Giving the request up after that takes the verdict off the bench's label, and leaves the cabinet as it is.
+- **On show,** a fossil has the slice, the label and the ledger that it had on the bench. It stays until it's replaced or the page is reloaded.
+- **While the cabinet is open,** the present specimen stands still, even under nature, and no key or press acts on it. Opening it doesn't switch nature off, and it closes after 3 minutes without use, as any dialog does.
 
 ## Its limits
 
