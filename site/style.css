@@ -51,7 +51,8 @@ progress { width: 100%; }
 
 .race { display: flex; height: 12px; border-radius: 6px; overflow: hidden; }
 .race i { flex-basis: 0; }
-.race .copied { background: linear-gradient(90deg, #6fa3d8, #0fae8a); }
+.race .copied { display: flex; }
+.race .copied i { background: var(--tint); }
 .race .fresh { background: #e9dcc3; }
 .race .rotted { background: #54382a; }
 /* The third figure has a row that's kept for it, so the buttons below don't move when it goes. */
@@ -63,6 +64,9 @@ aside .figures { display: grid; grid-template: auto minmax(1lh, auto) / auto aut
 .history i { background: var(--tint); }
 
 aside .grade { font: italic 1.7rem var(--font-heading); color: var(--primary-text); }
+.minerals { display: flex; flex-wrap: wrap; gap: 4px 14px; margin: 0; padding: 0; list-style: none; font-variant-numeric: tabular-nums; }
+.minerals li { display: flex; align-items: center; gap: 6px; margin: 0; }
+.minerals .swatch { width: 14px; height: 14px; }
 
 dialog.ledger { width: min(46rem, 94vw); max-width: none; font-variant-numeric: tabular-nums; }
 

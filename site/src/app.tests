@@ -4,7 +4,8 @@ import ./looks {
   is_red, is_sand, is_sky, is_violet,
 }
 import ./visitor {
-  bury, color, count_along, finish, hurry, look, open_exhibit, press_at, roughness, twinkles,
+  bury, color, count_along, finish, hurry, look, open_exhibit, percent_of_stone, press_at,
+  roughness, twinkles,
 }
 
 with test_tabs
@@ -249,6 +250,26 @@ test "a whole bone that's dug up at once is unfinished, and no ghost" {
     "0% turned to stone soon enough to keep its finest detail.",
   ]
   expect racing == tab.texts(css(".figures span"))
+  expect tab.texts(css(".hollow")) == ["17% hollow"] and tab.count(css(".minerals li")) == 0
+}
+
+test "the label lists the minerals, and the race bar's stone has their colors in proportion" {
+  set_time_limit(12m)
+  tab = open_exhibit()
+  bury(tab)
+  hurry(tab, "Silica", 4, 2)
+  hurry(tab, "Iron", 3, 14)
+  tab.click("Ledger")
+  deposits = tab.texts(css("tbody td:nth-child(4)"))
+    .map(text => text.replace(",", "").to_int() else panic("not a number"))
+  (silica, iron) = (deposits[0] * 100 / deposits.sum(), deposits[2] * 100 / deposits.sum())
+  tab.click("Close")
+  expect iron > silica > 10 and percent_of_stone(tab, "iron") == iron
+
+  finish(tab)
+  expect tab.texts(css(".minerals li")) == ["Iron {iron}%", "Silica {silica}%"]
+  expect tab.texts(css(".minerals .iron")) == ["Iron {iron}%"]
+  expect (percent_of_stone(tab, "silica"), percent_of_stone(tab, "iron")) == (silica, iron)
 }
 
 test "a bone that has had nothing but rain is a ghost, and has no third figure" {

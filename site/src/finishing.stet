@@ -1,6 +1,7 @@
 // The panel while the fossil is on the bench, and the label that it gets when it's finished.
 import icons { Icon }
 import ./desk { send }
+import ./makeup
 import ./report { Report }
 import ./soaking { History, Race }
 import ./wording { Wording }
@@ -23,14 +24,27 @@ pub view Label(report: Report) {
   <section class="bench">
     <h2>"Fossil {report.specimen.name}, {report.million_years} million years"</h2>
     <p class="grade">{@words.grade}</p>
-    <Race survey={report.survey}/>
+    <Race report={report}/>
     <p id="detail">
       "{@words.finest_detail} turned to stone soon enough to keep its finest detail."
     </p>
+    <p class="hollow">"{@words.hollow} hollow"</p>
+    <Minerals portions={makeup.portions(report.ledger)}/>
     <h2>"Its waters"</h2>
     <History waters={report.history}/>
     <button class="primary" on.click={send(:start(report.specimen.next()))}>
       <Icon name={icons.shovel}/>"Bury another"
     </button>
   </section>
+}
+
+view Minerals(portions: [makeup.Portion]) {
+  if portions.is_empty() { return }
+  <ul class="minerals" aria-label="Its minerals">
+    for portion in portions key portion.mineral {
+      <li class={portion.mineral.name}>
+        <i class="swatch"></i>"{portion.mineral.title} {wording.share_of(portion)}"
+      </li>
+    }
+  </ul>
 }

@@ -3,9 +3,9 @@ import icons { Icon }
 import ./ages
 import ./desk { send }
 import ./exhibit { Pace }
+import ./makeup { Portion }
 import ./mineral { Mineral }
 import ./report { Report }
-import ./survey
 import ./wording { Wording }
 
 table mineral_hint(mineral: Mineral) -> Str {
@@ -54,7 +54,7 @@ pub view Soaking(report: Report) {
       />
     </label>
     <h2>"The race"</h2>
-    <Race survey={report.survey}/>
+    <Race report={report}/>
     <div class="gauges">
       <Gauge name="Freshness" percent={report.survey.percent_fresh()}/>
       <Gauge name="Surface sealed" percent={report.survey.percent_sealed()}/>
@@ -86,13 +86,17 @@ fn pace_icon(pace: Pace) -> icons.Drawing {
 }
 
 // Stone advances from the left of the bar, and rot from the right.
-pub view Race(survey: survey.Survey) {
-  live words = Wording.of(survey)
+pub view Race(report: Report) {
+  live words = Wording.of(report.survey)
 
   <div class="race" aria-hidden="true">
-    <i class="copied" style.flex-grow={survey.copied}></i>
-    <i class="fresh" style.flex-grow={survey.fresh}></i>
-    <i class="rotted" style.flex-grow={survey.rotted}></i>
+    <i class="copied" style.flex-grow={report.survey.copied}>
+      for mineral in Mineral.all {
+        <i class={mineral.name} style.flex-grow={Portion.of(report.ledger, mineral).amount}></i>
+      }
+    </i>
+    <i class="fresh" style.flex-grow={report.survey.fresh}></i>
+    <i class="rotted" style.flex-grow={report.survey.rotted}></i>
   </div>
   <p class="figures">
     <span>"{@words.kept} kept in stone"</span>

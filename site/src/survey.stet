@@ -1,5 +1,5 @@
 // How the race is going: which cells have won it or lost it, and how much of the surface is sealed.
-import ./cell { Cell, full_freshness }
+import ./cell { Cell, body_size, full_freshness }
 import ./grid { Place, count }
 import ./pocket { closes_with_surface, is_closed, sealed_count, surface_count, touches_sediment }
 
@@ -8,7 +8,8 @@ const crisp_freshness = full_freshness * 2 / 5
 
 // Counts of cells. All that began as tissue is now `fresh`, `copied` or `rotted`, and the `crisp`
 // copies have their finest detail. `surface` touch the sediment. `freshness` is the sum for all
-// the fresh cells.
+// the fresh cells. The rest of the specimen began as `cavities`, and `hollow` is the room that's
+// still unfilled in those and in rot, in micrograms.
 pub data Survey {
   fresh: Size = 0,
   copied: Size = 0,
@@ -17,6 +18,8 @@ pub data Survey {
   surface: Size = 0,
   sealed: Size = 0,
   freshness: Size = 0,
+  cavities: Size = 0,
+  hollow: Size = 0,
 }
 
 // Only a copy counts as kept in stone, and it has its finest detail if it was done while the tissue
@@ -28,6 +31,8 @@ pub spec fn Survey.counts(self, cells: [Cell]) -> Bool {
     and @crisp
       == cells.count(it => it.fabric == :copied and it.freshness * 100 >= full_freshness * 40)
     and @freshness == cells.sum(it => if it.fabric == :fresh { it.freshness } else { 0 })
+    and @cavities == cells.count(it => it.fabric == :cavity)
+    and @hollow == cells.sum(it => it.hollow)
     and @surface == surface_count(cells, count)
     and @sealed == sealed_count(cells, count)
     and 0 <= @sealed <= @surface
@@ -51,9 +56,11 @@ pub fn Survey.of(cells: [Cell]) -> Survey {
         (survey.fresh, survey.freshness) = (survey.fresh + 1, survey.freshness + cell.freshness)
       :copied => survey.copied += 1
       :rotted => survey.rotted += 1
-      else => {}
+      :cavity => survey.cavities += 1
+      :sediment => {}
     }
 
+    survey.hollow += cell.hollow
     if cell.fabric == :copied and cell.freshness >= crisp_freshness { survey.crisp += 1 }
     if not is_surface(cells, at) { continue }
     survey.surface += 1
@@ -84,8 +91,15 @@ pub fn Survey.percent_fresh(self) -> Int {
   @freshness * 100 / max(@fresh * full_freshness, 1)
 }
 
+// The share of the whole specimen that's unfilled cavity or unfilled rot. Pores don't count.
+pub fn Survey.percent_hollow(self) -> Int {
+  claim is_percent(result, @hollow, (@fresh + @copied + @rotted + @cavities) * body_size)
+
+  @hollow * 100 / max((@fresh + @copied + @rotted + @cavities) * body_size, 1)
+}
+
 // A figure never flatters, and is less than one point short.
-spec fn is_percent(figure: Int, part: Int, whole: Int) -> Bool {
+pub spec fn is_percent(figure: Int, part: Int, whole: Int) -> Bool {
   if part >= 0 and whole > 0 { figure * whole <= part * 100 < (figure + 1) * whole }
 }
 

@@ -33,3 +33,18 @@ test "a late copy keeps its texture, but not its finest detail" {
 
   expect (Survey.of(cells).copied, Survey.of(cells).crisp) == (2, 1)
 }
+
+test "hollow is unfilled cavity and unfilled rot, out of the whole specimen, and not pores" {
+  var cells = List.filled(count, Cell.sediment())
+  for k in 0..8 {
+    cells[k] = if k < 2 { Cell.cavity() } else { Cell.fresh() }
+  }
+
+  expect Survey.of(cells).percent_hollow() == 25
+
+  // One cavity is filled, and a cell that was two fifths replaced rots.
+  _ = cells[0].absorb(:iron, 20_000, 0, 1000)
+  _ = cells[2].absorb(:iron, 200_000, 0, 0)
+  cells[2].decay(full_freshness)
+  expect Survey.of(cells).percent_hollow() == 20
+}

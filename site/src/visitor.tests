@@ -109,3 +109,9 @@ pub fn twinkles(tab: BrowserTab) -> Int {
     .filled_by(140, x => color(tab, F64(x), 22.0).b - before[x].b)
     .count(change => change.abs() > 20)
 }
+
+// How much of the race bar's stone has a mineral's color, rounded down.
+pub fn percent_of_stone(tab: BrowserTab, mineral: Str) -> Int {
+  (part, stone) = (tab.bounding_box(css(".race .{mineral}")), tab.bounding_box(css(".race .copied")))
+  (part.width / stone.width * 100.0).floor().to_int_clamped(0, 100)
+}

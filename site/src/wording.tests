@@ -25,3 +25,11 @@ test "a share above nothing and below 1% is under 1%, and others are rounded dow
   expect [others.kept, others.finest_detail, others.rotted] == ["1%", "0%", "under 1%"]
   expect others.not_yet_stone == "98%"
 }
+
+test "a specimen with any hollow left isn't said to have none" {
+  hollows = [0, 1, 19_999, 20_000, 359_999].map(hollow => {
+    Wording.of(Survey { copied: 80, cavities: 20, hollow }).hollow
+  })
+
+  expect hollows == ["0%", "under 1%", "under 1%", "1%", "17%"]
+}
