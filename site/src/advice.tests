@@ -52,15 +52,19 @@ test "it doesn't suggest copper to someone who has chosen it" {
 // Four floods of sand, and then two of clay.
 pub fn in_usual_grave(specimen: Specimen) -> Exhibit {
   var shown = Exhibit(specimen)
+  fill_usual_grave(edit shown)
+  shown
+}
+
+pub fn fill_usual_grave(edit shown: Exhibit) {
   for _ in 0..4 { shown.obey(:flood) }
   shown.obey(:choose_sediment(:clay))
   for _ in 0..2 { shown.obey(:flood) }
   while shown.stage() == :burying { shown.step(none) }
-  shown
 }
 
 // Lets one water seep until the clock says `until` million years.
-fn soak(
+pub fn soak(
   edit shown: Exhibit,
   mineral: Mineral,
   strength: Strength,

@@ -10,7 +10,10 @@ pub var latest: Report? = none
 // picture.
 pub var is_left_to_nature = true
 
-pub fn leave_to_nature(is_left: Bool) { @is_left_to_nature = is_left }
+pub fn leave_to_nature(is_left: Bool) {
+  @is_left_to_nature = is_left
+  if is_left { @orders.push(:hand_to_nature) }
+}
 
 pub type Dialog = ledger | help
 

@@ -7,6 +7,7 @@ import ./burial { Burial }
 import ./grid
 import ./ground { leads_to, only_brings }
 import ./mineral { Mineral }
+import ./request { Request }
 import ./specimen { Specimen }
 
 pub const steps_per_second = 60
@@ -25,9 +26,13 @@ pub table Pace | title: Str | ticks_per_second: Int {
   fast         | "Hurry"    | 120
 }
 
-// All that the panel's controls can ask for.
+// All that the page's controls can ask for.
 pub type Order =
   | start(Specimen)
+  | start_over
+  | take_on(Request)
+  | give_up
+  | hand_to_nature
   | choose_specimen(Specimen)
   | choose_sediment(Sediment)
   | flood
@@ -42,6 +47,7 @@ pub type Order =
 pub type Exhibit {
   pub readonly visit: Int,
   pub readonly specimen: Specimen,
+  pub readonly request: Request? = none,
   pub readonly burial: Burial,
   pub readonly sediment: Sediment = :sand,
   pub readonly ages: Ages? = none,
@@ -53,6 +59,7 @@ pub type Exhibit {
 }
   // A fossil on the bench has been through the ages, whose survey is its label.
   claim if @bench is not none { @ages is not none }
+  claim if @request is some(it) { it.specimen == @specimen }
   // No tick is left over to run during a pause.
   claim 0 <= @owed < steps_per_second
   // Nothing that a visitor or nature does gets around the ground's rules.
@@ -65,12 +72,15 @@ spec fn goes_on(before: Exhibit, after: Exhibit) -> Bool {
     and if before.ages is some(was) { after.ages is some(now) and leads_to(was.ground, now.ground) }
 }
 
-pub fn Exhibit.new(specimen: Specimen, visit: Int = 0) -> Exhibit {
-  Exhibit { visit, specimen, burial: Burial(specimen, visit) }
+pub fn Exhibit.new(specimen: Specimen, visit: Int = 0, request: Request? = none) -> Exhibit {
+  require if request is some(it) { it.specimen == specimen }
+
+  Exhibit { visit, specimen, request, burial: Burial(specimen, visit) }
 }
 
 pub fn Exhibit.obey(edit self, order: Order) {
-  spec starts_over = order is :start(_) or (order is :choose_specimen(it) and it != old @specimen)
+  spec is_another = order is :choose_specimen(it) and it != old @specimen
+  spec starts_over = order is :start(_) | :start_over | :take_on(_) or is_another
 
   // Only starting over replaces the specimen, and no other order changes its layers or its ground.
   claim if starts_over {
@@ -88,8 +98,19 @@ pub fn Exhibit.obey(edit self, order: Order) {
       and @pace == (if order is :choose_pace(it) { it } else { old @pace })
   }
 
+  // A request lasts until one of these ends it. Once the fossil is dug up, nature can't change it,
+  // so it's still the visitor's own work.
+  spec is_ended =
+    order is :start(_) | :give_up or is_another or (order == :hand_to_nature and old @bench is none)
+  claim @request
+    == if order is :take_on(it) { some(it) } else if is_ended { none } else { old @request }
+
   match order {
     :start(specimen) => self = Exhibit(specimen, visit: @visit + 1)
+    :start_over => self = Exhibit(@specimen, visit: @visit + 1, request: @request)
+    :take_on(request) => self = Exhibit(request.specimen, visit: @visit + 1, request: request)
+    :give_up => @request = none
+    :hand_to_nature => if @bench is none { @request = none }
     :choose_specimen(specimen) => if specimen != @specimen {
       self = Exhibit(specimen, visit: @visit + 1)
     }
@@ -112,6 +133,7 @@ fn Exhibit.dig_up(edit self) {
 
 pub fn Exhibit.step(edit self, pointer: Pointer?) {
   claim @water == old @water and @pace == old @pace
+  claim @request == old @request
 
   // Only the chosen mineral comes in, and time stands still at a pause and on the bench.
   claim if old @ages is some(was) {

@@ -1,3 +1,4 @@
+import ./advice
 import ./nature { Nature }
 
 fn soaking() -> Exhibit {
@@ -59,4 +60,26 @@ test "a visitor and nature can give any orders at once, and the books still bala
   for stock in past.ground.stocks {
     expect stock.supplied == stock.dissolved.sum() + stock.deposited.sum() + stock.carried_away
   }
+}
+
+fn request_after(order: Order, is_dug_up: Bool) -> Request? {
+  var shown = Exhibit(:bone)
+  shown.obey(:take_on(:green_shell))
+  advice.fill_usual_grave(edit shown)
+  if is_dug_up { shown.obey(:dig_up) }
+  shown.obey(order)
+  shown.request
+}
+
+test request_after {
+  :start_over, false              => some(Request.green_shell)
+  :start_over, true               => some(Request.green_shell)
+  :choose_specimen(:shell), false => some(Request.green_shell)
+  :choose_specimen(:log), false   => none
+  :start(:log), true              => none
+  :give_up, false                 => none
+  :give_up, true                  => none
+  :take_on(:agate_log), false     => some(Request.agate_log)
+  :hand_to_nature, false          => none
+  :hand_to_nature, true           => some(Request.green_shell)
 }

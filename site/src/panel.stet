@@ -31,7 +31,7 @@ pub view Panel(report: Report) {
       <button class="ghost small" on.click={desk.open_dialog(:ledger)}>
         <Icon name={icons.scale}/>"Ledger"
       </button>
-      <button class="ghost small" on.click={send(:start(report.specimen))}>
+      <button class="ghost small" on.click={send(:start_over)}>
         <Icon name={icons.rotate_ccw}/>"Start over"
       </button>
       <button class="ghost small" on.click={desk.open_dialog(:help)}>

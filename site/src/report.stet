@@ -5,6 +5,7 @@ import ./cell { full_freshness }
 import ./exhibit { Exhibit, Pace, Stage }
 import ./ground { Account }
 import ./reach { Reach }
+import ./request { Condition, Request }
 import ./specimen { Specimen }
 import ./survey { Survey }
 
@@ -13,6 +14,7 @@ import ./survey { Survey }
 pub data Report {
   stage: Stage,
   specimen: Specimen,
+  request: Request?,
   sediment: Sediment,
   buried: Int,
   water: Water,
@@ -31,6 +33,7 @@ pub fn Report.of(shown: Exhibit) -> Report {
   Report {
     stage: shown.stage(),
     specimen: shown.specimen,
+    request: shown.request,
     sediment: shown.sediment,
     buried: shown.burial.percent(),
     water: shown.water,
@@ -44,4 +47,15 @@ pub fn Report.of(shown: Exhibit) -> Report {
     work_done: shown.bench.map(bench => bench.percent()) else 0,
     is_automatic: shown.bench?.is_automatic == true,
   }
+}
+
+pub fn Report.meets(self, condition: Condition) -> Bool { condition.is_met(@survey, @ledger) }
+
+pub type Verdict = accepted | not_quite
+
+// Time stands still on the bench, so this goes by the fossil as it was dug up.
+pub fn Report.verdict(self) -> Verdict? {
+  request = try @request
+  if @stage != :finished { return none }
+  if request.conditions().all(it => @meets(it)) { :accepted } else { :not_quite }
 }

@@ -24,7 +24,7 @@ pub fn Request.hint(self) -> Str {
     :geode_bone => "Silica at about strength 6 copies the bone, and in time seals its marrow in."
     :agate_log => "Bury it in sand alone, let it rot in thin silica for 12 million years, and then fill it with gentle silica."
     :flawless_bone =>
-      "Use gentle manganese, and hold a spring open in the sand just above the middle of the shaft."
+      "Use manganese at strength 4, and for 20 million years hold a spring open in the sand just above the middle of the shaft."
   }
 }
 
