@@ -84,7 +84,9 @@ fn Show.step(edit self, pointer: Pointer?) {
     for order in @nature.orders(@exhibit) { @exhibit.obey(order) }
   }
 
+  was_polishing = @exhibit.stage() == :polishing
   @exhibit.step(pointer)
+  if was_polishing and @exhibit.stage() == :finished { desk.offer(@exhibit) }
 }
 
 view Page() {

@@ -1,6 +1,7 @@
 // Where the page's controls and its frame loop meet. The exhibit is too large to keep in a var, so
 // the controls leave orders here, and the loop leaves a report.
-import ./exhibit { Order }
+import ./cabinet { Cabinet }
+import ./exhibit { Exhibit, Order }
 import ./report { Report }
 
 var orders: List<Order> = []
@@ -14,6 +15,10 @@ pub fn leave_to_nature(is_left: Bool) {
   @is_left_to_nature = is_left
   if is_left { @orders.push(:hand_to_nature) }
 }
+
+pub var cabinet = Cabinet()
+
+pub fn offer(fossil: Exhibit) { @cabinet.offer(fossil) }
 
 pub type Dialog = ledger | help
 

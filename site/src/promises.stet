@@ -4,11 +4,16 @@ import ./ages { Ages, Water }
 import ./cell { Cell, full_freshness }
 import ./exhibit { Exhibit }
 import ./grid
+import ./ground { Account, Ground }
 import ./mineral { mineral_count }
 import ./pocket {
   is_closed, reaches_hollow, reaches_tissue, reaches_tissue_under, sealed_count, surface_count,
 }
 import ./report { Report }
+import ./request { Condition, Measure }
+import ./standards { answers, earns_place, part, reaches, whole }
+import ./survey { Survey }
+import ./wording { reads_as }
 
 // What a visitor takes each line to mean while the ages pass. Any tip about the water tells them
 // that there's still tissue to save.
@@ -91,4 +96,102 @@ pub proof fn seal_is_true(past: Ages) {
   claim if past.survey.surface > 0 {
     if past.survey.percent_sealed() returns percent { (percent == 100) == (past.reach == :nothing) }
   }
+}
+
+// The survey and the ledger are this ground's.
+spec fn are_of(survey: Survey, ledger: [Account], ground: Ground) -> Bool {
+  survey.counts(ground.cells)
+    and ledger.size == mineral_count
+    and every k in 0..mineral_count { ledger[k].describes(ground.stocks[k]) }
+}
+
+proof fn measure_is_true(measure: Measure, survey: Survey, ledger: [Account], ground: Ground) {
+  require are_of(survey, ledger, ground)
+  claim part(measure, ground) >= 0 and whole(measure, ground) >= 0
+  claim if measure.percent(survey, ledger) returns percent {
+    percent == part(measure, ground) * 100 / max(whole(measure, ground), 1)
+  }
+
+  prove ledger.sum(it => it.deposited) == whole(:share(:silica), ground)
+}
+
+// Rounding a share down never changes whether it reaches a target.
+proof fn rounds_fairly(amount: Int, all: Int, target: Int) {
+  require amount >= 0 and all >= 0 and 1 <= target <= 100
+  claim (amount * 100 / max(all, 1) >= target) == (amount > 0 and amount * 100 >= all * target)
+}
+
+proof fn target_is_true(
+  measure: Measure,
+  target: Int,
+  survey: Survey,
+  ledger: [Account],
+  ground: Ground,
+) {
+  require are_of(survey, ledger, ground) and 1 <= target <= 100
+  claim if measure.percent(survey, ledger) returns percent {
+    (percent >= target) == reaches(ground, measure, target)
+  }
+
+  measure_is_true(measure, survey, ledger, ground)
+  rounds_fairly(part(measure, ground), whole(measure, ground), target)
+}
+
+// The figure beside a condition is that share on this very tick, in the label's words.
+pub proof fn figure_is_true(shown: Exhibit, condition: Condition) {
+  claim if Report.of(shown) returns report {
+    if shown.ages is some(past) and condition is :at_least(measure, _) | :under(measure, _) {
+      if condition.figure(report.survey, report.ledger) returns figure {
+        reads_as(figure, part(measure, past.ground), whole(measure, past.ground))
+      }
+    }
+  }
+
+  if Report.of(shown) returns report {
+    if shown.ages is some(past) and condition is :at_least(measure, _) | :under(measure, _) {
+      measure_is_true(measure, report.survey, report.ledger, past.ground)
+    }
+  }
+}
+
+// A condition shows as met just when the specimen meets it on this very tick.
+pub proof fn conditions_are_true(shown: Exhibit) {
+  claim if Report.of(shown) returns report {
+    if report.request is some(request) and shown.ages is some(past) {
+      (conditions, truth) = (request.conditions(), answers(request, past.ground))
+      conditions.size == truth.size and every k in 0..truth.size {
+        if report.meets(conditions[k]) returns is_met { is_met == truth[k] }
+      }
+    }
+  }
+
+  if Report.of(shown) returns report {
+    if shown.ages is some(past) {
+      prove every measure: Measure {
+        every target in 1..=100 {
+          if measure.percent(report.survey, report.ledger) returns percent {
+            (percent >= target) == reaches(past.ground, measure, target)
+          }
+        }
+      } by {
+        target_is_true(measure, target, report.survey, report.ledger, past.ground)
+      }
+    }
+  }
+}
+
+// A finished fossil has a verdict just when it's on a request, and is accepted just when it meets
+// all of that.
+pub proof fn verdict_is_true(shown: Exhibit) {
+  claim if Report.of(shown) returns report {
+    if report.verdict() returns verdict {
+      if shown.request is some(request) and shown.stage() == :finished {
+        verdict == if earns_place(shown, request) { some(:accepted) } else { some(:not_quite) }
+      } else {
+        verdict is none
+      }
+    }
+  }
+
+  conditions_are_true(shown)
 }

@@ -23,8 +23,7 @@ pub fn Request.hint(self) -> Str {
     :rainbow_shell => "Keep the strength at 3 and change the mineral every 5 million years, while there's still room."
     :geode_bone => "Silica at about strength 6 copies the bone, and in time seals its marrow in."
     :agate_log => "Bury it in sand alone, let it rot in thin silica for 12 million years, and then fill it with gentle silica."
-    :flawless_bone =>
-      "Use manganese at strength 4, and for 20 million years hold a spring open in the sand just above the middle of the shaft."
+    :flawless_bone => "Use manganese at strength 4, and for 20 million years hold a spring open in the sand just above the middle of the shaft."
   }
 }
 
@@ -65,7 +64,7 @@ pub fn Condition.is_met(self, survey: Survey, ledger: [Account]) -> Bool {
   }
 }
 
-fn Measure.percent(self, survey: Survey, ledger: [Account]) -> Int {
+pub fn Measure.percent(self, survey: Survey, ledger: [Account]) -> Int {
   match self {
     :kept => survey.percent(survey.copied)
     :rotted => survey.percent(survey.rotted)

@@ -112,6 +112,7 @@ pub fn twinkles(tab: BrowserTab) -> Int {
 
 // How much of the race bar's stone has a mineral's color, rounded down.
 pub fn percent_of_stone(tab: BrowserTab, mineral: Str) -> Int {
-  (part, stone) = (tab.bounding_box(css(".race .{mineral}")), tab.bounding_box(css(".race .copied")))
+  (part, stone) =
+    (tab.bounding_box(css(".race .{mineral}")), tab.bounding_box(css(".race .copied")))
   (part.width / stone.width * 100.0).floor().to_int_clamped(0, 100)
 }

@@ -45,7 +45,11 @@ pub fn Wording.of(survey: Survey) -> Wording {
   }
 }
 
-pub fn share_of(portion: Portion) -> Text { in_words(portion.percent, portion.amount) }
+pub fn share_of(portion: Portion) -> Text {
+  claim if portion.amount == 0 and portion.percent == 0 { result == "0%" }
+
+  in_words(portion.percent, portion.amount)
+}
 
 // A figure is rounded down, but something is never shown as nothing.
 pub spec fn reads_as(figure: Str, part: Int, whole: Int) -> Bool {
