@@ -49,8 +49,8 @@ task play {
     // A hidden tab gets no frames, so it can lose one GPU and find another between two of them.
     if replace(edit losses_seen, @gpus_lost) != @gpus_lost { show.picture = none }
 
-    // Without a GPU the exhibit waits, so that the visitor misses nothing.
-    if @has_gpu == true { show.frame(canvas, seconds) }
+    // The exhibit waits without a GPU, and behind the cabinet, so that the visitor misses nothing.
+    if @has_gpu == true and not desk.is_cabinet_open { show.frame(canvas, seconds) }
     desk.publish(Report.of(show.exhibit))
   }
 }
@@ -93,6 +93,7 @@ view Page() {
   var listener = shortcuts.Listener()
 
   fn press(event: KeyEvent) {
+    if desk.is_cabinet_open { return }
     report = desk.latest else return
     if @listener.press(event, keys.commands(report)) is some(order) { desk.send(order) }
   }

@@ -653,15 +653,7 @@ test "a press on the picture takes over from nature, at every stage" {
   }
 }
 
-// Goes to the picture with Tab, as someone who has only a keyboard would.
-fn tab_to_picture(tab: BrowserTab) {
-  for _ in 0..20 {
-    if tab.is_focused(css("canvas")) { break }
-    tab.press("tab")
-  }
-
-  expect tab.is_focused(css("canvas"))
-}
+fn tab_to_picture(tab: BrowserTab) { visitor.tab_to(tab, css("canvas")) }
 
 test "the keys can open a spring, at the place that the arrows have gone to" {
   set_time_limit(12m)

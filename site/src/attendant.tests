@@ -4,11 +4,11 @@ import ./visitor { bury, color, finish, hurry, look, open_exhibit }
 
 with test_tabs
 
-const nature = "Let nature take its course"
-const notice = "Nature takes over soon. Touch anything to carry on."
+pub const nature = "Let nature take its course"
+pub const notice = "Nature takes over soon. Touch anything to carry on."
 
 // Few frames make a long wait cheap, and show that a slow computer's 3 minutes are no longer.
-fn leave_for(tab: BrowserTab, time: Duration) {
+pub fn leave_for(tab: BrowserTab, time: Duration) {
   tab.set_frame_rate(1)
   wait(time - 1s)
   tab.set_frame_rate(10)

@@ -20,9 +20,12 @@ pub var cabinet = Cabinet()
 
 pub fn offer(fossil: Exhibit) { @cabinet.offer(fossil) }
 
-pub type Dialog = ledger | help
+pub type Dialog = ledger | help | cabinet
 
 pub var dialog: Dialog? = none
+
+// The present specimen stands still meanwhile, and nothing that's pressed acts on it.
+pub live is_cabinet_open = @dialog == :cabinet
 
 pub fn open_dialog(which: Dialog) { @dialog = which }
 

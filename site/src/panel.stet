@@ -6,6 +6,7 @@ import ./finishing { Finishing, Label }
 import ./keys { Help }
 import ./ledger { Ledger }
 import ./report { Report }
+import ./showcase { Showcase }
 import ./soaking { Soaking }
 import ./specimen { Specimen }
 
@@ -19,6 +20,9 @@ pub view Panel(report: Report) {
       :finished => <Label report={report}/>
     }
     <footer>
+      <button class="to-cabinet" on.click={desk.open_dialog(:cabinet)}>
+        <Icon name={icons.gem}/>"Cabinet"
+      </button>
       <label>
         <input
           type="checkbox"
@@ -40,6 +44,7 @@ pub view Panel(report: Report) {
     </footer>
   </aside>
   if desk.dialog == :help { <Help report={report} on.close={desk.close_dialog()}/> }
+  if desk.is_cabinet_open { <Showcase on.close={desk.close_dialog()}/> }
   if desk.dialog == :ledger {
     <Ledger accounts={report.ledger} on.close={desk.close_dialog()}/>
   }
@@ -52,6 +57,12 @@ table sediment_hint(sediment: Sediment) -> Str {
 
 view Burying(report: Report) {
   <section>
+    if report.request is none {
+      <p class="invitation">
+        "The curator wants six fossils for the cabinet. "
+        <button class="link" on.click={desk.open_dialog(:cabinet)}>"See the requests"</button>
+      </p>
+    }
     <h2>"Choose something to bury"</h2>
     <div class="segmented" role="group" aria-label="Specimen">
       for choice in Specimen.all {

@@ -116,3 +116,13 @@ pub fn percent_of_stone(tab: BrowserTab, mineral: Str) -> Int {
     (tab.bounding_box(css(".race .{mineral}")), tab.bounding_box(css(".race .copied")))
   (part.width / stone.width * 100.0).floor().to_int_clamped(0, 100)
 }
+
+// Goes to a control with Tab, as someone who has only a keyboard would.
+pub fn tab_to(tab: BrowserTab, target: Str) {
+  for _ in 0..20 {
+    if tab.is_focused(target) { break }
+    tab.press("tab")
+  }
+
+  expect tab.is_focused(target)
+}
