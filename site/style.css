@@ -12,8 +12,9 @@ html, body { height: 100%; overflow: hidden; }
 .copper { --tint: #0fae8a; }
 .manganese { --tint: #a85bc4; }
 
-/* The picture fills the window, apart from the panel at its side. */
-main { --beside: 320px; display: grid; grid-template: 100dvh / minmax(0, 1fr) var(--beside); }
+/* The picture fills the window, apart from the panel at its side and any request below it. */
+main { --beside: 320px; display: grid; grid-template: minmax(0, 1fr) auto / minmax(0, 1fr) var(--beside); height: 100dvh; }
+main > aside { grid-area: 1 / 2 / span 2; }
 .stage { position: relative; container-type: size; min-height: 0; background: black; }
 canvas { position: absolute; inset: 0; width: 100%; height: 100%; touch-action: none; cursor: crosshair; }
 /* The marker shows where the keys press, while they're being used on the picture. */
@@ -69,6 +70,33 @@ aside .grade { font: italic 1.7rem var(--font-heading); color: var(--primary-tex
 .minerals { display: flex; flex-wrap: wrap; gap: 4px 14px; margin: 0; padding: 0; list-style: none; font-variant-numeric: tabular-nums; }
 .minerals li { display: flex; align-items: center; gap: 6px; margin: 0; }
 .minerals .swatch { width: 14px; height: 14px; }
+.next { display: flex; gap: 8px; }
+.next button { flex: 1; }
+
+.request, .verdict { --mark: #b0866a; }
+.met { --mark: #6fd39a; }
+.request { grid-area: 2 / 1; container-type: inline-size; display: grid; grid-template-columns: auto 1fr auto; align-items: center; gap: 6px 14px; max-height: 36dvh; padding: 8px 14px 10px; overflow-y: auto; border-top: 1px solid #c9a45c88; background: #1f1710; }
+.request h2 { margin: 0; font: 500 1.2rem var(--font-heading); letter-spacing: 0; text-transform: none; color: #f3d9a0; }
+.request p { margin: 0; font-size: 13px; line-height: 1.3; color: #d3c8b6; }
+.request ul { grid-column: 1 / -1; display: grid; grid-template-columns: repeat(auto-fit, minmax(144px, 1fr)); gap: 4px; margin: 0; padding: 0; list-style: none; font-size: 13px; line-height: 1.3; font-variant-numeric: tabular-nums; }
+.request li { position: relative; margin: 0; padding: 3px 0 3px 6px; border-left: 3px solid var(--mark); border-radius: 3px; background: color-mix(in srgb, var(--mark) 14%, transparent); white-space: nowrap; }
+.request b { font-weight: 600; }
+.request small { display: flex; align-items: center; gap: 3px; font-size: 12px; }
+.request svg { flex: none; width: 13px; height: 13px; stroke-width: 3; color: var(--mark); }
+/* In less room, the hint has its own row, and the tick or the cross does without its words. */
+@container (max-width: 640px) {
+  .request p { grid-area: 2 / 1 / auto / -1; font-size: 12px; }
+  .request button { grid-column: 3; }
+  .request ul { grid-template-columns: repeat(auto-fit, minmax(118px, 1fr)); gap: 3px; font-size: 11.5px; }
+  .request li { padding: 2px 0 2px 3px; border-left-width: 2px; }
+  .request b { font-weight: 400; }
+  .request .answer { position: absolute; width: 1px; overflow: hidden; clip-path: inset(50%); }
+}
+.verdict { padding: 6px 10px; border-left: 3px solid var(--mark); border-radius: 3px; background: color-mix(in srgb, var(--mark) 14%, transparent); }
+.verdict p { display: flex; align-items: center; gap: 8px; font: 1.15rem var(--font-heading); }
+.verdict svg { color: var(--mark); }
+.verdict ul { margin: 2px 0 0; padding: 0; list-style: none; font-size: 12.5px; line-height: 1.35; }
+.verdict li { margin: 0; }
 
 dialog.ledger { width: min(46rem, 94vw); max-width: none; font-variant-numeric: tabular-nums; }
 
@@ -104,8 +132,23 @@ dialog { --above: 32px; inset-block: var(--above) 4px; max-height: calc(100dvh -
 
 /* On a phone, or in any window too narrow for both, the panel goes under the picture. */
 @media (max-aspect-ratio: 1/1), (max-width: 560px) {
-  main { --beside: 0px; height: 100dvh; grid-template: min(88vw, 58dvh) minmax(0, 1fr) / 100%; }
+  main { --beside: 0px; --picture: min(88vw, 58dvh); grid-template: var(--picture) auto minmax(0, 1fr) / 100%; }
+  main > aside { grid-area: 3 / 1; }
   .advice { bottom: 5px; padding: 2px 10px; font-size: 0.75rem; line-height: 1.3; }
   .clock { font-size: 1.2rem; }
   aside { padding: 12px 16px; border-left: none; }
+}
+
+/* A short phone has no room to keep a request in view, so that scrolls away with the panel. */
+@media (max-height: 740px) and ((max-aspect-ratio: 1/1) or (max-width: 560px)) {
+  main:has(.request) { display: block; overflow-y: auto; scroll-padding-top: var(--picture); }
+  main:has(.request) > .stage { position: sticky; top: 0; z-index: 1; height: var(--picture); }
+  .request { max-height: none; }
+}
+
+/* On its side, a phone has the request above the panel, and the picture keeps its whole height. */
+@media (max-height: 500px) and (aspect-ratio > 1) and (width > 560px) {
+  main:has(.request) { display: block; overflow-y: auto; padding-left: calc(100% - var(--beside)); }
+  main:has(.request) > .stage { position: fixed; inset: 0 var(--beside) 0 0; }
+  .request { max-height: none; }
 }

@@ -4,6 +4,7 @@ import gpu
 import graphics
 import widgets/shortcuts
 import ./attendant { Notice }
+import ./commission { Commission }
 import ./desk
 import ./exhibit { Exhibit, Pointer }
 import ./keys
@@ -100,7 +101,10 @@ view Page() {
 
   <main class="dark" on.keydown={press(event)}>
     <Stage report={desk.latest} has_gpu={@has_gpu}/>
-    if desk.latest is some(report) { <Panel report={report}/> }
+    if desk.latest is some(report) {
+      <Commission report={report}/>
+      <Panel report={report}/>
+    }
     <Notice/>
   </main>
 }

@@ -1,5 +1,6 @@
 // The panel while the fossil is on the bench, and the label that it gets when it's finished.
 import icons { Icon }
+import ./commission { Judgment }
 import ./desk { send }
 import ./makeup
 import ./report { Report }
@@ -20,10 +21,12 @@ pub view Finishing(report: Report) {
 
 pub view Label(report: Report) {
   live words = Wording.of(report.survey)
+  live has_missed = report.verdict() == :not_quite
 
   <section class="bench">
     <h2>"Fossil {report.specimen.name}, {report.million_years} million years"</h2>
     <p class="grade">{@words.grade}</p>
+    <Judgment report={report}/>
     <Race report={report}/>
     <p id="detail">
       "{@words.finest_detail} turned to stone soon enough to keep its finest detail."
@@ -32,9 +35,16 @@ pub view Label(report: Report) {
     <Minerals portions={makeup.portions(report.ledger)}/>
     <h2>"Its waters"</h2>
     <History waters={report.history}/>
-    <button class="primary" on.click={send(:start(report.specimen.next()))}>
-      <Icon name={icons.shovel}/>"Bury another"
-    </button>
+    <div class="next">
+      if @has_missed {
+        <button class="primary" on.click={send(:start_over)}>
+          <Icon name={icons.rotate_ccw}/>"Try again"
+        </button>
+      }
+      <button class.primary={not @has_missed} on.click={send(:start(report.specimen.next()))}>
+        <Icon name={icons.shovel}/>"Bury another"
+      </button>
+    </div>
   </section>
 }
 

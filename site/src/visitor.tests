@@ -126,3 +126,9 @@ pub fn tab_to(tab: BrowserTab, target: Str) {
 
   expect tab.is_focused(target)
 }
+
+pub fn take_on(tab: BrowserTab, request: Str) {
+  tab.click("Cabinet")
+  tab.click("Take it on: {request}")
+  wait(200ms)
+}

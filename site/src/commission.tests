@@ -1,0 +1,126 @@
+import test_tabs { BrowserTab, becomes_true, css, open_tab, wait }
+import ./attendant { leave_for, nature }
+import ./request { Request }
+import ./visitor { bury, finish, hurry, open_exhibit, take_on }
+
+with test_tabs
+
+fn request_shown(tab: BrowserTab) -> List<Text> {
+  wait(200ms)
+  tab.texts(css(".request h2"))
+}
+
+pub fn conditions(tab: BrowserTab) -> List<Text> { tab.texts(css(".request b, .request small")) }
+
+pub fn verdict(tab: BrowserTab) -> List<Text> { tab.texts(css(".verdict p, .verdict li")) }
+
+fn places_filled(tab: BrowserTab) -> List<Text> {
+  tab.click("Cabinet")
+  tab.texts(css(".cabinet hgroup p"))
+}
+
+test "a request shows from the burial on, until something ends it" {
+  tab = open_tab("/")
+  expect request_shown(tab) == []
+  take_on(tab, "Geode bone")
+  expect tab.texts(css(".request p")) == ["{Request.geode_bone.hint()}"]
+  for keeps in ["Start over", "Bone"] {
+    tab.click(keeps)
+    expect request_shown(tab) == ["Geode bone"]
+  }
+
+  for ends in ["Give it up", "Shell", nature] {
+    take_on(tab, "Geode bone")
+    take_on(tab, "Flawless bone")
+    expect request_shown(tab) == ["Flawless bone"]
+    tab.click(ends)
+    expect request_shown(tab) == []
+  }
+}
+
+test "giving a request up leaves the specimen as it is, and burying another ends one" {
+  set_time_limit(12m)
+  tab = open_exhibit()
+  take_on(tab, "Agate log")
+  bury(tab)
+  hurry(tab, "Iron", 3, 2)
+  before = tab.texts(css(".clock, aside section"))
+  tab.click("Give it up")
+  expect request_shown(tab) == [] and tab.texts(css(".clock, aside section")) == before
+
+  take_on(tab, "Geode bone")
+  bury(tab)
+  finish(tab)
+  expect verdict(tab)
+    == ["Not quite", "Kept 0% (wanted at least 80%)", "Crust 0% sealed (wanted closed)"]
+  tab.press("n")
+  expect request_shown(tab) == [] and tab.attribute("Shell", "aria-pressed") == "true"
+}
+
+// A green shell that's paused at 40 million years, with both of its conditions met.
+fn open_on_green_shell() -> BrowserTab {
+  tab = open_exhibit()
+  take_on(tab, "Green shell")
+  bury(tab)
+  hurry(tab, "Copper", 3, 40)
+  expect tab.count(css(".request .met")) == 2
+  tab
+}
+
+test "nature ends a request if it takes over a fossil that's still buried" {
+  set_time_limit(12m)
+  tab = open_on_green_shell()
+  leave_for(tab, 181s)
+  expect tab.is_checked(nature) and request_shown(tab) == []
+  expect becomes_true(90s, () => tab.is_visible("Its waters"))
+  expect verdict(tab) == [] and places_filled(tab) == ["0 of 6 places filled"]
+}
+
+test "nature saws and polishes a fossil that was dug up, and the curator accepts that" {
+  set_time_limit(12m)
+  tab = open_on_green_shell()
+  tab.click("Dig it up")
+  leave_for(tab, 181s)
+  expect tab.is_checked(nature) and request_shown(tab) == ["Green shell"] and verdict(tab) == []
+  expect becomes_true(20s, () => verdict(tab) == ["The curator accepts it"])
+  expect tab.is_visible("Fossil shell, 40 million years") and not tab.is_visible("Try again")
+
+  wait(21s)
+  expect request_shown(tab) == [] and tab.attribute("Log", "aria-pressed") == "true"
+  expect places_filled(tab) == ["1 of 6 places filled"]
+}
+
+fn expect_all_in_view(tab: BrowserTab) {
+  tab.resize(1280, 720)
+  (request, panel) = (tab.bounding_box(css(".request")), tab.bounding_box(css("aside")))
+  for (area, parts) in [(request, ".request > *"), (panel, "aside h1, aside button, aside input")] {
+    for box in tab.bounding_boxes(css(parts)) {
+      expect box.y >= area.y and box.y + box.height <= area.y + area.height <= 720.0
+    }
+  }
+
+  for (width, height) in [(320, 568), (375, 667), (390, 844), (568, 320), (844, 390)] {
+    tab.resize(width, height)
+    (picture, box) = (tab.bounding_box(css(".stage")), tab.bounding_box(css(".request")))
+    expect not picture.overlaps(box) and not box.overlaps(tab.bounding_box(css(".advice")))
+    expect picture.height > 280.0 and not tab.overflows_horizontally(css(".request"))
+  }
+
+  tab.resize(1280, 720)
+}
+
+// It has the most conditions, and this one has every mineral and misses all that it can.
+test "a rainbow shell and every control fit in 1280 by 720, and leave a phone's picture clear" {
+  set_time_limit(12m)
+  tab = open_exhibit()
+  tab.resize(1280, 720)
+  take_on(tab, "Rainbow shell")
+  expect_all_in_view(tab)
+  bury(tab)
+  for mineral in ["Manganese", "Calcite", "Iron", "Copper"] { hurry(tab, mineral, 1, 1) }
+  hurry(tab, "Silica", 4, 10)
+  expect_all_in_view(tab)
+  finish(tab)
+  expect verdict(tab).size == 6 and tab.count(css(".minerals li")) == 5
+  expect_all_in_view(tab)
+}
