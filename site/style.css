@@ -101,7 +101,7 @@ aside .grade { font: italic 1.7rem var(--font-heading); color: var(--primary-tex
 dialog.ledger { width: min(46rem, 94vw); max-width: none; font-variant-numeric: tabular-nums; }
 
 /* The cabinet is a walnut case with brass trim, in a dark gallery that hides the exhibit. */
-dialog.cabinet::backdrop { background: radial-gradient(ellipse at 50% 30%, #2a221b, #080605 75%); backdrop-filter: none; }
+dialog.cabinet::backdrop, dialog.close-up::backdrop { background: radial-gradient(ellipse at 50% 30%, #2a221b, #080605 75%); backdrop-filter: none; }
 dialog.cabinet { --brass: #c9a45c; width: min(1200px, 100vw - 8px); max-width: none; padding: 0 14px 14px; scroll-padding-top: 80px; border: 1px solid #7a5a30; border-radius: 8px; background: repeating-linear-gradient(90deg, #0000 0 5px, #00000014 5px 6px, #0000 6px 17px, #ffffff05 17px 20px), linear-gradient(#47291a, #2b180f); box-shadow: inset 0 0 0 3px #1a0e08, inset 0 0 0 4px #c9a45c55, 0 20px 60px black; }
 .cabinet > header { position: sticky; top: 0; z-index: 1; display: flex; flex-wrap: nowrap; align-items: center; gap: 8px; margin: 0 -14px 10px; padding: 8px 16px; border-bottom: 1px solid #c9a45c88; background: linear-gradient(#52311e, #382013); box-shadow: 0 2px 8px #000a; }
 .cabinet hgroup { flex: 1; display: flex; flex-flow: row wrap; align-items: baseline; gap: 0 16px; }
@@ -112,6 +112,11 @@ dialog.cabinet { --brass: #c9a45c; width: min(1200px, 100vw - 8px); max-width: n
 .niche { position: relative; flex: none; height: clamp(150px, 50dvh - 200px, 280px); background: radial-gradient(ellipse 55% 75% at 50% 55%, #262a33, #07080b); }
 /* A lamp shines down on each place, through its glass. */
 .niche::after { content: ""; position: absolute; inset: 0; background: radial-gradient(ellipse 26px 4px at 50% 0, #fff6dc 70%, #0000), radial-gradient(ellipse 42% 95% at 50% 0, #ffdf9a38, #0000), linear-gradient(115deg, #0000 12%, #ffffff0c 12% 20%, #0000 20% 23%, #ffffff08 23% 25%, #0000 25%); box-shadow: inset 0 0 22px black; pointer-events: none; }
+button.niche { display: block; width: 100%; padding: 0; border-radius: 0; cursor: zoom-in; }
+button.niche canvas { pointer-events: none; }
+button.niche > svg { position: absolute; right: 8px; bottom: 8px; width: 20px; height: 20px; color: #f3d9a0; }
+button.niche:hover canvas { filter: brightness(1.15); }
+button.niche:focus-visible::after { outline: 3px solid #f3d9a0; outline-offset: -3px; }
 .vacant { display: grid; place-content: center; justify-items: center; gap: 6px; font: italic 0.95rem var(--font-heading); color: #b5a98f; }
 .vacant svg { width: 68px; height: 68px; stroke-width: 0.6; stroke-dasharray: 1 1.2; }
 .placard { flex: 1; display: grid; grid-template: auto auto 1fr / 1fr auto; align-items: center; gap: 5px 8px; padding: 8px 12px 10px; border-top: 3px solid; border-image: linear-gradient(90deg, #6d5226, #f3d9a0, #6d5226) 1; }
@@ -121,6 +126,10 @@ dialog.cabinet { --brass: #c9a45c; width: min(1200px, 100vw - 8px); max-width: n
 .placard p { color: #c4b8a5; }
 .wants { display: flex; flex-wrap: wrap; gap: 3px; padding: 0; list-style: none; }
 .wants li { margin: 0; padding: 1px 6px; border-radius: 3px; font-size: 12px; background: #c9a45c26; }
+dialog.close-up[open] { display: grid; grid-template: 100% / minmax(0, 1fr) 320px; gap: 0; width: calc(100vw - 8px); max-width: none; height: 100dvh; padding: 0; overflow: hidden; border: 1px solid #c9a45c; border-radius: 8px; background: #16110d; }
+dialog.close-up > * { margin: 0; }
+.close-up h3 { margin: 0; font: 500 1.55rem var(--font-heading); color: #f3d9a0; }
+.close-up .next button { flex: auto; }
 
 /* The notice has the picture's top right corner, and even a tall dialog stays clear of that. */
 .notice { position: fixed; inset: 4px calc(var(--beside) + 8px) auto auto; max-width: calc(100% - var(--beside) - 16px); margin: 0; padding: 3px 12px; border: none; border-radius: 12px; font-size: 14px; line-height: 18px; color: black; background: #f3d9a0; text-align: center; pointer-events: none; }
@@ -134,6 +143,7 @@ dialog { --above: 32px; inset-block: var(--above) 4px; max-height: calc(100dvh -
 @media (max-aspect-ratio: 1/1), (max-width: 560px) {
   main { --beside: 0px; --picture: min(88vw, 58dvh); grid-template: var(--picture) auto minmax(0, 1fr) / 100%; }
   main > aside { grid-area: 3 / 1; }
+  dialog.close-up[open] { grid-template: min(88vw, 50dvh) minmax(0, 1fr) / 100%; }
   .advice { bottom: 5px; padding: 2px 10px; font-size: 0.75rem; line-height: 1.3; }
   .clock { font-size: 1.2rem; }
   aside { padding: 12px 16px; border-left: none; }

@@ -1,11 +1,11 @@
 // The page: it passes orders and the pointer to the exhibit, steps it, and draws it on each frame.
 import browser
-import gpu
 import graphics
 import widgets/shortcuts
 import ./attendant { Notice }
 import ./commission { Commission }
 import ./desk
+import ./device
 import ./exhibit { Exhibit, Pointer }
 import ./keys
 import ./nature { Nature }
@@ -19,23 +19,6 @@ const step_seconds = 1.0 / F64(exhibit.steps_per_second)
 // A hidden tab gets no frames, and a slow computer mustn't fall ever further behind.
 const longest_frame = 0.1
 
-var has_gpu: Bool? = none
-var gpus_lost = 0
-
-// A browser may take its GPU away, as after a long sleep, and then have none for a while.
-task find_gpu {
-  loop {
-    @has_gpu = await gpu.start()
-    if @has_gpu == true {
-      await gpu.lost()
-      @has_gpu = none
-      @gpus_lost += 1
-    }
-
-    await sleep(2s)
-  }
-}
-
 task play {
   run while stage.screen is some(canvas)
 
@@ -48,10 +31,10 @@ task play {
     for order in desk.take_orders() { show.exhibit.obey(order) }
 
     // A hidden tab gets no frames, so it can lose one GPU and find another between two of them.
-    if replace(edit losses_seen, @gpus_lost) != @gpus_lost { show.picture = none }
+    if replace(edit losses_seen, device.gpus_lost) != device.gpus_lost { show.picture = none }
 
     // The exhibit waits without a GPU, and behind the cabinet, so that the visitor misses nothing.
-    if @has_gpu == true and not desk.is_cabinet_open { show.frame(canvas, seconds) }
+    if device.has_gpu == true and not desk.is_cabinet_open { show.frame(canvas, seconds) }
     desk.publish(Report.of(show.exhibit))
   }
 }
@@ -65,7 +48,7 @@ data Show {
 }
 
 fn Show.frame(edit self, canvas: HTMLCanvasElement, seconds: F64) {
-  graphics.resize_to_display(canvas, most_pixels: 2_500_000)
+  graphics.resize_to_display(canvas, most_pixels: picture.most_pixels)
   camera = stage.zoomed(picture.camera(canvas, @exhibit))
   pointer = stage.pointer(camera)
   @unspent += seconds
@@ -100,7 +83,7 @@ view Page() {
   }
 
   <main class="dark" on.keydown={press(event)}>
-    <Stage report={desk.latest} has_gpu={@has_gpu}/>
+    <Stage report={desk.latest} has_gpu={device.has_gpu}/>
     if desk.latest is some(report) {
       <Commission report={report}/>
       <Panel report={report}/>

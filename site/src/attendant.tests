@@ -167,7 +167,7 @@ test "while nature is on there's no notice, unless there's a dialog to close" {
 }
 
 // The windows in which the notice is cut off, or lies over one of these.
-fn windows_hiding(tab: BrowserTab, selector: Str) -> List<(Int, Int)> {
+pub fn windows_hiding(tab: BrowserTab, selector: Str) -> List<(Int, Int)> {
   var found = List<(Int, Int)>()
   for width in [320, 390, 568, 720, 801, 1024, 1920] {
     for height in [240, 390, 640, 1200] {

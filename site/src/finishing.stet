@@ -19,32 +19,23 @@ pub view Finishing(report: Report) {
   </section>
 }
 
-pub view Label(report: Report) {
+// The same label goes with a fossil into the cabinet.
+pub view Label(report: Report, is_on_bench: Bool = true) {
   live words = Wording.of(report.survey)
-  live has_missed = report.verdict() == :not_quite
 
   <section class="bench">
     <h2>"Fossil {report.specimen.name}, {report.million_years} million years"</h2>
     <p class="grade">{@words.grade}</p>
     <Judgment report={report}/>
     <Race report={report}/>
-    <p id="detail">
+    <p id={if is_on_bench { "detail" } else { "cabinet-detail" }}>
       "{@words.finest_detail} turned to stone soon enough to keep its finest detail."
     </p>
     <p class="hollow">"{@words.hollow} hollow"</p>
     <Minerals portions={makeup.portions(report.ledger)}/>
     <h2>"Its waters"</h2>
     <History waters={report.history}/>
-    <div class="next">
-      if @has_missed {
-        <button class="primary" on.click={send(:start_over)}>
-          <Icon name={icons.rotate_ccw}/>"Try again"
-        </button>
-      }
-      <button class.primary={not @has_missed} on.click={send(:start(report.specimen.next()))}>
-        <Icon name={icons.shovel}/>"Bury another"
-      </button>
-    </div>
+    if is_on_bench { <WhatNext report={report}/> }
   </section>
 }
 
@@ -57,4 +48,19 @@ view Minerals(portions: [makeup.Portion]) {
       </li>
     }
   </ul>
+}
+
+view WhatNext(report: Report) {
+  live has_missed = report.verdict() == :not_quite
+
+  <div class="next">
+    if @has_missed {
+      <button class="primary" on.click={send(:start_over)}>
+        <Icon name={icons.rotate_ccw}/>"Try again"
+      </button>
+    }
+    <button class.primary={not @has_missed} on.click={send(:start(report.specimen.next()))}>
+      <Icon name={icons.shovel}/>"Bury another"
+    </button>
+  </div>
 }

@@ -7,6 +7,8 @@ import ./exhibit { Exhibit }
 import ./remains { Remains }
 import ./workshop { Workshop }
 
+pub const most_pixels = 2_500_000
+
 // `remains_at` says which visit and which moment `remains` shows.
 pub type Picture {
   cutaway: Cutaway,
@@ -62,5 +64,29 @@ pub fn Picture.draw(self, canvas: HTMLCanvasElement, exhibit: Exhibit, view: Cam
     pass.camera = view
     if lifted(exhibit) < 1 { @cutaway.draw(edit pass, @remains, blur) }
     if exhibit.bench is not none { @workshop.draw(edit pass, @remains, blur) }
+  })
+}
+
+// The picture of a finished fossil. Only its light changes, so its cells are sent just once.
+pub type SlicePicture { workshop: Workshop, remains: Remains }
+
+pub fn SlicePicture.new(fossil: Exhibit) -> SlicePicture {
+  (some(past), some(bench)) = (fossil.ages, fossil.bench) else panic("it has been dug up")
+  var drawn = SlicePicture { workshop: Workshop(), remains: Remains() }
+  drawn.remains.show(past)
+  drawn.workshop.update(fossil.specimen, bench, none, 0)
+  drawn
+}
+
+pub fn SlicePicture.move_lamp(edit self, fossil: Exhibit, pointer: Vec2?, seconds: F32) {
+  if fossil.bench is some(bench) { @workshop.move_on(fossil.specimen, bench, pointer, seconds) }
+}
+
+pub fn SlicePicture.draw(self, canvas: HTMLCanvasElement, view: Camera2d) {
+  frame = g.Frame.new(canvas)
+  blur = view.size.y / F32(frame.height)
+  frame.render_to_screen(black, (edit pass) => {
+    pass.camera = view
+    @workshop.draw(edit pass, @remains, blur)
   })
 }

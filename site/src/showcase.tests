@@ -1,6 +1,8 @@
-import test_tabs { BrowserTab, becomes_true, css, open_tab, wait }
+import test_tabs { BrowserTab, TestColor, becomes_true, css, open_tab, wait }
 import ./attendant { leave_for, nature, notice }
-import ./visitor { open_exhibit, tab_to }
+import ./commission { conditions, verdict }
+import ./looks { is_felt, is_green }
+import ./visitor { bury, finish, hurry, look, open_exhibit, percent_of_stone, tab_to, take_on }
 
 with test_tabs
 
@@ -75,4 +77,145 @@ test "a cabinet that's left open while nature is on closes after the notice" {
   expect tab.is_visible(notice) and tab.count(css(".place")) == 6
   wait(11s)
   expect tab.count(css("dialog")) == 0 and tab.is_checked(nature)
+}
+
+// The colors of a canvas at 100 places, in a square around its middle that a shell just fills.
+fn samples(tab: BrowserTab, canvas: Str) -> List<TestColor> {
+  look(tab)
+  box = tab.bounding_box(css(canvas))
+  step = min(box.width, box.height) / 16.0
+  List.filled_by(100, k => {
+    (across, down) = (F64(k % 10) - 4.5, F64(k / 10) - 4.5)
+    tab.color_at(css(canvas), box.width / 2.0 + across * step, box.height / 2.0 + down * step)
+  })
+}
+
+// The cabinet's one picture, and the minerals on its label.
+fn on_show(tab: BrowserTab) -> (List<TestColor>, List<Text>) {
+  tab.click("Cabinet")
+  expect tab.count(css(".vacant")) == 5
+  colors = samples(tab, ".place:first-child canvas")
+  tab.click("Look closer: Green shell")
+  minerals = tab.texts(css(".close-up .minerals li"))
+  tab.click("Back to the cabinet")
+  tab.click("Close")
+  (colors, minerals)
+}
+
+test "a green shell goes on show, and stays there until another try replaces it" {
+  set_time_limit(20m)
+  tab = open_exhibit()
+  take_on(tab, "Green shell")
+  bury(tab)
+  hurry(tab, "Copper", 3, 30)
+  expect conditions(tab)
+    == ["Kept 81%", "Not met: at least 90%", "Copper 100%", "Met: at least 70%"]
+  hurry(tab, "Copper", 3, 10)
+  expect conditions(tab) == ["Kept 96%", "Met: at least 90%", "Copper 100%", "Met: at least 70%"]
+  hurry(tab, "Copper", 3, 20)
+  finish(tab)
+  expect verdict(tab) == ["The curator accepts it"] and tab.is_visible("98% kept in stone")
+  expect tab.texts(css(".minerals li")) == ["Copper 100%"]
+    and percent_of_stone(tab, "copper") == 100
+  first = on_show(tab)
+  expect first.0.count(is_green) > 60 and first.1 == ["Copper 100%"]
+
+  take_on(tab, "Green shell")
+  bury(tab)
+  hurry(tab, "Silica", 4, 60)
+  finish(tab)
+  expect verdict(tab) == ["Not quite", "Copper 0% (wanted at least 70%)"]
+  expect tab.is_visible("A museum piece") and on_show(tab) == first
+
+  tab.click("Try again")
+  make_mixed_shell(tab)
+  expect tab.texts(css(".minerals li")) == ["Copper 86%", "Silica 13%"]
+  second = on_show(tab)
+  expect second.1 == ["Copper 86%", "Silica 13%"]
+
+  // Its silica is in thin bands, so it's still green, but bluer than the first.
+  expect second.0.count(is_green) > 60
+  expect second.0.sum(it => it.b - it.g) > first.0.sum(it => it.b - it.g)
+}
+
+fn make_mixed_shell(tab: BrowserTab) {
+  wait(200ms)
+  bury(tab)
+  hurry(tab, "Silica", 4, 2)
+  hurry(tab, "Copper", 3, 58)
+  finish(tab)
+  expect verdict(tab) == ["The curator accepts it"]
+}
+
+// What a label says, its waters, and the ledger that goes with it.
+fn papers(tab: BrowserTab, panel: Str) -> List<Text> {
+  label = tab.texts(css("{panel} .bench :is(h2, p, li)"))
+  waters = tab.count(css("{panel} .history .copper"))
+  tab.click(css("{panel} button", text: "Ledger"))
+  ledger = tab.texts(css("tbody td"))
+  expect label.size > 8 and ledger.size == 25
+  tab.click(css(".ledger button", text: "Close"))
+  label + ledger + ["{waters}"]
+}
+
+const close_up = ".close-up canvas"
+
+test "a fossil on show is as it was on the bench, and looking at it leaves the next one alone" {
+  set_time_limit(20m)
+  tab = open_exhibit()
+  take_on(tab, "Green shell")
+  make_mixed_shell(tab)
+  on_bench = papers(tab, "main > aside")
+  tab.click("Bury another")
+  wait(200ms)
+  bury(tab)
+  hurry(tab, "Silica", 4, 10)
+  tab.click("Hurry")
+  wait(100ms)
+  tab.click("Cabinet")
+  before = present(tab)
+  tab_to(tab, "Look closer: Green shell")
+  tab.press("enter")
+  expect papers(tab, ".close-up") == on_bench
+  whole = samples(tab, close_up)
+  expect whole.count(is_green) > 40
+
+  // Zoomed in, the shell reaches the top of the picture.
+  expect is_felt(tab.color_at(css(close_up), 280.0, 5.0))
+  tab.click("Zoom in")
+  wait(1s)
+  look(tab)
+  expect [240.0, 260.0, 280.0, 300.0].any(x => is_green(tab.color_at(css(close_up), x, 5.0)))
+  tab.click("Show all")
+  tab.lose_gpu(missing_for: 1s)
+  for key in ["d", "3"] { tab.press(key) }
+  leave_for(tab, 60s)
+  expect samples(tab, close_up).count(is_green) > 40
+
+  tab.press("escape")
+  expect tab.is_focused("Look closer: Green shell")
+  expect samples(tab, ".place canvas").count(is_green) > 40
+  tab.click("Close")
+  expect present(tab) == before and tab.texts(css(".clock")) == ["10 million years"]
+  wait(1s)
+  expect tab.texts(css(".clock, .choice[aria-pressed=true] b")) == ["12 million years", "Silica"]
+
+  tab.click("Cabinet")
+  tab.click("Look closer: Green shell")
+  leave_for(tab, 170s)
+  expect tab.is_visible(notice) and tab.count(css(".close-up")) == 1
+  expect attendant.windows_hiding(tab, "dialog") == []
+  leave_for(tab, 15s)
+  expect tab.count(css("dialog")) == 0 and tab.is_checked(nature)
+  expect tab.is_visible("Choose the water") and tab.attribute("Play", "aria-pressed") == "true"
+
+  // Zooming in on it doesn't switch nature off, and a phone has room for it.
+  tab.resize(320, 568)
+  tab.click("Cabinet")
+  expect not tab.overflows_horizontally(css(".cabinet"))
+  tab.click("Look closer: Green shell")
+  tab.click("Zoom in")
+  expect tab.is_checked(nature) and not tab.overflows_horizontally(css(".close-up aside"))
+  tab.click("Back to the cabinet")
+  expect tab.count(css("dialog")) == 1
 }

@@ -64,9 +64,11 @@ pub fn pointer(camera: Camera2d) -> Pointer? {
 }
 
 // The part of the camera's view that the visitor has zoomed in on.
-pub fn zoomed(camera: Camera2d) -> Camera2d {
-  size = camera.size / F32(@zoom.scale)
-  middle = camera.top_left + vec2(F32(@zoom.x), F32(@zoom.y)) * camera.size
+pub fn zoomed(camera: Camera2d) -> Camera2d { zoomed_by(@zoom, camera) }
+
+pub fn zoomed_by(lens: Zoom, camera: Camera2d) -> Camera2d {
+  size = camera.size / F32(lens.scale)
+  middle = camera.top_left + vec2(F32(lens.x), F32(lens.y)) * camera.size
   Camera2d { top_left: middle - size / 2, size }
 }
 
@@ -108,25 +110,27 @@ pub view Stage(report: Report?, has_gpu: Bool?) {
       on.blur={leave(:keyboard)}
     ></canvas>
     <i class="marker" style.left="{@marker.x * 100}%" style.top="{@marker.y * 100}%"></i>
-    // The frame is empty, and only gathers the gestures. The shaders draw the zoomed slice, which
-    // keeps it sharp.
-    if @is_finished {
-      <Zoomable
-        class="lens"
-        label="The polished slice"
-        zoom={edit @zoom}
-        fills={true}
-        wheel_zooms={true}
-        on.pointermove={@hover = place_of(event)}
-        on.pointerleave={@hover = none}
-      >
-        <div class="glass"></div>
-      </Zoomable>
-    }
+    if @is_finished { <Lens seen={edit @zoom} pointer_at={edit @hover}/> }
     if has_gpu == false { <p class="no-gpu">"This page needs WebGPU."</p> }
     if has_gpu == true and report is some(latest) {
       if latest.stage == :soaking { <p class="clock">"{latest.million_years} million years"</p> }
       <p class="advice" role="status">{advice.for_visitor(latest)}</p>
     }
   </div>
+}
+
+// The frame is empty, and only gathers the gestures. The shaders draw the zoomed slice, which keeps
+// it sharp.
+pub view Lens(edit seen: Zoom, edit pointer_at: Vec2?) {
+  <Zoomable
+    class="lens"
+    label="The polished slice"
+    zoom={edit @seen}
+    fills={true}
+    wheel_zooms={true}
+    on.pointermove={@pointer_at = place_of(event)}
+    on.pointerleave={@pointer_at = none}
+  >
+    <div class="glass"></div>
+  </Zoomable>
 }

@@ -41,6 +41,11 @@ pub fn camera(shown: Specimen, aspect: F32) -> Camera2d {
 
 pub fn Workshop.update(edit self, shown: Specimen, at_work: Bench, pointer: Vec2?, seconds: F32) {
   @shine.write(at => rgba(at_work.shine[at], 0, 0, 0))
+  @move_on(shown, at_work, pointer, seconds)
+}
+
+// The same, for a slice whose shine hasn't changed.
+pub fn Workshop.move_on(edit self, shown: Specimen, at_work: Bench, pointer: Vec2?, seconds: F32) {
   @scene = @scene.next(shown, at_work, pointer, seconds)
 }
 
