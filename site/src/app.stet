@@ -3,6 +3,7 @@ import browser
 import graphics
 import widgets/shortcuts
 import ./attendant { Notice }
+import ./cabinet { Cabinet }
 import ./commission { Commission }
 import ./desk
 import ./device
@@ -12,6 +13,7 @@ import ./nature { Nature }
 import ./panel { Panel }
 import ./picture { Picture }
 import ./report { Report }
+import ./slice { Gallery }
 import ./stage { Stage }
 
 const step_seconds = 1.0 / F64(exhibit.steps_per_second)
@@ -31,10 +33,16 @@ task play {
     for order in desk.take_orders() { show.exhibit.obey(order) }
 
     // A hidden tab gets no frames, so it can lose one GPU and find another between two of them.
-    if replace(edit losses_seen, device.gpus_lost) != device.gpus_lost { show.picture = none }
+    if replace(edit losses_seen, device.gpus_lost) != device.gpus_lost {
+      (show.picture, show.gallery) = (none, none)
+    }
 
     // The exhibit waits without a GPU, and behind the cabinet, so that the visitor misses nothing.
-    if device.has_gpu == true and not desk.is_cabinet_open { show.frame(canvas, seconds) }
+    if not desk.is_cabinet_open { show.gallery = none }
+    if device.has_gpu == true {
+      if desk.is_cabinet_open { show.draw_cabinet(seconds) } else { show.frame(canvas, seconds) }
+    }
+
     desk.publish(Report.of(show.exhibit))
   }
 }
@@ -43,7 +51,9 @@ task play {
 data Show {
   exhibit: Exhibit,
   nature: Nature,
+  cabinet: Cabinet = Cabinet(),
   picture: Picture? = none,
+  gallery: Gallery? = none,
   unspent: F64 = step_seconds / 4.0,
 }
 
@@ -70,7 +80,16 @@ fn Show.step(edit self, pointer: Pointer?) {
 
   was_polishing = @exhibit.stage() == :polishing
   @exhibit.step(pointer)
-  if was_polishing and @exhibit.stage() == :finished { desk.offer(@exhibit) }
+  if was_polishing and @exhibit.stage() == :finished {
+    @cabinet.offer(@exhibit)
+    desk.publish_labels(@cabinet.labels())
+  }
+}
+
+fn Show.draw_cabinet(edit self, seconds: F64) {
+  if @gallery is none { @gallery = Gallery {} }
+  edit drawn = @gallery else return
+  drawn.frame(@cabinet, F32(seconds))
 }
 
 view Page() {

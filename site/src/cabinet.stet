@@ -34,3 +34,9 @@ pub fn Cabinet.offer(edit self, shown: Exhibit) {
   request = shown.request else return
   if Report.of(shown).verdict() == :accepted { @fossils[request] = Frozen.of(shown) }
 }
+
+pub fn Cabinet.labels(self) -> Map<Request, Report> {
+  var labels = Map<Request, Report>()
+  for request, fossil in @fossils { labels[request] = Report.of(fossil.value) }
+  labels
+}

@@ -5,8 +5,8 @@ import ./wording
 
 // The minerals on the label of each fossil in the cabinet.
 fn contents(cabinet: Cabinet) -> List<(Request, List<Text>)> {
-  cabinet.fossils.map((request, fossil) => {
-    portions = makeup.portions(Report.of(fossil.value).ledger)
+  cabinet.labels().map((request, label) => {
+    portions = makeup.portions(label.ledger)
     (request, portions.map(it => "{it.mineral.title} {wording.share_of(it)}"))
   })
 }

@@ -1,8 +1,8 @@
 // Where the page's controls and its frame loop meet. The exhibit is too large to keep in a var, so
 // the controls leave orders here, and the loop leaves a report.
-import ./cabinet { Cabinet }
-import ./exhibit { Exhibit, Order }
+import ./exhibit { Order }
 import ./report { Report }
+import ./request { Request }
 
 var orders: List<Order> = []
 pub var latest: Report? = none
@@ -16,16 +16,18 @@ pub fn leave_to_nature(is_left: Bool) {
   if is_left { @orders.push(:hand_to_nature) }
 }
 
-pub var cabinet = Cabinet()
+// The label of each fossil in the cabinet. The fossils themselves stay with the loop, since just
+// having an exhibit's type in a var makes every tick about 40% slower.
+pub var labels = Map<Request, Report>()
 
-pub fn offer(fossil: Exhibit) { @cabinet.offer(fossil) }
+pub fn publish_labels(take on_show: Map<Request, Report>) { @labels = on_show }
 
-pub type Dialog = ledger | help | cabinet
+pub type Dialog = ledger | help | cabinet | fossil(Request)
 
 pub var dialog: Dialog? = none
 
 // The present specimen stands still meanwhile, and nothing that's pressed acts on it.
-pub live is_cabinet_open = @dialog == :cabinet
+pub live is_cabinet_open = @dialog is some(:cabinet | :fossil(_))
 
 pub fn open_dialog(which: Dialog) { @dialog = which }
 

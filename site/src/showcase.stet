@@ -1,21 +1,15 @@
 // The cabinet as a visitor sees it: a lit case, with a place for each request.
 import icons { Icon }
-import shading { Vec2 }
-import extra/zoomable { Zoom }
 import widgets/dialog
 import ./desk
-import ./exhibit { Exhibit }
 import ./finishing { Label }
 import ./ledger { Ledger }
 import ./report { Report }
 import ./request { Request }
-import ./slice { Slice }
+import ./slice { FullSlice, SmallSlice }
 import ./specimen { Specimen }
-import ./stage { Lens }
 
 pub view Showcase(on.close) {
-  var opened: Request? = none
-
   fn take_on(request: Request) {
     desk.send(:take_on(request))
     on.close()
@@ -25,20 +19,20 @@ pub view Showcase(on.close) {
     <header>
       <hgroup>
         <h3>"The curator's cabinet"</h3>
-        <p>"{desk.cabinet.fossils.size} of {Request.all.size} places filled"</p>
+        <p>"{desk.labels.size} of {Request.all.size} places filled"</p>
       </hgroup>
       <button on.click={on.close()}>"Close"</button>
     </header>
     <ul class="places">
       for request in Request.all {
         <li class="place">
-          if desk.cabinet.fossils.get(request) is some(fossil) {
+          if desk.labels.has(request) {
             <button
               class="plain niche"
               aria-label="Look closer: {request.title}"
-              on.click={@opened = request}
+              on.click={desk.open_dialog(:fossil(request))}
             >
-              <Slice fossil={fossil} is_covered={@opened is not none}/>
+              <SmallSlice request={request}/>
               <Icon name={icons.zoom_in}/>
             </button>
           } else {
@@ -49,8 +43,8 @@ pub view Showcase(on.close) {
       }
     </ul>
   </dialog.Dialog>
-  if @opened is some(request) and desk.cabinet.fossils.get(request) is some(fossil) {
-    <CloseUp title={request.title} fossil={fossil} on.close={@opened = none}/>
+  if desk.dialog is some(:fossil(request)) and desk.labels.get(request) is some(report) {
+    <CloseUp title={request.title} report={report} on.close={desk.open_dialog(:cabinet)}/>
   }
 }
 
@@ -77,19 +71,12 @@ view Card(request: Request, on.take_on) {
   </div>
 }
 
-// A fossil at full size. Its zoom is its own, so looking leaves the present specimen and nature
-// alone.
-view CloseUp(title: Str, fossil: Frozen<Exhibit>, on.close) {
-  var zoom = Zoom.new()
-  var hover: Vec2? = none
+// A fossil at full size, with its label.
+view CloseUp(title: Str, report: Report, on.close) {
   var is_ledger_open = false
-  live report = Report.of(fossil.value)
 
   <dialog.Dialog class="close-up" aria-label={title} on.close={on.close()}>
-    <div class="stage">
-      <Slice fossil={fossil} zoom={@zoom} hover={@hover}/>
-      <Lens seen={edit @zoom} pointer_at={edit @hover}/>
-    </div>
+    <FullSlice/>
     <aside>
       <div class="next">
         <button autofocus on.click={on.close()}>
@@ -98,10 +85,10 @@ view CloseUp(title: Str, fossil: Frozen<Exhibit>, on.close) {
         <button on.click={@is_ledger_open = true}><Icon name={icons.scale}/>"Ledger"</button>
       </div>
       <h3>{title}</h3>
-      <Label report={@report} is_on_bench={false}/>
+      <Label report={report} is_on_bench={false}/>
     </aside>
   </dialog.Dialog>
   if @is_ledger_open {
-    <Ledger accounts={@report.ledger} on.close={@is_ledger_open = false}/>
+    <Ledger accounts={report.ledger} on.close={@is_ledger_open = false}/>
   }
 }

@@ -60,7 +60,7 @@ pub fn Survey.of(cells: [Cell]) -> Survey {
       :sediment => {}
     }
 
-    survey.hollow += cell.hollow
+    if cell.hollow > 0 { survey.hollow += cell.hollow }
     if cell.fabric == :copied and cell.freshness >= crisp_freshness { survey.crisp += 1 }
     if not is_surface(cells, at) { continue }
     survey.surface += 1
