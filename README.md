@@ -50,7 +50,7 @@ The ground is a grid of 144 by 96 cells, whose amounts are whole numbers. Other 
 - **A cell keeps its texture only if it's replaced before it decays.** It counts as copied exactly when all of its tissue has been replaced, and that can only happen while it has some freshness left. A cell that has rotted is never copied, and a copy never rots.
 - **A sealed pocket receives nothing more.** Take any set of the specimen's cells, of any shape, that has a cell with no pores left on one side or the other all along its border. It stays sealed, and the amount of each mineral in it never changes.
 
-They're also **proved** of the whole exhibit, across any tick, any press of the pointer and any order, whether that's a visitor's or nature's. Only starting over or choosing another specimen replaces the ground, and no other order changes anything in it or in the layers. For each specimen, the water and the pace stay as they were last chosen, no mineral but the chosen one comes in, and the ages stand still at a pause and on the bench. And these are **proved** of a tick and its parts:
+They're also **proved** of the whole exhibit, across any tick, any press of the pointer and any order, whether that's a visitor's or nature's. Only starting over, taking a request on or choosing another specimen replaces the ground, and no other order changes anything in it or in the layers. For each specimen, the water and the pace stay as they were last chosen, no mineral but the chosen one comes in, and the ages stand still at a pause and on the bench. And these are **proved** of a tick and its parts:
 
 - **Each part leaves the rest alone.** Pouring changes one mineral in the water of one cell of sediment. Draining takes from one cell of sediment, and counts all that it takes as carried away. Seeping moves one mineral, and changes no cell's tissue or stone. A cell's turn in the race changes no other cell. A whole tick brings in no mineral but its water's.
 - **Every fresh cell decays on every tick,** even in a sealed pocket, until the ages are over. Each has its own fixed rate. No water speeds that up, only copper and manganese slow it, and by no more than three fifths.
@@ -60,7 +60,8 @@ The page's text is written from a report, of which these are **proved**:
 
 - **The ledger is this ground's, on this very tick.** What it gives as dissolved and as deposited is what counting cell by cell would give, and its other figures are the books' own.
 - **The panel's figures and the slice's label are worked out from the cells as they are on this very tick.** Only copies are counted as kept in stone, and only those that were done while at least 40% fresh as having their finest detail. Each percentage is its counts' share, rounded down.
-- **Something is never shown as nothing.** For kept, rotted, not yet stone and finest detail, a share above nothing and below 1% reads "under 1%". There's a figure for "not yet stone" just while any tissue is fresh.
+- **Something is never shown as nothing.** For kept, rotted, not yet stone, finest detail, hollow and each mineral, a share above nothing and below 1% reads "under 1%". There's a figure for "not yet stone" just while any tissue is fresh.
+- **The label lists each deposited mineral just once,** with its share of the ledger's deposits. The largest is first, and ties are in the panel's order.
 - **The grade is "Unfinished" just when under 80% is kept, and more cells are still fresh than have rotted.** It's never "A ghost" or "Mostly lost" unless over a quarter has rotted. Where the other grades begin is only tested.
 - **The panel says "Surface sealed 100%" just when the crust has closed,** for any specimen that has a surface. A smaller figure is the share of the cells beside the sediment that have no pores left.
 
@@ -76,11 +77,18 @@ On every tick of the ages, the line of advice is **proved** to be the first of t
 - The water can still fill hollows, if it can reach one that isn't full.
 - There's nothing left for it to fill.
 
+These are **proved** of the curator's requests, against a second statement of them in standards.stet, which goes by the cells and the books themselves:
+
+- **A condition is met just when the specimen meets it on this very tick.** The figure beside it is that tick's too.
+- **There's a verdict just when a fossil on a request has been polished,** and it's accepted just when it meets every condition. Nothing in the ground changes once it's dug up.
+- **The cabinet only holds finished fossils that met their whole request.** One that's offered takes its place just when it was made on that request and met it. Every other place stays exactly as it was, and none is ever emptied.
+- **A request lasts until one of the orders above ends it,** and is always for the present specimen. Nature never takes one on.
+
 The wait for nature's return is **proved** of the uses that the page hears. It's over just when 3 minutes have passed in a visible tab since the last use, and so never sooner or while a press is held. The notice is due for just its last 15 seconds. Hearing each use, and acting when the wait is over, are only tested.
 
 The picture is **proved** to mark a cell as a copy just when all of its tissue has been replaced, and as rotted just when it has rotted. That proof ends at the cell's value. Sending it to the GPU and shading it, so that partly replaced tissue looks like tissue and not like stone, are only tested.
 
-The other proofs stop at the exhibit's methods, its report, the advice, the label's words and that wait. The frame loop that calls those and the views that show them are only tested. Most claims are about calls that return, so they don't say that the page never stops: overflow, and any bound or `require` that the compiler hasn't proved, are **checked at run time**. The prover assumes that GPUs behave as Stet's model of them says.
+The other proofs stop at the exhibit's methods, its report, the advice, the label's words, the requests, the cabinet and that wait. The frame loop that calls those and the views that show them are only tested. Most claims are about calls that return, so they don't say that the page never stops: overflow, and any bound or `require` that the compiler hasn't proved, are **checked at run time**. The prover assumes that GPUs behave as Stet's model of them says.
 
 These are **only tested**:
 
@@ -89,6 +97,11 @@ These are **only tested**:
 - The balance of the race: each specimen can be won, thin water loses, and brine seals.
 - That the slider calls a water strong from the same strength as the tip does.
 - That the ages get the strength that's chosen, and pass at the chosen speed.
+- That each request can be met by following its hint, and the words for each target.
+- That a fossil is offered to the cabinet as its polishing ends, and that nature taking over sends the order that ends a request.
+- That the specimen stands still behind the cabinet at every stage, and that looking at a fossil changes nothing in it.
+- That a fossil on show has its own picture, label and ledger, through a lost GPU too, and that the race bar has the minerals' colors.
+- That the longest request and every control fit in 1280 by 720, and that it's clear of the picture on five sizes of phone. On a short phone it scrolls with the panel.
 - The burial, the saw, the polishing, and running by itself.
 - That each kind of use is heard, on the picture, on the panel and in a dialog, and that nature then takes over on time. Uses by a screen reader, and by a finger that's scrolling, are listened for but not tested.
 - That the notice is clear of the advice, the controls and a dialog, in 28 windows from 320 pixels wide up. In a narrow one it covers the clock.
@@ -109,7 +122,8 @@ It's all in site/src. There are no images: every shape and texture is worked out
 |-|-|
 | The proved rules | cell, stock, ground, pocket and reach, over grid and mineral. promises says what the ledger, the label and each line of advice mean |
 | The simulation | exhibit runs the three stages, which are burial, ages and bench. specimen and bed make the cells by way of grave, aquifer proposes the flow, survey counts, and nature plays the visitor |
-| The picture | picture draws the cutaway (landscape, earth, groundwater) or the workshop (saw, slab). Both show the specimen by stone and grain, which read its cells from remains. phase keeps their clocks small |
-| The page | app has the frame loop, and trades orders and reports with the views through desk. attendant listens for use and brings nature back when lull says that it's time. advice and wording turn a report into words. The views are stage, panel, soaking, finishing, ledger and keys |
+| The curator | request has the six requests, and makeup the minerals' shares. cabinet keeps the fossils that are accepted. standards says what each request means |
+| The picture | picture draws the cutaway (landscape, earth, groundwater) or the workshop (saw, slab). Both show the specimen by stone and grain, which read its cells from remains. phase keeps their clocks small. slice draws the cabinet's fossils, and device finds the GPU |
+| The page | app has the frame loop, and trades orders and reports with the views through desk. attendant listens for use and brings nature back when lull says that it's time. advice and wording turn a report into words. The views are stage, panel, soaking, finishing, ledger, keys, commission (the request and its verdict) and showcase (the cabinet). The exhibit and the cabinet stay out of vars, which would slow every tick |
 
-The page uses Stet's look, icons, dialog, shortcuts, data_table and zoomable. It leaves out tabs, since the stages come in order and can't be chosen; toasts, since the advice and the notice describe a state and should stay just while that lasts, with no timer or button of their own; and tooltips, since every control has its words beside it.
+The page uses Stet's look, icons, dialog, shortcuts, data_table and zoomable. It leaves out tabs, since the stages come in order and can't be chosen; toasts, since the advice and the notice describe a state and should stay just while that lasts, with no timer or button of their own; and tooltips, since every control has its words beside it, or is the picture that it opens.
