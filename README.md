@@ -79,7 +79,7 @@ On every tick of the ages, the line of advice is **proved** to be the first of t
 
 These are **proved** of the curator's requests, against a second statement of them in standards.stet, which goes by the cells and the books themselves:
 
-- **A condition is met just when the specimen meets it on this very tick.** The figure beside it is that tick's too.
+- **A condition is met just when the specimen meets it on this very tick.** Each share that's given beside one is that tick's too.
 - **There's a verdict just when a fossil on a request has been polished,** and it's accepted just when it meets every condition. Nothing in the ground changes once it's dug up.
 - **The cabinet only holds finished fossils that met their whole request.** One that's offered takes its place just when it was made on that request and met it. Every other place stays exactly as it was, and none is ever emptied.
 - **A request lasts until one of the orders above ends it,** and is always for the present specimen. Nature never takes one on.
@@ -97,7 +97,7 @@ These are **only tested**:
 - The balance of the race: each specimen can be won, thin water loses, and brine seals.
 - That the slider calls a water strong from the same strength as the tip does.
 - That the ages get the strength that's chosen, and pass at the chosen speed.
-- That each request can be met by following its hint, and the words for each target.
+- That each request can be met by following its hint, and the words for each target and for the crust.
 - That a fossil is offered to the cabinet as its polishing ends, and that nature taking over sends the order that ends a request.
 - That the specimen stands still behind the cabinet at every stage, and that looking at a fossil changes nothing in it.
 - That a fossil on show has its own picture, label and ledger, through a lost GPU too, and that the race bar has the minerals' colors.

@@ -19,10 +19,10 @@ pub fn Request.hint(self) -> Str {
   match self {
     :green_shell =>
       "Copper is slow but poisons rot, so start it early, keep it gentle and give it time."
-    :three_color_log => "Wood fills fast, so give silica about 4 million years and iron about 6, and let copper finish."
+    :three_color_log => "Wood fills fast, so leave silica after 4 million years for iron at strength 3, and let copper take over at 10."
     :rainbow_shell => "Keep the strength at 3 and change the mineral every 5 million years, while there's still room."
-    :geode_bone => "Silica at about strength 6 copies the bone, and in time seals its marrow in."
-    :agate_log => "Bury it in sand alone, let it rot in thin silica for 12 million years, and then fill it with gentle silica."
+    :geode_bone => "Silica at strength 6 copies the bone, and in time seals its marrow in."
+    :agate_log => "Bury it in sand alone, let it rot in silica at strength 1 for 12 million years, and then fill it at strength 4."
     :flawless_bone => "Use manganese at strength 4, and for 20 million years hold a spring open in the sand just above the middle of the shaft."
   }
 }
