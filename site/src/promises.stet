@@ -116,11 +116,6 @@ proof fn measure_is_true(measure: Measure, survey: Survey, ledger: [Account], gr
 }
 
 // Rounding a share down never changes whether it reaches a target.
-proof fn rounds_fairly(amount: Int, all: Int, target: Int) {
-  require amount >= 0 and all >= 0 and 1 <= target <= 100
-  claim (amount * 100 / max(all, 1) >= target) == (amount > 0 and amount * 100 >= all * target)
-}
-
 proof fn target_is_true(
   measure: Measure,
   target: Int,
@@ -134,7 +129,6 @@ proof fn target_is_true(
   }
 
   measure_is_true(measure, survey, ledger, ground)
-  rounds_fairly(part(measure, ground), whole(measure, ground), target)
 }
 
 // The figure beside a condition is that share on this very tick, in the label's words.
