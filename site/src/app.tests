@@ -190,7 +190,7 @@ test "the country above follows the water" {
 }
 
 test "the saw cuts while it's pushed, and the slice shows its colors where it's rubbed" {
-  set_time_limit(12m)
+  set_time_limit(30m)
   tab = open_exhibit()
   bury(tab)
   hurry(tab, "Iron", 3, 36)

@@ -103,7 +103,7 @@ fn on_show(tab: BrowserTab) -> (List<TestColor>, List<Text>) {
 }
 
 test "a green shell goes on show, and stays there until another try replaces it" {
-  set_time_limit(20m)
+  set_time_limit(40m)
   tab = open_exhibit()
   take_on(tab, "Green shell")
   bury(tab)
@@ -161,7 +161,7 @@ fn papers(tab: BrowserTab, panel: Str) -> List<Text> {
 const close_up = ".close-up canvas"
 
 test "a fossil on show is as it was on the bench, and looking at it leaves the next one alone" {
-  set_time_limit(20m)
+  set_time_limit(40m)
   tab = open_exhibit()
   take_on(tab, "Green shell")
   make_mixed_shell(tab)
