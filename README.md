@@ -3,7 +3,7 @@
 A museum exhibit in the browser, drawn by WebGPU. Bury a bone, a shell or a log, and choose the waters that seep past it for sixty million years. Their minerals replace it cell by cell, in a race with decay. Then saw it open and see what's left.
 
 - **Bury it.** Press on the lake to pour sand or clay, or send floods. Sand lets the water in, and a lid of clay keeps the air out and slows the rot.
-- **Soak it.** Choose among five minerals, each with its own color and habits, and set the water's strength. Thin water is too slow. Strong water crusts the outside shut, and the middle rots. Hollows fill with banded agate. Press on the ground to open a spring, and open the ledger to see where every microgram went.
+- **Soak it.** Choose among five minerals, each with its own color and habits, and set the water's strength. Thin water is too slow. Strong water crusts the outside shut, and the middle rots. Hollows fill with banded agate. Rinse to swap the old water for the new at once, press on the ground to open a spring, and open the ledger to see where every microgram went.
 - **Saw it.** Hold to push the saw through, rub to polish, and zoom in on the slice.
 - **Show it.** The curator has six requests, each with a place in the cabinet. Take one on, meet its conditions, and your fossil goes on show.
 
@@ -14,6 +14,16 @@ Nature comes back after 3 minutes with no press, key, wheel or pointer movement 
     stet run     # builds it, and serves it at http://127.0.0.1:8080
     stet prove   # proves the claims
     stet test    # runs the tests, some of which need Chromium and take a few minutes
+
+## Rinsing
+
+"Rinse", or R, washes the other minerals out of the water at once, in the sand, the clay and the specimen. The chosen mineral takes their place in the same cell, microgram for microgram, but only until that cell's water has the chosen strength of it. So pure rain brings nothing. Any of the chosen mineral that's already there stays, and a change of strength arrives as slowly as ever.
+
+- **It can't reach a sealed pocket,** which keeps its old water. The ticket says "the specimen" with no exception, but the spec's rule that a sealed pocket receives nothing more comes first. So once any cell has sealed, the ledger may still give some of an old mineral as dissolved after a rinse.
+- **The ledger** gives what's washed out as carried away, and what takes its place as brought.
+- **It takes no time,** and changes no tissue and no stone. It works at any pace, and at a pause the ledger and the water's color change right away.
+- **It's only offered while the ages last.** Once they're over the button is disabled, and R does nothing and leaves Help's list. Like any order, it switches nature off. Nature never rinses.
+- **A rinsed fossil** can meet a request like any other.
 
 ## The curator's cabinet
 
