@@ -3,7 +3,8 @@
 import ./cell { Cell, follows }
 import ./grid { Place, count }
 import ./mineral { Mineral, Rate, mineral_count }
-import ./pocket { is_closed, is_sealed, whole_specimen }
+import ./pocket { is_closed, is_reachable, is_sealed, whole_specimen }
+import ./reach
 import ./stock { Outflow, Stock }
 
 // There's a Stock for each mineral, in the order of `Mineral.all`.
@@ -129,7 +130,7 @@ pub fn Ground.account(self, mineral: Mineral) -> Account {
 
 pub fn Ground.ledger(self) -> List<Account> { Mineral.all.map(mineral => @account(mineral)) }
 
-// Water from outside only ever enters the sediment, and has to seep into the specimen from there.
+// Water that's poured only ever enters the sediment, and has to seep into the specimen from there.
 pub fn Ground.pour(edit self, mineral: Mineral, at: Place, amount: Size) {
   claim @stocks[Int(mineral)].supplied
     == old @stocks[Int(mineral)].supplied + if @cells[at].fabric == :sediment { amount } else { 0 }
@@ -139,7 +140,7 @@ pub fn Ground.pour(edit self, mineral: Mineral, at: Place, amount: Size) {
   if @cells[at].fabric == :sediment { @stocks[Int(mineral)].pour(at, amount) }
 }
 
-// It only leaves by the sediment too.
+// It only drains from the sediment too.
 pub fn Ground.drain(edit self, at: Place, share: Rate) {
   claim @cells == old @cells and only_changes(at, old self, self)
 
@@ -162,6 +163,69 @@ pub fn Ground.seep(edit self, mineral: Mineral, outflows: [Outflow]) {
   claim @stocks[Int(mineral)].deposited == old @stocks[Int(mineral)].deposited
 
   @stocks[Int(mineral)].seep(@cells, outflows)
+}
+
+// The cell's water has lost every other mineral. This one has taken their place, microgram for
+// microgram, until there was `level` of it, and any that was there already has stayed.
+spec fn is_swapped(mineral: Mineral, level: Int, at: Int, before: Ground, after: Ground) -> Bool {
+  had = before.stocks[Int(mineral)].dissolved[at]
+  had_in_all = before.stocks.sum(stock => stock.dissolved[at])
+  every k in 0..mineral_count {
+    after.stocks[k].dissolved[at]
+      == if k == Int(mineral) { max(had, min(had_in_all, level)) } else { 0 }
+  }
+}
+
+spec fn has_same_water(at: Int, before: Ground, after: Ground) -> Bool {
+  every k in 0..mineral_count {
+    after.stocks[k].dissolved[at] == before.stocks[k].dissolved[at]
+  }
+}
+
+// No tissue and no stone has changed. No mineral but this one has come in, none of it has gone out,
+// and no more has come in than has gone out.
+pub spec fn only_swaps(mineral: Mineral, before: Ground, after: Ground) -> Bool {
+  (was, now) = (before.stocks, after.stocks)
+  after.cells == before.cells
+    and (every k in 0..mineral_count { now[k].deposited == was[k].deposited })
+    and only_brings(mineral, before, after)
+    and now[Int(mineral)].carried_away == was[Int(mineral)].carried_away
+    and now[Int(mineral)].supplied - was[Int(mineral)].supplied
+      <= now.sum(stock => stock.carried_away) - was.sum(stock => stock.carried_away)
+}
+
+// The water has been swapped in every cell that water from outside can reach, and in no other.
+pub spec fn is_rinsed(mineral: Mineral, level: Int, before: Ground, after: Ground) -> Bool {
+  every at in 0..count {
+    if is_reachable(before.cells, at) {
+      is_swapped(mineral, level, at, before, after)
+    } else {
+      has_same_water(at, before, after)
+    }
+  }
+}
+
+// Washes the other minerals out of the water, and puts this one in their place, up to `level` in a
+// cell. A sealed pocket receives nothing more, so it keeps its old water.
+pub fn Ground.rinse(edit self, mineral: Mineral, level: Size) {
+  claim is_rinsed(mineral, level, old self, self) and only_swaps(mineral, old self, self)
+
+  is_cut_off = reach.cut_off(@cells)
+  for at in 0..count {
+    if not is_cut_off[at] { @rinse_cell(mineral, at, level) }
+  }
+}
+
+fn Ground.rinse_cell(edit self, mineral: Mineral, at: Place, level: Size) {
+  proved require is_reachable(@cells, at)
+
+  chosen = @stocks[Int(mineral)].dissolved[at]
+  washed_out = @strength_at(at) - chosen
+  for other in Mineral.all {
+    if other != mineral { @stocks[Int(other)].drain(at, 1000) }
+  }
+
+  @stocks[Int(mineral)].pour(at, min(washed_out, max(level - chosen, 0)))
 }
 
 // Fresh tissue has had one turn to decay. No water speeds that up, and none slows it by more than

@@ -60,3 +60,58 @@ test "nothing can be poured straight into the specimen" {
     == Account { supplied: 800, dissolved: 600, deposited: 0, carried_away: 200 }
   expect ground.account(:copper).supplied == 0
 }
+
+// What's left in a cell's water, of silica, iron and copper, after a rinse with copper.
+fn after_rinse(silica: Size, iron: Size, copper: Size, level: Size) -> List<Size> {
+  var ground = small_specimen()
+  for (mineral, amount) in [
+    (Mineral.silica, silica),
+    (Mineral.iron, iron),
+    (Mineral.copper, copper),
+  ] {
+    ground.pour(mineral, 0, amount)
+  }
+
+  ground.rinse(:copper, level)
+  [Mineral.silica, :iron, :copper].map(it => ground.stocks[Int(it)].dissolved[0])
+}
+
+test after_rinse {
+  0, 0, 0, 500       => [0, 0, 0]
+  100, 200, 0, 500   => [0, 0, 300]
+  100, 200, 150, 500 => [0, 0, 450]
+  100, 200, 350, 500 => [0, 0, 500]
+  100, 200, 900, 500 => [0, 0, 900]
+  100, 200, 150, 0   => [0, 0, 150]
+}
+
+test "a rinse goes cell by cell, and the books have it as carried away and brought" {
+  var ground = small_specimen()
+  ground.pour(:iron, 0, 900)
+  ground.pour(:iron, 1, 100)
+  ground.rinse(:copper, 500)
+  expect ground.stocks[Int(Mineral.copper)].dissolved[..3] == [500, 100, 0]
+  expect [ground.account(:iron), ground.account(:copper)] == [
+    Account { supplied: 1000, dissolved: 0, deposited: 0, carried_away: 1000 },
+    Account { supplied: 600, dissolved: 600, deposited: 0, carried_away: 0 },
+  ]
+}
+
+test "a rinse reaches the middle of the specimen, unless brine has sealed that in" (
+  has_crust: Bool,
+) {
+  var ground = small_specimen()
+  bathe(edit ground, :iron, 20_000, 10)
+  if has_crust { bathe(edit ground, :calcite, 3_000_000, 3) }
+  before = copy ground
+  ground.rinse(:copper, 20_000)
+
+  (iron, copper) = (Int(Mineral.iron), Int(Mineral.copper))
+  expect ground.cells == before.cells and ground.account(:copper).supplied > 0
+  for at in square(1) {
+    had = before.stocks[iron].dissolved[at]
+    expect had > 0 and not ground.cells[at].is_sealed()
+    expect (ground.stocks[iron].dissolved[at], ground.stocks[copper].dissolved[at])
+      == if has_crust { (had, 0) } else { (0, had) }
+  }
+}
