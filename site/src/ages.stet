@@ -5,7 +5,9 @@ import ./bed { Bed }
 import ./cell { Cell }
 import ./grave { Loss, least_loss, most_loss }
 import ./grid { Place, count }
-import ./ground { Ground, has_decayed, keeps_totals, leads_to, only_brings, stays_closed }
+import ./ground {
+  Ground, has_decayed, is_rinsed, keeps_totals, leads_to, only_brings, only_swaps, stays_closed,
+}
 import ./mineral { Mineral }
 import ./reach { Reach }
 import ./specimen { Specimen }
@@ -96,6 +98,21 @@ pub fn Ages.new(buried: Specimen, bed: Bed) -> Ages {
 }
 
 pub fn Ages.is_over(self) -> Bool { @ticks >= last_tick }
+
+// The ground has been rinsed with this water, and all else is as it was, including the clock and
+// the strength that has arrived so far.
+pub spec fn has_rinsed(water: Water, before: Ages, after: Ages) -> Bool {
+  is_rinsed(water.mineral, water.strength * dose, before.ground, after.ground)
+    and only_swaps(water.mineral, before.ground, after.ground)
+    and identical(after, Ages { ..before, ground: after.ground })
+}
+
+pub fn Ages.rinse(edit self, water: Water) {
+  claim if old @is_over() { identical(self, old self) } else { has_rinsed(water, old self, self) }
+
+  if @is_over() { return }
+  @ground.rinse(water.mineral, water.strength * dose)
+}
 
 // `spring` is where the visitor is letting in more of the water's mineral, if they are.
 pub fn Ages.tick(edit self, water: Water, spring: Vec2? = none) {

@@ -33,7 +33,7 @@ fn standing(report: Report) -> List<Text> {
   })
 }
 
-fn judged(shown: Exhibit) -> (Verdict?, List<Text>) {
+pub fn judged(shown: Exhibit) -> (Verdict?, List<Text>) {
   report = Report.of(finished(shown))
   (report.verdict(), standing(report))
 }

@@ -1,6 +1,6 @@
 // The whole exhibit, apart from its picture. It runs on the CPU, so it outlasts a lost GPU.
 import shading { Vec2, vec2 }
-import ./ages { Ages, Strength, Water }
+import ./ages { Ages, Strength, Water, has_rinsed }
 import ./bed { Sediment }
 import ./bench { Bench }
 import ./burial { Burial }
@@ -38,6 +38,7 @@ pub type Order =
   | flood
   | choose_mineral(Mineral)
   | choose_strength(Strength)
+  | rinse
   | choose_pace(Pace)
   | dig_up
   | leave_to_machine
@@ -81,14 +82,23 @@ pub fn Exhibit.new(specimen: Specimen, visit: Int = 0, request: Request? = none)
 pub fn Exhibit.obey(edit self, order: Order) {
   spec is_another = order is :choose_specimen(it) and it != old @specimen
   spec starts_over = order is :start(_) | :start_over | :take_on(_) or is_another
+  spec rinses = order == :rinse and old @bench is none and old @ages?.is_over() == false
 
-  // Only starting over replaces the specimen, and no other order changes its layers or its ground.
+  // Only starting over replaces the specimen. No other order changes its layers, and only a rinse
+  // changes its ground.
   claim if starts_over {
     @visit == old @visit + 1 and @ages is none
   } else {
     goes_on(old self, self)
       and identical(@burial.bed, old @burial.bed)
-      and @ages?.ground == old @ages?.ground
+      and (rinses or @ages?.ground == old @ages?.ground)
+  }
+
+  // A rinse is with the chosen water, at any pace, and does nothing unless the ages are passing.
+  claim if rinses {
+    old @ages is some(was) and @ages is some(now) and has_rinsed(@water, was, now)
+  } else if order == :rinse {
+    identical(self, old self)
   }
 
   // A choice is kept until the next one, and changes no other.
@@ -118,6 +128,7 @@ pub fn Exhibit.obey(edit self, order: Order) {
     :flood => @burial.send_flood(@sediment)
     :choose_mineral(mineral) => @water.mineral = mineral
     :choose_strength(strength) => @water.strength = strength
+    :rinse => if @bench is none and edit @ages is some(past) { past.rinse(@water) }
     :choose_pace(pace) => @pace = pace
     :dig_up => @dig_up()
     :leave_to_machine => if edit @bench is some(bench) { bench.leave_to_machine() }

@@ -19,7 +19,7 @@ pub fn Nature.new() -> Nature { Nature {} }
 
 // Call this once for each step.
 pub fn Nature.orders(edit self, shown: Exhibit) -> List<Order> {
-  claim every order in result { order is not :take_on(_) | :start_over }
+  claim every order in result { order is not :take_on(_) | :start_over | :rinse }
 
   now = (shown.visit, shown.stage())
   @waited = if @seen == now { @waited + 1 } else { 0 }
