@@ -52,6 +52,13 @@ progress { width: 100%; }
 .choice small { margin-inline-start: auto; color: var(--muted-foreground); }
 .swatch { flex: none; width: 18px; height: 18px; border-radius: 50%; background: radial-gradient(circle at 32% 28%, #fffa, transparent 55%), var(--tint); }
 
+/* The ages have the most controls, which all have to fit in a window that's 720 high. */
+aside .soaking { gap: 8px; }
+.soaking .choice { padding-block: 4px; }
+.rinse { display: flex; align-items: center; gap: 10px; }
+.rinse button { flex: none; }
+.rinse small { line-height: 1.2; color: var(--muted-foreground); }
+
 .race { display: flex; height: 12px; border-radius: 6px; overflow: hidden; }
 .race i { flex-basis: 0; }
 .race .copied { display: flex; }
@@ -98,6 +105,7 @@ aside .grade { font: italic 1.7rem var(--font-heading); color: var(--primary-tex
 .verdict ul { margin: 2px 0 0; padding: 0; list-style: none; font-size: 12.5px; line-height: 1.35; }
 .verdict li { margin: 0; }
 
+dialog.help dl > * { padding-block: 4px; }
 dialog.ledger { width: min(46rem, 94vw); max-width: none; font-variant-numeric: tabular-nums; }
 
 /* The cabinet is a walnut case with brass trim, in a dark gallery that hides the exhibit. */

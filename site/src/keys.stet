@@ -24,7 +24,10 @@ fn while_soaking(report: Report) -> List<Command<Order>> {
     mineral => command("{Int(mineral) + 1}", mineral.title, :choose_mineral(mineral))
   )
   strength = report.water.strength
-  waters + [
+
+  // Even an order that does nothing would switch nature off.
+  rinsing: List<Command<Order>> = if report.is_over { [] } else { [command("r", "Rinse", :rinse)] }
+  waters + rinsing + [
     command("w", "Weaker water", :choose_strength(max(strength - 1, 0))),
     command("s", "Stronger water", :choose_strength(min(strength + 1, strongest))),
     command(
@@ -42,13 +45,13 @@ fn command(keys: Str, label: Str, order: Order) -> Command<Order> {
 }
 
 pub view Help(report: Report, on.close) {
-  <dialog.Dialog aria-label="How it works" on.close={on.close()}>
+  <dialog.Dialog class="help" aria-label="How it works" on.close={on.close()}>
     <h3>"How it works"</h3>
     <p>
       "Groundwater seeps from left to right, and its minerals replace the specimen cell by cell. A cell keeps its texture only if it's replaced before it rots. One that rots leaves a hollow, which may fill with banded agate."
     </p>
     <p>
-      "Thin water is too slow. Strong water crusts the outside, and once that's sealed, nothing more gets in."
+      "Thin water is too slow. Strong water crusts the outside, and once that's sealed, nothing more gets in, not even a rinse."
     </p>
     <p>
       "To press on the picture with the keys, go to it with Tab, aim with the arrows and hold Space."

@@ -25,7 +25,7 @@ table strength_name(strength: ages.Strength, is_too_strong: Bool) -> Str {
 }
 
 pub view Soaking(report: Report) {
-  <section>
+  <section class="soaking">
     <h2>"Choose the water"</h2>
     <div class="choices" role="group" aria-label="Mineral">
       for choice in Mineral.all {
@@ -53,6 +53,12 @@ pub view Soaking(report: Report) {
         on.input={send(:choose_strength(value))}
       />
     </label>
+    <div class="rinse">
+      <button aria-describedby="rinsing" disabled={report.is_over} on.click={send(:rinse)}>
+        <Icon name={icons.droplets}/>"Rinse"
+      </button>
+      <small id="rinsing">"Swaps the old water for the chosen one now"</small>
+    </div>
     <h2>"The race"</h2>
     <Race report={report}/>
     <div class="gauges">

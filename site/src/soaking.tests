@@ -1,0 +1,91 @@
+import test_tabs { BrowserTab, becomes_true, css, wait }
+import ./attendant { nature }
+import ./visitor { bury, hurry, open_exhibit }
+
+with test_tabs
+
+// A mineral's figures in the ledger: brought, dissolved, deposited and carried away.
+fn account(tab: BrowserTab, mineral: Mineral) -> List<Int> {
+  wait(200ms)
+  tab.click("Ledger")
+  line = tab.texts(css("tbody tr:nth-child({Int(mineral) + 1}) td"))
+  tab.click("Close")
+  line[1..].map(text => text.replace(",", "").to_int() else panic("not a number"))
+}
+
+test "at a pause, Rinse changes the ledger right away, and leaves the clock and the race alone" {
+  set_time_limit(12m)
+  tab = open_exhibit()
+  bury(tab)
+  hurry(tab, "Iron", 3, 10)
+  tab.click("Copper")
+  (iron, shown) = (account(tab, :iron), tab.screen())
+  expect iron[1] > 55_000_000 and account(tab, :copper) == [0, 0, 0, 0]
+  expect tab.is_visible("Swaps the old water for the chosen one now")
+
+  for _ in 0..2 {
+    tab.click("Rinse")
+    expect account(tab, :iron) == [iron[0], 0, iron[2], iron[3] + iron[1]]
+    copper = account(tab, :copper)
+    expect copper == [copper[0], copper[0], 0, 0] and 55_000_000 < copper[0] <= iron[1]
+    expect tab.screen() == shown and tab.is_visible("10 million years")
+  }
+}
+
+test "R takes over from nature with a rinse, and the ages go on at the same pace" {
+  set_time_limit(12m)
+  tab = open_exhibit()
+  expect becomes_true(60s, () => tab.is_visible("5 million years"))
+  wait(200ms)
+  expect tab.is_checked(nature) and Mineral.all.count(it => account(tab, it)[1] > 0) == 2
+
+  tab.press("r")
+  expect Mineral.all.count(it => account(tab, it)[1] > 0) == 1
+  expect not tab.is_checked(nature) and tab.attribute("Play", "aria-pressed") == "true"
+  expect becomes_true(3s, () => tab.is_visible("7 million years"))
+}
+
+// Whether Help lists the key, and whether pressing it switches nature off.
+fn offers_key(tab: BrowserTab) -> (Bool, Bool) {
+  tab.click("Help")
+  is_listed = tab.has_text(css("dialog dl"), "Rinse")
+  tab.click("Close")
+  if not tab.is_checked(nature) { tab.click(nature) }
+  tab.press("r")
+  takes_over = not tab.is_checked(nature)
+  if not takes_over { tab.click(nature) }
+  (is_listed, takes_over)
+}
+
+test "a rinse is only offered while the ages last" {
+  set_time_limit(12m)
+  tab = open_exhibit()
+  expect offers_key(tab) == (false, false) and not tab.is_visible("Rinse")
+  bury(tab)
+  expect offers_key(tab) == (true, true) and not tab.is_disabled("Rinse")
+
+  // The button has the focus as it's disabled, and the other keys must still be heard.
+  tab.click("Hurry")
+  tab.click("Rinse")
+  expect becomes_true(30s, () => tab.is_visible("60 million years"))
+  expect tab.is_disabled("Rinse")
+  tab.press("3")
+  silica = account(tab, :silica)
+  expect tab.attribute("Iron", "aria-pressed") == "true" and silica[1] > 0
+  expect offers_key(tab) == (false, false) and account(tab, :silica) == silica
+
+  tab.click("Dig it up")
+  wait(200ms)
+  expect offers_key(tab) == (false, false) and not tab.is_visible("Rinse")
+  expect account(tab, :silica) == silica
+}
+
+test "all of Help still fits in 1280 by 720, at the stage that has the most keys" {
+  set_time_limit(12m)
+  tab = open_exhibit()
+  tab.resize(1280, 720)
+  bury(tab)
+  tab.click("Help")
+  (help, close) = (tab.bounding_box(css("dialog")), tab.bounding_box("Close"))
+  expect close.y + close.height + 10.0 < help.y + help.height <= 720.0
+}
