@@ -43,7 +43,8 @@ const spring_radius: F32 = 7
 
 // `body` is the specimen's cells, and `losses` is how fast each cell of the grid decays.
 // `groundwater` is the strength of the water around the specimen, which lags behind the choice.
-// `history` has the water that began each million years.
+// `history` has the water that began each million years. `rinses` tells the picture that the water
+// has changed though no time has passed.
 pub type Ages {
   pub readonly ground: Ground,
   pub readonly aquifer: Aquifer,
@@ -51,6 +52,7 @@ pub type Ages {
   losses: List<Loss>,
   groundwater: Size = 0,
   pub readonly ticks: Int = 0,
+  pub readonly rinses: Int = 0,
   pub readonly history: List<Water> = [],
   pub readonly survey: Survey,
   pub readonly reach: Reach,
@@ -104,7 +106,7 @@ pub fn Ages.is_over(self) -> Bool { @ticks >= last_tick }
 pub spec fn has_rinsed(water: Water, before: Ages, after: Ages) -> Bool {
   is_rinsed(water.mineral, water.strength * dose, before.ground, after.ground)
     and only_swaps(water.mineral, before.ground, after.ground)
-    and identical(after, Ages { ..before, ground: after.ground })
+    and identical(after, Ages { ..before, ground: after.ground, rinses: before.rinses + 1 })
 }
 
 pub fn Ages.rinse(edit self, water: Water) {
@@ -112,6 +114,7 @@ pub fn Ages.rinse(edit self, water: Water) {
 
   if @is_over() { return }
   @ground.rinse(water.mineral, water.strength * dose)
+  @rinses += 1
 }
 
 // `spring` is where the visitor is letting in more of the water's mineral, if they are.

@@ -28,7 +28,7 @@ pub type Cutaway {
   landscape: Landscape = landscape.lakeside,
   time: Phase = 0.0,
   shown_bed: (Int, Int)? = none,
-  shown_tick: (Int, Int)? = none,
+  shown_water: (Int, Int, Int)? = none,
 }
 
 pub fn Cutaway.new() -> Cutaway { Cutaway { earth: Earth(), groundwater: Groundwater() } }
@@ -55,16 +55,17 @@ pub fn Cutaway.update(edit self, exhibit: Exhibit, seconds: F32) {
 }
 
 fn Cutaway.follow_ages(edit self, exhibit: Exhibit, past: Ages, seconds: F32) {
-  if @shown_tick != (exhibit.visit, past.ticks) {
+  now = (exhibit.visit, past.ticks, past.rinses)
+  if @shown_water != now {
     @groundwater.show_minerals(past)
 
     // The flow changes slowly.
-    if @wetness == 0 or (@shown_tick?.1 else 0) / 30 != past.ticks / 30 {
+    if @wetness == 0 or (@shown_water?.1 else 0) / 30 != past.ticks / 30 {
       @groundwater.show_flow(past)
     }
   }
 
-  @shown_tick = (exhibit.visit, past.ticks)
+  @shown_water = now
   @wetness = saturate(@wetness + seconds)
   @spring = Spring {
     at: exhibit.spring else @spring.at,

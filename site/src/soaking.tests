@@ -1,6 +1,6 @@
 import test_tabs { BrowserTab, becomes_true, css, wait }
 import ./attendant { nature }
-import ./visitor { bury, hurry, open_exhibit }
+import ./visitor { bury, color, hurry, look, open_exhibit }
 
 with test_tabs
 
@@ -30,6 +30,29 @@ test "at a pause, Rinse changes the ledger right away, and leaves the clock and 
     expect copper == [copper[0], copper[0], 0, 0] and 55_000_000 < copper[0] <= iron[1]
     expect tab.screen() == shown and tab.is_visible("10 million years")
   }
+}
+
+// How much more red than green the sand is, on average, just upstream of the bone. A gentle water
+// only tints it, so single pixels vary too much.
+fn redness(tab: BrowserTab) -> Int {
+  look(tab)
+  List.filled_by(20, k => color(tab, 4.0, F64(30 + k))).sum(it => it.r - it.g) / 20
+}
+
+test "at a pause, the water in the sand changes color with each rinse" {
+  set_time_limit(12m)
+  tab = open_exhibit()
+  bury(tab)
+  hurry(tab, "Iron", 3, 10)
+  tab.click("Copper")
+  in_iron = redness(tab)
+  tab.click("Rinse")
+  expect in_iron > 40 and redness(tab) < -10
+
+  // The key works from the slider too.
+  tab.click("Iron")
+  tab.press_in("Strength", "r")
+  expect redness(tab) == in_iron and tab.is_visible("10 million years")
 }
 
 test "R takes over from nature with a rinse, and the ages go on at the same pace" {
