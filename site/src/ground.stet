@@ -212,12 +212,23 @@ pub fn Ground.rinse(edit self, mineral: Mineral, level: Size) {
 
   is_cut_off = reach.cut_off(@cells)
   for at in 0..count {
+    invariant only_swaps(mineral, old self, self)
+    invariant every k in 0..count {
+      if k < at and not is_cut_off[k] {
+        is_swapped(mineral, level, k, old self, self)
+      } else {
+        has_same_water(k, old self, self)
+      }
+    }
+
     if not is_cut_off[at] { @rinse_cell(mineral, at, level) }
   }
 }
 
 fn Ground.rinse_cell(edit self, mineral: Mineral, at: Place, level: Size) {
   proved require is_reachable(@cells, at)
+  claim is_swapped(mineral, level, at, old self, self)
+  claim only_swaps(mineral, old self, self) and only_changes(at, old self, self)
 
   chosen = @stocks[Int(mineral)].dissolved[at]
   washed_out = @strength_at(at) - chosen
