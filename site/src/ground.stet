@@ -212,7 +212,6 @@ pub fn Ground.rinse(edit self, mineral: Mineral, level: Size) {
 
   is_cut_off = reach.cut_off(@cells)
   for at in 0..count {
-    invariant only_swaps(mineral, old self, self)
     invariant every k in 0..count {
       if k < at and not is_cut_off[k] {
         is_swapped(mineral, level, k, old self, self)
