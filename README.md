@@ -56,15 +56,22 @@ The owner has decided to keep these.
 
 The ground is a grid of 144 by 96 cells, whose amounts are whole numbers. Other modules can only change it through the methods in ground.stet, and these are **proved** of all of those, whatever they're passed:
 
-- **Each mineral is counted exactly.** All that has been brought in is dissolved, deposited or carried away, and nothing that was brought in, deposited or carried away is ever struck off. Only pouring brings any in, and only draining carries any away. The stone in each cell is just what the books say was deposited there, and never more than the cell has room for.
+- **Each mineral is counted exactly.** All that has been brought in is dissolved, deposited or carried away, and nothing that was brought in, deposited or carried away is ever struck off. Only pouring and rinsing bring any in, and only draining and rinsing carry any away. The stone in each cell is just what the books say was deposited there, and never more than the cell has room for.
 - **A cell keeps its texture only if it's replaced before it decays.** It counts as copied exactly when all of its tissue has been replaced, and that can only happen while it has some freshness left. A cell that has rotted is never copied, and a copy never rots.
 - **A sealed pocket receives nothing more.** Take any set of the specimen's cells, of any shape, that has a cell with no pores left on one side or the other all along its border. It stays sealed, and the amount of each mineral in it never changes.
 
-They're also **proved** of the whole exhibit, across any tick, any press of the pointer and any order, whether that's a visitor's or nature's. Only starting over, taking a request on or choosing another specimen replaces the ground, and no other order changes anything in it or in the layers. For each specimen, the water and the pace stay as they were last chosen, no mineral but the chosen one comes in, and the ages stand still at a pause and on the bench. And these are **proved** of a tick and its parts:
+They're also **proved** of the whole exhibit, across any tick, any press of the pointer and any order, whether that's a visitor's or nature's. Only starting over, taking a request on or choosing another specimen replaces the ground. No other order changes the layers, and only a rinse changes anything in the ground. For each specimen, the water and the pace stay as they were last chosen, no mineral but the chosen one comes in, and no time passes at a pause or on the bench. And these are **proved** of a tick and its parts:
 
 - **Each part leaves the rest alone.** Pouring changes one mineral in the water of one cell of sediment. Draining takes from one cell of sediment, and counts all that it takes as carried away. Seeping moves one mineral, and changes no cell's tissue or stone. A cell's turn in the race changes no other cell. A whole tick brings in no mineral but its water's.
 - **Every fresh cell decays on every tick,** even in a sealed pocket, until the ages are over. Each has its own fixed rate. No water speeds that up, only copper and manganese slow it, and by no more than three fifths.
 - **Decay has a least and a greatest rate.** Tissue that's still waiting has lost between 0.8% and 10% of its freshness for each million years, and nothing rots in the first ten million.
+
+These are **proved** of the order to rinse:
+
+- **It swaps the water in just the cells that aren't in a sealed pocket.** Each of those is left with no other mineral in its water. The chosen one gains what the others lost, but stops at the chosen strength, and loses nothing.
+- **It brings in no mineral but the chosen one, and never more than it washes out.** The books have all that's washed out as carried away, and all that takes its place as brought.
+- **It takes no time, and changes no tissue and no stone.** Nor does it change the pace, the request, "Its waters" or how far a change of strength has got in arriving.
+- **It acts at any pace while the ages last,** and does nothing during the burial, once they're over or on the bench. Nature never gives that order.
 
 The page's text is written from a report, of which these are **proved**:
 
@@ -109,13 +116,14 @@ These are **only tested**:
 - That the ages get the strength that's chosen, and pass at the chosen speed.
 - That each request can be met by following its hint, and the words for each target and for the crust.
 - That a fossil is offered to the cabinet as its polishing ends, and that nature taking over sends the order that ends a request.
+- That the Rinse button and R send the order just while the ages last and switch nature off, and that the ledger and the water's color then change at a pause.
 - That the specimen stands still behind the cabinet at every stage, and that looking at a fossil changes nothing in it.
 - That a fossil on show has its own picture, label and ledger, through a lost GPU too, and that the race bar has the minerals' colors.
 - That the longest request and every control fit in 1280 by 720, and that it's clear of the picture on five sizes of phone. On a short phone it scrolls with the panel.
 - The burial, the saw, the polishing, and running by itself.
 - That each kind of use is heard, on the picture, on the panel and in a dialog, and that nature then takes over on time. Uses by a screen reader, and by a finger that's scrolling, are listened for but not tested.
 - That the notice is clear of the advice, the controls and a dialog, in 28 windows from 320 pixels wide up. In a narrow one it covers the clock.
-- That three fossils come out as they always have, cell for cell.
+- That three fossils that aren't rinsed come out as they always have, cell for cell.
 - Pressing on the picture with a mouse, with several fingers and with the keys.
 - That the advice is clear of the zoom buttons, in sixty windows from 320 pixels wide up. To leave them room, the panel goes under the picture in any window up to 560 wide.
 - The page's text and the picture. Tests open the page on a software GPU, read the ledger and the panel, and look for each kind of thing by its color. The picture blends neighboring cells, so it follows them only to within a cell or so. It's up to two ticks behind while the ages pass, and up to date at a pause and on the bench.
