@@ -54,15 +54,23 @@ The owner has decided to keep these.
 
 ## Its rules
 
-The ground is a grid of 144 by 96 cells, whose amounts are whole numbers. Other modules can only change it through the methods in ground.stet, and these are **proved** of all of those, whatever they're passed:
+The ground is a grid of 144 by 96 cells, whose amounts are whole numbers. The ages pass in ticks, 50 to a million years. An order is whatever a button or a key asks for, and nature gives orders too.
 
-- **Each mineral is counted exactly.** All that has been brought in is dissolved, deposited or carried away, and nothing that was brought in, deposited or carried away is ever struck off. Only pouring and rinsing bring any in, and only draining and rinsing carry any away. The stone in each cell is just what the books say was deposited there, and never more than the cell has room for.
+These are **proved** to hold for as long as a specimen lasts, through any tick, any press on the picture and any order:
+
+- **Each mineral is counted exactly.** All that has been brought in is dissolved, deposited or carried away, and nothing that was brought in, deposited or carried away is ever struck off. Mineral only comes in with water that enters the sediment, or with a rinse. It's only carried away by water that drains from the sediment, or by a rinse. The stone in each cell is just what the books say was deposited there, and never more than the cell has room for.
 - **A cell keeps its texture only if it's replaced before it decays.** It counts as copied exactly when all of its tissue has been replaced, and that can only happen while it has some freshness left. A cell that has rotted is never copied, and a copy never rots.
-- **A sealed pocket receives nothing more.** Take any set of the specimen's cells, of any shape, that has a cell with no pores left on one side or the other all along its border. It stays sealed, and the amount of each mineral in it never changes.
+- **A sealed pocket receives nothing more.** That's any part of the specimen, of any shape, whose whole border is blocked by cells that have no pores left. It stays sealed, and the amount of each mineral in it, dissolved and deposited together, never changes.
 
-They're also **proved** of the whole exhibit, across any tick, any press of the pointer and any order, whether that's a visitor's or nature's. Only starting over, taking a request on or choosing another specimen replaces the ground. No other order changes the layers, and only a rinse changes anything in the ground. For each specimen, the water and the pace stay as they were last chosen, no mineral but the chosen one comes in, and no time passes at a pause or on the bench. And these are **proved** of a tick and its parts:
+These are **proved** of orders:
 
-- **Each part leaves the rest alone.** Pouring changes one mineral in the water of one cell of sediment. Draining takes from one cell of sediment, and counts all that it takes as carried away. Seeping moves one mineral, and changes no cell's tissue or stone. A cell's turn in the race changes no other cell. A whole tick brings in no mineral but its water's.
+- **Only starting again replaces the ground.** That's "Start over", "Try again", "Bury another", "Take it on" or choosing another specimen. No other order changes the layers that have been laid, and only a rinse changes what's in the ground.
+- **A choice lasts.** For each specimen, the water and the pace stay as they were last chosen, and no mineral but the chosen one comes in.
+- **No time passes at a pause or on the bench.**
+
+These are **proved** of a tick and its parts:
+
+- **Each part leaves the rest alone.** Letting water in changes one mineral in one cell of sediment. Draining takes from one cell of sediment, and counts all that it takes as carried away. Seeping moves one mineral, and changes no cell's tissue or stone. A cell's turn in the race changes no other cell. A whole tick brings in no mineral but its water's.
 - **Every fresh cell decays on every tick,** even in a sealed pocket, until the ages are over. Each has its own fixed rate. No water speeds that up, only copper and manganese slow it, and by no more than three fifths.
 - **Decay has a least and a greatest rate.** Tissue that's still waiting has lost between 0.8% and 10% of its freshness for each million years, and nothing rots in the first ten million.
 
@@ -70,14 +78,14 @@ These are **proved** of the order to rinse:
 
 - **It swaps the water in just the cells that aren't in a sealed pocket.** Each of those is left with no other mineral in its water. The chosen one gains what the others lost, but stops at the chosen strength, and loses nothing.
 - **It brings in no mineral but the chosen one, and never more than it washes out.** The books have all that's washed out as carried away, and all that takes its place as brought.
-- **It takes no time, and changes no tissue and no stone.** Nor does it change the pace, the request, "Its waters" or how far a change of strength has got in arriving.
+- **It takes no time, and changes no tissue and no stone.** Nor does it change the pace, the request or "Its waters", or hurry a change of strength.
 - **It acts at any pace while the ages last,** and does nothing during the burial, once they're over or on the bench. Nature never gives that order.
 
-The page's text is written from a report, of which these are **proved**:
+These are **proved** of the figures and words that the page is given to show:
 
 - **The ledger is this ground's, on this very tick.** What it gives as dissolved and as deposited is what counting cell by cell would give, and its other figures are the books' own.
-- **The panel's figures and the slice's label are worked out from the cells as they are on this very tick.** Only copies are counted as kept in stone, and only those that were done while at least 40% fresh as having their finest detail. Each percentage is its counts' share, rounded down.
-- **Something is never shown as nothing.** For kept, rotted, not yet stone, finest detail, hollow and each mineral, a share above nothing and below 1% reads "under 1%". There's a figure for "not yet stone" just while any tissue is fresh.
+- **Kept, rotted, not yet stone, finest detail, hollow and the two gauges are counted from the cells on this very tick,** for the panel and for the label. Only copies are counted as kept in stone, and only those that were done while at least 40% fresh as having their finest detail. Each percentage is rounded down.
+- **A share above nothing and below 1% reads "under 1%".** That goes for all but freshness and the sealed surface, which read 0%. There's a figure for "not yet stone" just while any tissue is fresh.
 - **The label lists each deposited mineral just once,** with its share of the ledger's deposits. The largest is first, and ties are in the panel's order.
 - **The grade is "Unfinished" just when under 80% is kept, and more cells are still fresh than have rotted.** It's never "A ghost" or "Mostly lost" unless over a quarter has rotted. Where the other grades begin is only tested.
 - **The panel says "Surface sealed 100%" just when the crust has closed,** for any specimen that has a surface. A smaller figure is the share of the cells beside the sediment that have no pores left.
@@ -86,7 +94,7 @@ On every tick of the ages, the line of advice is **proved** to be the first of t
 
 - The ages are over.
 - The crust has closed, if the water can reach no part of the specimen. It then stays closed, and the amount of each mineral in the specimen never changes.
-- A tip about the water, if it can reach some fresh tissue. That too is the first that applies:
+- A tip about the water, if it can reach some fresh tissue. Strength and mineral here are the chosen ones, whatever has arrived so far or comes from a spring. The tip too is the first that applies:
   - The water is too strong, which is from strength 4 for calcite and copper, and from 5 for the others. It "will crust the outside" while under 20% of the surface is sealed, and from 20% "a crust is sealing" it.
   - The water is too thin, which is under strength 3.
   - Rot is close, if the mineral isn't copper and any fresh cell that the water can reach is under 35% fresh.
@@ -94,33 +102,35 @@ On every tick of the ages, the line of advice is **proved** to be the first of t
 - The water can still fill hollows, if it can reach one that isn't full.
 - There's nothing left for it to fill.
 
-These are **proved** of the curator's requests, against a second statement of them in standards.stet, which goes by the cells and the books themselves:
+These are **proved** of the curator's requests. For the proof, standards.stet states their conditions a second time, from the cells and the books themselves:
 
 - **A condition is met just when the specimen meets it on this very tick.** Each share that's given beside one is that tick's too.
 - **There's a verdict just when a fossil on a request has been polished,** and it's accepted just when it meets every condition. Nothing in the ground changes once it's dug up.
 - **The cabinet only holds finished fossils that met their whole request.** One that's offered takes its place just when it was made on that request and met it. Every other place stays exactly as it was, and none is ever emptied.
-- **A request lasts until one of the orders above ends it,** and is always for the present specimen. Nature never takes one on.
+- **A request lasts until an order ends it,** as listed under "The curator's cabinet", and is always for the present specimen. Nature never takes one on.
 
-The wait for nature's return is **proved** of the uses that the page hears. It's over just when 3 minutes have passed in a visible tab since the last use, and so never sooner or while a press is held. The notice is due for just its last 15 seconds. Hearing each use, and acting when the wait is over, are only tested.
+The wait for nature's return is **proved** to end just when 3 minutes have passed in a visible tab since the last use that the page heard, and never while a press is held. The notice is due for just its last 15 seconds. Hearing each use, and acting when the wait is over, are only tested.
 
 The picture is **proved** to mark a cell as a copy just when all of its tissue has been replaced, and as rotted just when it has rotted. That proof ends at the cell's value. Sending it to the GPU and shading it, so that partly replaced tissue looks like tissue and not like stone, are only tested.
 
-The other proofs stop at the exhibit's methods, its report, the advice, the label's words, the requests, the cabinet and that wait. The frame loop that calls those and the views that show them are only tested. Most claims are about calls that return, so they don't say that the page never stops: overflow, and any bound or `require` that the compiler hasn't proved, are **checked at run time**. The prover assumes that GPUs behave as Stet's model of them says.
+**Where the proofs stop.** They cover how the figures, the advice and the verdict above are worked out. Passing a visitor's orders on, telling which stage the exhibit is at, and putting the results on the screen are only tested. Nor do they say that the page never stops: overflow, and any bound or `require` that the compiler hasn't proved, are **checked at run time**. The prover assumes that GPUs behave as Stet's model of them says.
 
 These are **only tested**:
 
-- That minerals move at all, and that the water flows through sand and around clay.
+- That minerals move or turn to stone at all, and that the water flows through sand and around clay.
 - That clay and copper do slow decay, and that the limits on a cell's rate cut none short.
 - The balance of the race: each specimen can be won, thin water loses, and brine seals.
 - That the slider calls a water strong from the same strength as the tip does.
 - That the ages get the strength that's chosen, and pass at the chosen speed.
-- That each request can be met by following its hint, and the words for each target and for the crust.
+- The clock, the age on the label, and "Its waters".
+- That each request can be met by following its hint from the very first tick.
+- Which specimen each request is for, and the words for each target and for the crust.
 - That a fossil is offered to the cabinet as its polishing ends, and that nature taking over sends the order that ends a request.
 - That the Rinse button and R send the order just while the ages last and switch nature off, and that the ledger and the water's color then change at a pause.
 - That the specimen stands still behind the cabinet at every stage, and that looking at a fossil changes nothing in it.
 - That a fossil on show has its own picture, label and ledger, through a lost GPU too, and that the race bar has the minerals' colors.
 - That the longest request and every control fit in 1280 by 720, and that it's clear of the picture on five sizes of phone. On a short phone it scrolls with the panel.
-- The burial, the saw, the polishing, and running by itself.
+- The burial, digging up, the saw, the polishing, and running by itself.
 - That each kind of use is heard, on the picture, on the panel and in a dialog, and that nature then takes over on time. Uses by a screen reader, and by a finger that's scrolling, are listened for but not tested.
 - That the notice is clear of the advice, the controls and a dialog, in 28 windows from 320 pixels wide up. In a narrow one it covers the clock.
 - That three fossils that aren't rinsed come out as they always have, cell for cell.
