@@ -7,7 +7,7 @@
 ### What I tried
 
 - **The rules, without the page.** 180 graves of random heaps, with random waters, brine, springs and rinses. None panicked, and the ledger always matched a count of the cells. No specimen encloses any sediment, so a spring or a rinse can't get inside a closed crust that way.
-- **The hints.** Each request in seven sets of layers, starting on time and 1 and 2 million years late. Rainbow shell in all 24 orders that begin with silica. Only Agate log ever missed (see below).
+- **The hints.** Each request in six sets of layers, starting on time and 1 and 2 million years late. Rainbow shell in all 24 orders that begin with silica. Only Agate log ever missed (see below).
 - **The built page in Chromium.** Double clicks and double taps on buttons that have another behind them. The keys with Caps Lock, on the slider and after Rinse is disabled. Escape through three dialogs. Presses that end off the picture, or on a control that has gone. Nature's return after those, from a zoom and from the cabinet. About 4,000 random steps, with no error, no ledger that didn't add up, and no "Met" that disagreed with its figure.
 - **The cabinet.** Three fossils, one of them rinsed. Each kept its own picture and label after giving up, and after a later try that missed.
 - **Running by itself.** Memory was about level over eight minutes, and nature still makes a good fossil of its two millionth specimen.
