@@ -1,7 +1,7 @@
 import test_tabs { BrowserTab, becomes_true, css, open_tab, wait }
 import ./attendant { leave_for, nature }
 import ./request { Request }
-import ./visitor { bury, finish, hurry, open_exhibit, take_on }
+import ./visitor { bury, fill_lake, finish, hurry, open_exhibit, take_on }
 
 with test_tabs
 
@@ -55,6 +55,92 @@ test "giving a request up leaves the specimen as it is, and burying another ends
     == ["Not quite", "Kept 0% (wanted at least 80%)", "Crust 0% sealed (wanted closed)"]
   tab.press("n")
   expect request_shown(tab) == [] and tab.attribute("Shell", "aria-pressed") == "true"
+}
+
+// The clock, the pace that's chosen and the advice.
+fn time_shown(tab: BrowserTab) -> List<Text> {
+  wait(200ms)
+  tab.texts(css(".clock, [aria-label=Time] [aria-pressed=true], .advice"))
+}
+
+fn is_waiting(tab: BrowserTab) -> Bool {
+  time_shown(tab) == ["0 million years", "Choose the first water, then press Play.", "Pause"]
+}
+
+fn is_ledger_all_zeros(tab: BrowserTab) -> Bool {
+  tab.click("Ledger")
+  figures = tab.texts(css("tbody td:not(:first-child)"))
+  tab.click("Close")
+  figures == List.filled(20, "0")
+}
+
+test "a visitor who takes their time over Agate log's hint still has it accepted" {
+  set_time_limit(12m)
+  tab = open_exhibit()
+  take_on(tab, "Agate log")
+  fill_lake(tab, lid: "Sand")
+  leave_for(tab, 30s)
+  expect is_waiting(tab) and is_ledger_all_zeros(tab)
+  tab.type("Strength", "1")
+  wait(5s)
+  expect is_waiting(tab)
+
+  tab.click("Play")
+  expect time_shown(tab)
+    == ["0 million years", "This water is too thin to keep ahead of the rot.", "Play"]
+  expect becomes_true(26s, () => tab.is_visible("12 million years"))
+  hurry(tab, "Silica", 4, 48)
+  finish(tab)
+  expect verdict(tab) == ["The curator accepts it"]
+  expect tab.texts(css(".request b")) == ["Rotted 80%", "Hollow 16%"]
+}
+
+test "a green shell that waited for its copper has no silica, and waits again after Start over" {
+  set_time_limit(12m)
+  tab = open_exhibit()
+  take_on(tab, "Green shell")
+  fill_lake(tab)
+  wait(10s)
+  tab.click("Copper")
+  tab.type("Strength", "3")
+  tab.press("h")
+  expect becomes_true(26s, () => tab.is_visible("60 million years"))
+  finish(tab)
+  expect tab.is_visible("98% kept in stone") and tab.texts(css(".minerals li")) == ["Copper 100%"]
+
+  tab.click("Start over")
+  wait(200ms)
+  fill_lake(tab)
+  wait(5s)
+  expect is_waiting(tab)
+
+  // Of these, only P starts them.
+  for control in ["Iron", "Rinse", "Pause", "Give it up", css("canvas")] {
+    tab.click(control)
+    wait(3s)
+    expect is_waiting(tab)
+  }
+
+  expect is_ledger_all_zeros(tab)
+  tab.press("p")
+  expect becomes_true(3s, () => tab.is_visible("1 million years"))
+}
+
+test "the ages start by themselves once a request is given up, and nature starts ones that wait" {
+  set_time_limit(12m)
+  tab = open_exhibit()
+  take_on(tab, "Geode bone")
+  tab.click("Give it up")
+  fill_lake(tab)
+  expect becomes_true(3s, () => tab.is_visible("1 million years"))
+
+  take_on(tab, "Geode bone")
+  fill_lake(tab)
+  leave_for(tab, 170s)
+  expect is_waiting(tab) and request_shown(tab) == ["Geode bone"]
+  expect becomes_true(10s, () => tab.is_checked(nature)) and request_shown(tab) == []
+  expect becomes_true(3s, () => tab.is_visible("1 million years"))
+  expect not tab.is_visible("Choose the first water, then press Play.")
 }
 
 // A green shell that's paused at 40 million years, with both of its conditions met.

@@ -45,17 +45,21 @@ pub fn press_at(tab: BrowserTab, x: F64, y: F64) {
   tab.pointer_down()
 }
 
-// Buries the specimen in sand under a lid of clay, and pauses as the ages begin.
-pub fn bury(tab: BrowserTab) {
+// Sends four floods of sand and two for the lid, and waits until the lake is full.
+pub fn fill_lake(tab: BrowserTab, lid: Str = "Clay") {
   for _ in 0..4 { tab.click("Send a flood of sand") }
-  tab.click("Clay")
+  tab.click(lid)
   wait(200ms)
-  for _ in 0..2 { tab.click("Send a flood of clay") }
+  for _ in 0..2 { tab.click("Send a flood of {lid.lower_ascii()}") }
   for _ in 0..100 {
     if tab.is_visible("Pause") { break }
     wait(100ms)
   }
+}
 
+// Buries the specimen in sand under a lid of clay, and pauses as the ages begin.
+pub fn bury(tab: BrowserTab) {
+  fill_lake(tab)
   tab.click("Pause")
   wait(200ms)
 }
