@@ -143,8 +143,15 @@ fn Exhibit.dig_up(edit self) {
 }
 
 pub fn Exhibit.step(edit self, pointer: Pointer?) {
-  claim @water == old @water and @pace == old @pace
-  claim @request == old @request
+  claim @water == old @water and @request == old @request
+
+  // On a request, the ages begin at a pause, before any time has passed. That's the one time that
+  // the pace changes unasked.
+  claim if @request is not none and old @ages is none and @ages is some(now) {
+    @pace == :paused and now.ticks == 0
+  } else {
+    @pace == old @pace
+  }
 
   // Only the chosen mineral comes in, and time stands still at a pause and on the bench.
   claim if old @ages is some(was) {
