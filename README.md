@@ -39,6 +39,7 @@ A mineral's share is its part of all that the ledger gives as deposited, or 0% w
 | Flawless bone | 82% with its finest detail |
 
 - **"Take it on"** starts over with the request's specimen. "Start over" and "Try again" keep the request. "Give it up", another specimen, "Bury another" and another request end it. So does nature taking over, by its switch or after 3 minutes, unless the fossil has been dug up. Nature never takes one on.
+- **The ages wait** at their very start, at "Pause", if a request is on when the lake fills. The advice reads "Choose the first water, then press Play." until "Play" or "Hurry" is chosen, or nature takes over. Every control works meanwhile, and neither a water nor giving the request up starts them. With no request on when the lake fills, they start by themselves.
 - **The verdict** goes by the fossil as it was dug up, and comes when the polishing is finished. One that meets every condition takes its request's place, replacing any earlier one. Giving the request up after that takes the verdict off the bench's label, and leaves the cabinet as it is.
 - **On show,** a fossil has the slice, the label and the ledger that it had on the bench. It stays until it's replaced or the page is reloaded.
 - **While the cabinet is open,** the present specimen stands still, even under nature, and no key or press acts on it. Opening it doesn't switch nature off, and it closes after 3 minutes without use, as any dialog does.
@@ -65,7 +66,8 @@ These are **proved** to hold for as long as a specimen lasts, through any tick, 
 These are **proved** of orders:
 
 - **Only starting again replaces the ground.** That's "Start over", "Try again", "Bury another", "Take it on" or choosing another specimen. No other order changes the layers that have been laid, and only a rinse changes what's in the ground.
-- **A choice lasts.** For each specimen, the water and the pace stay as they were last chosen, and no mineral but the chosen one comes in.
+- **A choice lasts.** For each specimen, the water and the pace stay as they were last chosen, and no mineral but the chosen one comes in. The pace changes unasked just once, to "Pause", if the lake fills on a request.
+- **On a request, no time passes in the ground until the ages are started.** Only an order to play or to hurry starts them. That nature gives one as it takes over is only tested.
 - **No time passes at a pause or on the bench.**
 
 These are **proved** of a tick and its parts:
@@ -92,6 +94,7 @@ These are **proved** of the figures and words that the page is given to show:
 
 On every tick of the ages, the line of advice is **proved** to be the first of these that applies. The water can reach any cell that isn't in a sealed pocket.
 
+- The ages are waiting to be started.
 - The ages are over.
 - The crust has closed, if the water can reach no part of the specimen. It then stays closed, and the amount of each mineral in the specimen never changes.
 - A tip about the water, if it can reach some fresh tissue. Strength and mineral here are the chosen ones, whatever has arrived so far or comes from a spring. The tip too is the first that applies:
@@ -123,7 +126,7 @@ These are **only tested**:
 - That the slider calls a water strong from the same strength as the tip does.
 - That the ages get the strength that's chosen, and pass at the chosen speed.
 - The clock, the age on the label, and "Its waters".
-- That each request can be met by following its hint from the very first tick.
+- That each request can be met by following its hint, and that waiting to start changes nothing in the fossil.
 - Which specimen each request is for, and the words for each target and for the crust.
 - That a fossil is offered to the cabinet as its polishing ends, and that nature taking over sends the order that ends a request.
 - That the Rinse button and R send the order just while the ages last and switch nature off, and that the ledger and the water's color then change at a pause.

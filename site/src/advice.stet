@@ -15,6 +15,7 @@ pub fn for_visitor(report: Report) -> Text {
 }
 
 fn while_soaking(report: Report) -> Str {
+  if report.is_waiting { return "Choose the first water, then press Play." }
   if report.is_over { return "The ages are over. Dig it up and see." }
   match report.reach {
     :tissue(least_fresh) => to_save_tissue(report, least_fresh)

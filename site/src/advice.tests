@@ -73,6 +73,7 @@ pub fn soak(
 ) -> Report {
   shown.obey(:choose_mineral(mineral))
   shown.obey(:choose_strength(strength))
+  shown.obey(:choose_pace(:steady))
   while shown.ages?.ticks != until * ticks_per_million_years { shown.step(pointer) }
   Report.of(shown)
 }

@@ -86,6 +86,8 @@ spec fn lists_specimen(body: [Place], cells: [Cell]) -> Bool {
 }
 
 pub fn Ages.new(buried: Specimen, bed: Bed) -> Ages {
+  claim result.ticks == 0
+
   plots = List.filled_by(count, at => grave.plot(buried, bed, at))
   cells = plots.map(plot => plot.cell)
   var body = List<Place>()

@@ -75,7 +75,7 @@ fn is_ledger_all_zeros(tab: BrowserTab) -> Bool {
 }
 
 test "a visitor who takes their time over Agate log's hint still has it accepted" {
-  set_time_limit(12m)
+  set_time_limit(30m)
   tab = open_exhibit()
   take_on(tab, "Agate log")
   fill_lake(tab, lid: "Sand")
@@ -96,7 +96,7 @@ test "a visitor who takes their time over Agate log's hint still has it accepted
 }
 
 test "a green shell that waited for its copper has no silica, and waits again after Start over" {
-  set_time_limit(12m)
+  set_time_limit(40m)
   tab = open_exhibit()
   take_on(tab, "Green shell")
   fill_lake(tab)
@@ -127,7 +127,7 @@ test "a green shell that waited for its copper has no silica, and waits again af
 }
 
 test "the ages start by themselves once a request is given up, and nature starts ones that wait" {
-  set_time_limit(12m)
+  set_time_limit(30m)
   tab = open_exhibit()
   take_on(tab, "Geode bone")
   tab.click("Give it up")

@@ -1,7 +1,7 @@
 // Each request, played from its burial to its verdict. The figures are exact for these layers, and
 // vary by a point or two with others.
 import shading { vec2 }
-import ./advice { fill_usual_grave, soak }
+import ./advice { fill_usual_grave, for_visitor, soak }
 import ./exhibit { Exhibit, Pointer }
 import ./mineral { Mineral }
 import ./report { Report, Verdict }
@@ -36,6 +36,22 @@ fn standing(report: Report) -> List<Text> {
 pub fn judged(shown: Exhibit) -> (Verdict?, List<Text>) {
   report = Report.of(finished(shown))
   (report.verdict(), standing(report))
+}
+
+test "however long a request waits, its ages go as they would have with no request" {
+  set_time_limit(4m)
+  var asked = taken_on(:green_shell), unasked = Exhibit(:shell, visit: asked.visit)
+  fill_usual_grave(edit unasked)
+  for _ in 0..100 {
+    asked.step(Pointer { at: vec2(72.0, 34.0), is_pressed: true })
+  }
+
+  expect for_visitor(Report.of(asked)) == "Choose the first water, then press Play."
+  for until in [0, 2] {
+    report = soak(edit asked, :copper, 3, until)
+    expect Report { ..report, request: none } == soak(edit unasked, :copper, 3, until)
+    expect asked.ages?.ground == unasked.ages?.ground
+  }
 }
 
 test "copper 3 makes a green shell by 40 million years, and silica doesn't" {

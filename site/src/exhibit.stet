@@ -44,7 +44,7 @@ pub type Order =
   | leave_to_machine
 
 // `visit` counts the specimens that came before this one. `ages` begin once the lake has been
-// filled.
+// filled, and on a request it then `is_waiting` for someone to start them.
 pub type Exhibit {
   pub readonly visit: Int,
   pub readonly specimen: Specimen,
@@ -54,6 +54,7 @@ pub type Exhibit {
   pub readonly ages: Ages? = none,
   pub readonly water: Water = Water { mineral: :silica, strength: 4 },
   pub readonly pace: Pace = :steady,
+  pub readonly is_waiting: Bool = false,
   pub readonly spring: Vec2? = none,
   owed: Int = 0,
   pub readonly bench: Bench? = none,
@@ -61,6 +62,8 @@ pub type Exhibit {
   // A fossil on the bench has been through the ages, whose survey is its label.
   claim if @bench is not none { @ages is not none }
   claim if @request is some(it) { it.specimen == @specimen }
+  // Until the ages are started, no time has passed in the ground.
+  claim if @is_waiting { @pace == :paused and @ages is some(past) and past.ticks == 0 }
   // No tick is left over to run during a pause.
   claim 0 <= @owed < steps_per_second
   // Nothing that a visitor or nature does gets around the ground's rules.
@@ -108,6 +111,10 @@ pub fn Exhibit.obey(edit self, order: Order) {
       and @pace == (if order is :choose_pace(it) { it } else { old @pace })
   }
 
+  // Only "Play" or "Hurry" starts ages that are waiting.
+  claim @is_waiting
+    == (old @is_waiting and not starts_over and order is not :choose_pace(:steady | :fast))
+
   // A request lasts until one of these ends it. Once the fossil is dug up, nature can't change it,
   // so it's still the visitor's own work.
   spec is_ended =
@@ -129,10 +136,15 @@ pub fn Exhibit.obey(edit self, order: Order) {
     :choose_mineral(mineral) => @water.mineral = mineral
     :choose_strength(strength) => @water.strength = strength
     :rinse => if @bench is none and edit @ages is some(past) { past.rinse(@water) }
-    :choose_pace(pace) => @pace = pace
+    :choose_pace(pace) => @choose_pace(pace)
     :dig_up => @dig_up()
     :leave_to_machine => if edit @bench is some(bench) { bench.leave_to_machine() }
   }
+}
+
+fn Exhibit.choose_pace(edit self, pace: Pace) {
+  @pace = pace
+  if pace != :paused { @is_waiting = false }
 }
 
 fn Exhibit.dig_up(edit self) {
@@ -145,12 +157,12 @@ fn Exhibit.dig_up(edit self) {
 pub fn Exhibit.step(edit self, pointer: Pointer?) {
   claim @water == old @water and @request == old @request
 
-  // On a request, the ages begin at a pause, before any time has passed. That's the one time that
+  // On a request, the ages wait at a pause, before any time has passed. That's the one time that
   // the pace changes unasked.
   claim if @request is not none and old @ages is none and @ages is some(now) {
-    @pace == :paused and now.ticks == 0
+    @is_waiting and @pace == :paused and now.ticks == 0
   } else {
-    @pace == old @pace
+    @is_waiting == old @is_waiting and @pace == old @pace
   }
 
   // Only the chosen mineral comes in, and time stands still at a pause and on the bench.
@@ -183,7 +195,11 @@ fn Exhibit.bury(edit self, pressed_at: Vec2?) {
   proved require @ages is none
 
   @burial.step(@sediment, pressed_at?.x)
-  if @burial.bed.is_full() { @ages = Ages(@specimen, @burial.bed) }
+  if not @burial.bed.is_full() { return }
+  @ages = Ages(@specimen, @burial.bed)
+
+  // A request's hint counts on its first water, which can't be chosen during the burial.
+  if @request is not none { (@pace, @is_waiting) = (:paused, true) }
 }
 
 fn Exhibit.soak(edit self, pressed_at: Vec2?) {

@@ -34,7 +34,10 @@ spec fn is_true(line: Str, past: Ages) -> Bool {
 pub proof fn advice_is_true(shown: Exhibit) {
   claim if Report.of(shown) returns report {
     if advice.for_visitor(report) returns line {
-      if shown.stage() == :soaking and shown.ages is some(past) { is_true(line, past) }
+      if shown.stage() == :soaking and shown.ages is some(past) {
+        (line == "Choose the first water, then press Play.") == shown.is_waiting
+          and (shown.is_waiting or is_true(line, past))
+      }
     }
   }
 }
@@ -58,13 +61,15 @@ spec fn tip_for(water: Water, cells: [Cell]) -> Str {
   }
 }
 
-// While there's tissue to save, the tip goes by the water and the cells as they are on this very
-// tick.
+// Once the ages have started, and while there's tissue to save, the tip goes by the water and the
+// cells as they are on this very tick.
 pub proof fn tip_is_timely(shown: Exhibit) {
   claim if Report.of(shown) returns report {
     if advice.for_visitor(report) returns line {
       if shown.stage() == :soaking and shown.ages is some(past) and not past.is_over() {
-        if reaches_tissue(past.ground.cells) { line == tip_for(shown.water, past.ground.cells) }
+        if not shown.is_waiting and reaches_tissue(past.ground.cells) {
+          line == tip_for(shown.water, past.ground.cells)
+        }
       }
     }
   }

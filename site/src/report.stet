@@ -19,6 +19,7 @@ pub data Report {
   buried: Int,
   water: Water,
   pace: Pace,
+  is_waiting: Bool,
   million_years: Int,
   is_over: Bool,
   survey: Survey,
@@ -38,6 +39,7 @@ pub fn Report.of(shown: Exhibit) -> Report {
     buried: shown.burial.percent(),
     water: shown.water,
     pace: shown.pace,
+    is_waiting: shown.is_waiting,
     million_years: (shown.ages?.ticks else 0) / ages.ticks_per_million_years,
     is_over: shown.ages?.is_over() == true,
     survey: shown.ages?.survey else Survey {},
