@@ -3,8 +3,9 @@ import test_tabs { BrowserTab, TestColor, becomes_true, css, open_blank_tab, wai
 import ./looks { brightness }
 
 // The GPU is drawn in software, so these tabs only draw when they're looked at.
-pub fn open_exhibit() -> BrowserTab {
-  tab = open_blank_tab()
+pub fn open_exhibit(is_touch_screen: Bool = false) -> BrowserTab {
+  tab = open_blank_tab(browser: if is_touch_screen { "kiosk" } else { "desk" })
+  if is_touch_screen { tab.add_touch_screen() }
   tab.add_gpu()
   tab.resize(900, 464)
   tab.set_frame_rate(10)
