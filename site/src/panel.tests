@@ -1,5 +1,6 @@
-import test_tabs { BrowserTab, css, wait }
+import test_tabs { BoundingBox, BrowserTab, css, open_blank_tab, wait }
 import ./commission { verdict }
+import ./request { Request }
 import ./visitor { bury, finish, hurry, open_exhibit, take_on }
 
 with test_tabs
@@ -28,4 +29,64 @@ test "a rainbow shell, its controls, Help and its label fit a touch screen of 12
   finish(tab)
   expect verdict(tab)[0] == "Not quite"
   for area in [".request", "aside"] { expect_to_fit(tab, area) }
+}
+
+// The stages are the same in any window, and a small one is much quicker to draw.
+fn shrink(tab: BrowserTab) { tab.resize(640, 400) }
+
+// Expects the panel and these dialogs to fit, and returns the boxes of all their controls.
+fn inspect(tab: BrowserTab, dialogs: [Str]) -> List<BoundingBox> {
+  expect_to_fit(tab, "aside")
+  var controls = tab.bounding_boxes(css("button, input"))
+  for name in dialogs {
+    tab.click(name)
+    expect_to_fit(tab, "dialog")
+    controls.append(tab.bounding_boxes(css("dialog button")))
+    tab.click("Close")
+  }
+
+  shrink(tab)
+  controls
+}
+
+// Goes through every stage, to a label that has every mineral and misses all that it can. It
+// returns the controls that it saw on the way.
+fn tour(is_touch_screen: Bool) -> List<BoundingBox> {
+  tab = open_exhibit(is_touch_screen: is_touch_screen)
+  var controls = inspect(tab, ["Help", "Cabinet"])
+  take_on(tab, "Rainbow shell")
+  bury(tab)
+  for mineral in ["Manganese", "Calcite", "Iron", "Copper"] { hurry(tab, mineral, 1, 1) }
+  hurry(tab, "Silica", 4, 10)
+  controls.append(inspect(tab, ["Help", "Ledger"]))
+  tab.click("Dig it up")
+  wait(200ms)
+  controls.append(inspect(tab, ["Help"]))
+  tab.click("Let the machine do it")
+  wait(20s)
+  expect verdict(tab).size == 6 and tab.count(css(".minerals li")) == 5
+  controls.append(inspect(tab, ["Help"]))
+  tab.close()
+  controls
+}
+
+test "each request fits a touch screen of 1280 by 720" {
+  set_time_limit(12m)
+  tab = open_blank_tab()
+  tab.add_touch_screen()
+  tab.visit("/")
+  wait(200ms)
+  for request in Request.all {
+    take_on(tab, request.title)
+    expect_to_fit(tab, ".request")
+  }
+}
+
+test "every stage and dialog fits in 1280 by 720, and no control is smaller for a finger" {
+  set_time_limit(40m)
+  (for_mouse, for_finger) = (tour(false), tour(true))
+  expect for_finger.size == for_mouse.size and for_finger != for_mouse
+  for k, box in for_finger {
+    expect box.width >= for_mouse[k].width and box.height >= for_mouse[k].height
+  }
 }
