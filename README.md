@@ -132,7 +132,8 @@ These are **only tested**:
 - That the Rinse button and R send the order just while the ages last and switch nature off, and that the ledger and the water's color then change at a pause.
 - That the specimen stands still behind the cabinet at every stage, and that looking at a fossil changes nothing in it.
 - That a fossil on show has its own picture, label and ledger, through a lost GPU too, and that the race bar has the minerals' colors.
-- That the longest request and every control fit in 1280 by 720, and that it's clear of the picture on five sizes of phone. On a short phone it scrolls with the panel.
+- That the longest request, every control, Help, the ledger and the cabinet fit in 1280 by 720 without scrolling, with a mouse or a touch screen, and that no control is smaller there for a finger. The tests' scroll bars take up no room, so those that do were tried by hand.
+- That the request is clear of the picture on five sizes of phone. On a short phone it scrolls with the panel.
 - The burial, digging up, the saw, the polishing, and running by itself.
 - That each kind of use is heard, on the picture, on the panel and in a dialog, and that nature then takes over on time. Uses by a screen reader, and by a finger that's scrolling, are listened for but not tested.
 - That the notice is clear of the advice, the controls and a dialog, in 28 windows from 320 pixels wide up. In a narrow one it covers the clock.

@@ -134,7 +134,7 @@ button.niche:focus-visible::after { outline: 3px solid #f3d9a0; outline-offset: 
 .placard p { color: #c4b8a5; }
 .wants { display: flex; flex-wrap: wrap; gap: 3px; padding: 0; list-style: none; }
 .wants li { margin: 0; padding: 1px 6px; border-radius: 3px; font-size: 12px; background: #c9a45c26; }
-dialog.close-up[open] { display: grid; grid-template: 100% / minmax(0, 1fr) 320px; gap: 0; width: calc(100vw - 8px); max-width: none; height: 100dvh; padding: 0; overflow: hidden; border: 1px solid #c9a45c; border-radius: 8px; background: #16110d; }
+dialog.close-up[open] { display: grid; grid-template: 100% / minmax(0, 1fr) var(--beside); gap: 0; width: calc(100vw - 8px); max-width: none; height: 100dvh; padding: 0; overflow: hidden; border: 1px solid #c9a45c; border-radius: 8px; background: #16110d; }
 dialog.close-up > * { margin: 0; }
 .close-up h3 { margin: 0; font: 500 1.55rem var(--font-heading); color: #f3d9a0; }
 .close-up .next button { flex: auto; }
@@ -145,6 +145,22 @@ dialog { --above: 32px; inset-block: var(--above) 4px; max-height: calc(100dvh -
 @media (max-width: 800px) {
   /* The notice may take two lines here. */
   dialog { --above: 50px; }
+}
+
+/* A finger gets larger text and buttons. In a low window, such as a kiosk's, the room for those comes from the gaps between them, and from wrapping less. */
+@media (pointer: coarse) and (aspect-ratio > 1) and (width >= 1000px) and (height < 860px) {
+  main { --beside: 360px; }
+  main > aside { gap: 8px; padding-block: 10px 8px; }
+  aside h2 { margin-top: 0; }
+  aside .soaking { gap: 5px; }
+  aside .bench { gap: 7px; }
+  aside label, aside .figures, .bench p { line-height: 1.2; }
+  aside .figures { margin-top: 0; }
+  .history { height: 20px; }
+  dialog.help { width: 40rem; max-width: none; }
+  dialog.help dl { columns: 2; column-gap: 32px; }
+  .cabinet > header { padding-block: 4px; }
+  .placard { row-gap: 3px; padding-block: 4px 6px; }
 }
 
 /* On a phone, or in any window too narrow for both, the panel goes under the picture. */
