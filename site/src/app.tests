@@ -5,7 +5,7 @@ import ./looks {
 }
 import ./visitor {
   bury, color, count_along, finish, hurry, look, open_exhibit, percent_of_stone, press_at,
-  roughness, twinkles,
+  roughness, twinkles, work_done,
 }
 
 with test_tabs
@@ -676,10 +676,6 @@ fn hold_space(tab: BrowserTab, time: Duration) {
   wait(time)
   tab.key_up("space")
   wait(200ms)
-}
-
-fn work_done(tab: BrowserTab) -> Int {
-  tab.attribute(css(".bench progress"), "value")?.to_int() else panic("the bar has a number")
 }
 
 test "the keys can press on the picture at every stage, for as long as they're held" {

@@ -82,6 +82,11 @@ pub fn finish(tab: BrowserTab) {
   wait(20s)
 }
 
+// How far the sawing or the polishing has got, in percent.
+pub fn work_done(tab: BrowserTab) -> Int {
+  tab.attribute(css(".bench progress"), "value")?.to_int() else panic("the bar has a number")
+}
+
 // How many of the pixels along a row of the grid look a certain way.
 pub fn count_along(
   tab: BrowserTab,
