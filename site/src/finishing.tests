@@ -1,6 +1,6 @@
 import test_tabs { BrowserTab, becomes_true, css, wait }
 import ./attendant { nature }
-import ./visitor { bury, open_exhibit, press_at, work_done }
+import ./visitor { bury, open_exhibit, press_at, take_on, work_done }
 
 with test_tabs
 
@@ -51,4 +51,68 @@ test "M takes over from nature without stopping the machine" {
   tab = open_on_nature_sawing()
   tab.press("m")
   expect not tab.is_checked(nature) and becomes_true(20s, () => tab.is_visible("Its waters"))
+}
+
+type Start = by_nature | by_key | by_button | by_key_and_then_nature
+type Stop = tap | click | space | switch_off
+
+fn start(tab: BrowserTab, how: Start) {
+  before = work_done(tab)
+  if how is :by_key | :by_key_and_then_nature { tab.press("m") }
+  if how is :by_nature | :by_key_and_then_nature { tab.click(nature) }
+  if how == :by_button { tab.click(machine) }
+  expect becomes_true(2s, () => work_done(tab) > before)
+}
+
+// Each press is over before the next frame, so it does no work of its own.
+fn stop(tab: BrowserTab, how: Stop) {
+  match how {
+    :tap => tab.tap(css("canvas"))
+    :click => tab.click(css("canvas"))
+    :space => tab.press_in(css("canvas"), "space")
+    :switch_off => tab.click(nature)
+  }
+}
+
+test "each way of taking over stops the saw and the polisher, whoever started them" {
+  set_time_limit(12m)
+  tab = open_exhibit()
+  take_on(tab, "Geode bone")
+  bury(tab)
+  tab.click("Dig it up")
+  wait(2s)
+
+  // Any other order switches nature off too.
+  start(tab, :by_nature)
+  tab.click("Give it up")
+  expect is_stopped(tab, 500ms)
+
+  for job in ["Saw it open", "Polish the slice"] {
+    for by in Start.all {
+      for how in Stop.all {
+        if how == :switch_off and by is :by_key | :by_button { continue }
+        start(tab, by)
+        stop(tab, how)
+        expect tab.is_visible(job) and is_stopped(tab, 300ms)
+      }
+    }
+
+    tab.press("m")
+    expect becomes_true(20s, () => not tab.is_visible(job))
+    stop(tab, :tap)
+    wait(200ms)
+  }
+}
+
+test "an order doesn't stop a machine that the visitor started, unless it switches nature off" {
+  set_time_limit(12m)
+  tab = open_exhibit()
+  take_on(tab, "Geode bone")
+  bury(tab)
+  tab.click("Dig it up")
+  wait(2s)
+  start(tab, :by_button)
+  tab.click("Give it up")
+  tab.right_click(css("canvas"))
+  expect becomes_true(5s, () => tab.is_visible("Polish the slice"))
 }
