@@ -25,6 +25,10 @@ Nature comes back after 3 minutes with no press, key, wheel or pointer movement 
 - **It's only offered while the ages last.** Once they're over the button is disabled, and R does nothing and leaves Help's list. Like any order, it switches nature off. Nature never rinses.
 - **A rinsed fossil** can meet a request like any other.
 
+## The machine
+
+"Let the machine do it", or M, has it saw and polish, and nature uses it too. A press on the picture stops it, whoever started it. So does nature's switch going off, unless that's by M or that button. The work stays where it was. The fossil is still lifted out, its halves still part, and a slice that's 85% polished still has its last corners done.
+
 ## The curator's cabinet
 
 A mineral's share is its part of all that the ledger gives as deposited, or 0% while that's nothing. "Hollow" is the share of the whole specimen that's unfilled cavity or unfilled rot, not counting pores. Both are rounded down. Every label gives "hollow" and each deposited mineral, with the largest share first. Shares that round to the same figure are a tie, and go in the panel's order. The race bar's stone has the minerals' colors, in proportion.
@@ -69,6 +73,7 @@ These are **proved** of orders:
 - **A choice lasts.** For each specimen, the water and the pace stay as they were last chosen, and no mineral but the chosen one comes in. The pace changes unasked just once, to "Pause", if the lake fills on a request.
 - **On a request, no time passes in the ground until the ages are started.** Only an order to play or to hurry starts them. That nature gives one as it takes over is only tested.
 - **No time passes at a pause or on the bench.**
+- **A stopped machine does no work until it's started again.** The order to stop it leaves the work just where it was. After that only a press moves the saw, or polishes a slice that's under 85% done.
 
 These are **proved** of a tick and its parts:
 
@@ -134,6 +139,7 @@ These are **only tested**:
 - That a fossil on show has its own picture, label and ledger, through a lost GPU too, and that the race bar has the minerals' colors.
 - That the longest request, every control, Help, the ledger and the cabinet fit in 1280 by 720 without scrolling, with a mouse or a touch screen, and that no control is smaller there for a finger. The tests' scroll bars take up no room, so those that do were tried by hand.
 - That the request is clear of the picture on five sizes of phone. On a short phone it scrolls with the panel.
+- That a press on the picture, and nature's switch going off, send the order that stops the machine.
 - The burial, digging up, the saw, the polishing, and running by itself.
 - That each kind of use is heard, on the picture, on the panel and in a dialog, and that nature then takes over on time. Uses by a screen reader, and by a finger that's scrolling, are listened for but not tested.
 - That the notice is clear of the advice, the controls and a dialog, in 28 windows from 320 pixels wide up. In a narrow one it covers the clock.

@@ -36,6 +36,24 @@ pub fn Bench.new(specimen: Specimen, take body: List<Place>) -> Bench {
 
 pub fn Bench.leave_to_machine(edit self) { @is_automatic = true }
 
+pub fn Bench.stop_machine(edit self) { @is_automatic = false }
+
+// The machine is running or stopped, and the work is just where it was.
+pub spec fn has_switched(is_automatic: Bool, before: Bench, after: Bench) -> Bool {
+  identical(after, Bench { ..before, is_automatic })
+}
+
+// Nothing has been sawn or polished. The lifting, the parting and a slice's last corners need no
+// hand.
+pub spec fn has_rested(before: Bench, after: Bench) -> Bool {
+  needs_hand =
+    before.job == :sawing or (before.job == :polishing and before.progress < polished_enough)
+  after.hand is none
+    and if needs_hand {
+      identical(after, Bench { ..before, hand: none, steps: after.steps })
+    }
+}
+
 // How far it has got with a job, from 0.0 before that to 1.0 after it.
 pub fn Bench.progress_of(self, job: Job) -> F32 {
   if @job == job { @progress } else if Int(@job) > Int(job) { 1 } else { 0 }
@@ -47,13 +65,16 @@ pub fn Bench.percent(self) -> Int {
 }
 
 pub fn Bench.step(edit self, pressed_at: Vec2?) {
+  claim @is_automatic == old @is_automatic
+  claim if not @is_automatic and pressed_at is none { has_rested(old self, self) }
+
   @steps += 1
   @hand = if @is_automatic and pressed_at is none { @machine_hand() } else { pressed_at }
   match @job {
     :lifting => @work(1 / lifting_steps, :sawing)
     :sawing => if @hand is not none { @work(1 / sawing_steps, :parting) }
     :parting => @work(1 / parting_steps, :polishing)
-    :polishing => @polish()
+    :polishing => if @hand is not none or @progress >= polished_enough { @polish() }
     :finished => {}
   }
 }

@@ -34,3 +34,12 @@ test "the machine finishes any specimen within twenty seconds" (on_it: Specimen)
   work_for(edit bench, 20)
   expect bench.job == :finished
 }
+
+test "the last corners are polished for the visitor, even once the machine has been stopped" {
+  var bench = new_bench(:shell)
+  bench.leave_to_machine()
+  while bench.job != :polishing or bench.progress < polished_enough { bench.step(none) }
+  bench.stop_machine()
+  work_for(edit bench, 1)
+  expect bench.job == :finished
+}

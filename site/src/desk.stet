@@ -11,9 +11,15 @@ pub var latest: Report? = none
 // picture.
 pub var is_left_to_nature = true
 
+// Whatever switches nature off stops the machine too. An order to start it comes after that.
 pub fn leave_to_nature(is_left: Bool) {
+  if is_left {
+    @orders.push(:hand_to_nature)
+  } else if @is_left_to_nature {
+    @orders.push(:stop_machine)
+  }
+
   @is_left_to_nature = is_left
-  if is_left { @orders.push(:hand_to_nature) }
 }
 
 // The label of each fossil in the cabinet. The fossils themselves stay with the loop, since just
@@ -34,7 +40,7 @@ pub fn open_dialog(which: Dialog) { @dialog = which }
 pub fn close_dialog() { @dialog = none }
 
 pub fn send(order: Order) {
-  @is_left_to_nature = false
+  leave_to_nature(false)
   @orders.push(order)
 }
 

@@ -2,7 +2,7 @@
 import shading { Vec2, vec2 }
 import ./ages { Ages, Strength, Water, has_rinsed }
 import ./bed { Sediment }
-import ./bench { Bench }
+import ./bench { Bench, has_rested, has_switched }
 import ./burial { Burial }
 import ./grid
 import ./ground { leads_to, only_brings }
@@ -42,6 +42,7 @@ pub type Order =
   | choose_pace(Pace)
   | dig_up
   | leave_to_machine
+  | stop_machine
 
 // `visit` counts the specimens that came before this one. `ages` begin once the lake has been
 // filled, and on a request it then `is_waiting` for someone to start them.
@@ -115,6 +116,16 @@ pub fn Exhibit.obey(edit self, order: Order) {
   claim @is_waiting
     == (old @is_waiting and not starts_over and order is not :choose_pace(:steady | :fast))
 
+  // The machine is only started or stopped by its own orders, and no order does any of its work.
+  claim if not starts_over and @bench is some(now) {
+    if old @bench is some(was) {
+      is_running = order == :leave_to_machine or (was.is_automatic and order != :stop_machine)
+      has_switched(is_running, was, now)
+    } else {
+      not now.is_automatic
+    }
+  }
+
   // A request lasts until one of these ends it. Once the fossil is dug up, nature can't change it,
   // so it's still the visitor's own work.
   spec is_ended =
@@ -139,6 +150,7 @@ pub fn Exhibit.obey(edit self, order: Order) {
     :choose_pace(pace) => @choose_pace(pace)
     :dig_up => @dig_up()
     :leave_to_machine => if edit @bench is some(bench) { bench.leave_to_machine() }
+    :stop_machine => if edit @bench is some(bench) { bench.stop_machine() }
   }
 }
 
@@ -170,6 +182,13 @@ pub fn Exhibit.step(edit self, pointer: Pointer?) {
     @ages is some(now)
       and only_brings(@water.mineral, was.ground, now.ground)
       and if @pace == :paused or old @bench is not none { identical(now, was) }
+  }
+
+  // A stopped machine stays stopped, and then only a press saws or polishes.
+  claim if old @bench is some(was) and not was.is_automatic {
+    @bench is some(now)
+      and not now.is_automatic
+      and (pointer?.is_pressed == true or has_rested(was, now))
   }
 
   pressed_at = if pointer is some(seen) and seen.is_pressed { seen.at } else { none }

@@ -99,7 +99,7 @@ test "each way of taking over stops the saw and the polisher, whoever started th
 
     tab.press("m")
     expect becomes_true(20s, () => not tab.is_visible(job))
-    stop(tab, :tap)
+    tab.tap(css(".stage"))
     wait(200ms)
   }
 }

@@ -52,8 +52,11 @@ fn move_marker(across: F32, down: F32) {
   follow(:keyboard, @marker)
 }
 
+// A tap may be over before the next frame, so this can't be left to the pointer that a step sees.
+fn take_over() { desk.send(:stop_machine) }
+
 fn press_marker() {
-  desk.leave_to_nature(false)
+  take_over()
   press(:keyboard, @marker)
 }
 
@@ -90,7 +93,7 @@ pub view Stage(report: Report?, has_gpu: Bool?) {
     desk.leave_to_nature(false)
   }
 
-  <div class="stage" on.pointerdown={if is_press(event) { desk.leave_to_nature(false) }}>
+  <div class="stage" on.pointerdown={if is_press(event) { take_over() }}>
     <canvas
       role="application"
       aria-label="The specimen, in the ground or on the bench"
