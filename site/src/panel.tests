@@ -1,7 +1,7 @@
 import test_tabs { BoundingBox, BrowserTab, css, open_blank_tab, wait }
 import ./commission { verdict }
 import ./request { Request }
-import ./visitor { bury, finish, hurry, open_exhibit, take_on }
+import ./visitor { bury, finish, hurry, is_in_view, open_exhibit, take_on }
 
 with test_tabs
 
@@ -88,5 +88,19 @@ test "every stage and dialog fits in 1280 by 720, and no control is smaller for 
   expect for_finger.size == for_mouse.size and for_finger != for_mouse
   for k, box in for_finger {
     expect box.width >= for_mouse[k].width and box.height >= for_mouse[k].height
+  }
+}
+
+test "on a phone, Help and the ledger open with their titles and first paragraphs showing" {
+  set_time_limit(12m)
+  tab = open_exhibit(is_touch_screen: true)
+  tab.resize(375, 667)
+  bury(tab)
+  for name in ["Help", "Help", "Ledger"] {
+    tab.click(name)
+    expect is_in_view(tab, "h3") and is_in_view(tab, "h3 + p")
+    tab.scroll_by(css("dialog h3"), 0.0, 2000.0)
+    expect is_in_view(tab, "> footer") and not is_in_view(tab, "h3")
+    tab.click("Close")
   }
 }

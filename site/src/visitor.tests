@@ -142,3 +142,9 @@ pub fn take_on(tab: BrowserTab, request: Str) {
   tab.click("Take it on: {request}")
   wait(200ms)
 }
+
+// Whether something in a dialog lies wholly within it, and isn't scrolled out of sight.
+pub fn is_in_view(tab: BrowserTab, part: Str, dialog: Str = "dialog") -> Bool {
+  (frame, box) = (tab.bounding_box(css(dialog)), tab.bounding_box(css("{dialog} {part}")))
+  box.y >= frame.y and box.y + box.height <= frame.y + frame.height
+}
