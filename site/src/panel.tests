@@ -1,7 +1,7 @@
-import test_tabs { BoundingBox, BrowserTab, css, open_blank_tab, wait }
+import test_tabs { BoundingBox, BrowserTab, becomes_true, css, open_blank_tab, wait }
 import ./commission { verdict }
 import ./request { Request }
-import ./visitor { bury, finish, hurry, is_in_view, open_exhibit, take_on }
+import ./visitor { bury, finish, hurry, is_in_view, open_exhibit, opens_at_top, take_on }
 
 with test_tabs
 
@@ -70,12 +70,18 @@ fn tour(is_touch_screen: Bool) -> List<BoundingBox> {
   controls
 }
 
-test "each request fits a touch screen of 1280 by 720" {
-  set_time_limit(12m)
+// A page with no GPU stays at the burial, and is much quicker to test.
+fn open_without_gpu() -> BrowserTab {
   tab = open_blank_tab()
   tab.add_touch_screen()
   tab.visit("/")
   wait(200ms)
+  tab
+}
+
+test "each request fits a touch screen of 1280 by 720" {
+  set_time_limit(12m)
+  tab = open_without_gpu()
   for request in Request.all {
     take_on(tab, request.title)
     expect_to_fit(tab, ".request")
@@ -102,5 +108,42 @@ test "on a phone, Help and the ledger open with their titles and first paragraph
     tab.scroll_by(css("dialog h3"), 0.0, 2000.0)
     expect is_in_view(tab, "> footer") and not is_in_view(tab, "h3")
     tab.click("Close")
+  }
+}
+
+test "each dialog opens at its top every time, in a window of any shape" {
+  set_time_limit(20m)
+  tab = open_without_gpu()
+  var missed = List<(Int, Int, Str)>()
+  for width in [320, 568, 1280] {
+    for height in [240, 390, 667] {
+      tab.resize(width, height)
+      for name in ["Help", "Ledger", "Cabinet"] {
+        if not opens_at_top(tab, name, "dialog") { missed.push((width, height, name)) }
+      }
+    }
+  }
+
+  expect missed == []
+}
+
+test "the keys reach both ends of a dialog that's too long for its window" {
+  set_time_limit(12m)
+  tab = open_without_gpu()
+  tab.resize(320, 240)
+  for (name, last) in [
+    ("Help", "> footer"),
+    ("Ledger", "> footer"),
+    ("Cabinet", ".place:last-child p"),
+  ] {
+    tab.press_in(name, "enter")
+    for (key, part) in [("home", "h3"), ("end", last), ("home", "h3")] {
+      tab.press(key)
+      expect becomes_true(2s, () => is_in_view(tab, part))
+    }
+
+    visitor.tab_to(tab, "Close")
+    tab.press("enter")
+    expect tab.count(css("dialog")) == 0 and tab.is_focused(name)
   }
 }

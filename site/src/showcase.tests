@@ -2,7 +2,9 @@ import test_tabs { BrowserTab, TestColor, becomes_true, css, open_tab, wait }
 import ./attendant { leave_for, nature, notice }
 import ./commission { conditions, verdict }
 import ./looks { is_felt, is_green }
-import ./visitor { bury, finish, hurry, look, open_exhibit, percent_of_stone, tab_to, take_on }
+import ./visitor {
+  bury, finish, hurry, look, open_exhibit, opens_at_top, percent_of_stone, tab_to, take_on,
+}
 
 with test_tabs
 
@@ -218,4 +220,14 @@ test "a fossil on show is as it was on the bench, and looking at it leaves the n
   expect tab.is_checked(nature) and not tab.overflows_horizontally(css(".close-up aside"))
   tab.click("Back to the cabinet")
   expect tab.count(css("dialog")) == 1
+
+  // It opens at its top, and so does its ledger, however little room there is.
+  for (width, height) in [(320, 240), (568, 240), (375, 667)] {
+    tab.resize(width, height)
+    expect opens_at_top(tab, "Look closer: Green shell", ".close-up aside")
+  }
+
+  tab.click("Look closer: Green shell")
+  tab.resize(320, 240)
+  expect opens_at_top(tab, css(".close-up button", text: "Ledger"), ".ledger")
 }

@@ -148,3 +148,21 @@ pub fn is_in_view(tab: BrowserTab, part: Str, dialog: Str = "dialog") -> Bool {
   (frame, box) = (tab.bounding_box(css(dialog)), tab.bounding_box(css("{dialog} {part}")))
   box.y >= frame.y and box.y + box.height <= frame.y + frame.height
 }
+
+// Opens a dialog, and says whether its title shows with nothing above it to scroll back to. It's
+// then scrolled to its end and closed.
+pub fn opens_at_top(tab: BrowserTab, button: Str, dialog: Str) -> Bool {
+  tab.click(button)
+  title = css("{dialog} h3")
+  if not is_in_view(tab, "h3", dialog: dialog) {
+    tab.press("escape")
+    return false
+  }
+
+  at_first = tab.bounding_boxes(css("{dialog} :is(h3, p)"))
+  tab.scroll_by(title, 0.0, -3000.0)
+  is_at_top = tab.bounding_boxes(css("{dialog} :is(h3, p)")) == at_first
+  tab.scroll_by(title, 0.0, 3000.0)
+  tab.press("escape")
+  is_at_top
+}
