@@ -138,6 +138,7 @@ These are **only tested**:
 - That the specimen stands still behind the cabinet at every stage, and that looking at a fossil changes nothing in it.
 - That a fossil on show has its own picture, label and ledger, through a lost GPU too, and that the race bar has the minerals' colors.
 - That the longest request, every control, Help, the ledger and the cabinet fit in 1280 by 720 without scrolling, with a mouse or a touch screen, and that no control is smaller there for a finger. The tests' scroll bars take up no room, so those that do were tried by hand.
+- That every dialog opens at its top, with its title showing, in windows from 320 by 240 up, and that the keys reach both ends of Help, the ledger and the cabinet.
 - That the request is clear of the picture on five sizes of phone. On a short phone it scrolls with the panel.
 - That a press on the picture, and nature's switch going off, send the order that stops the machine.
 - The burial, digging up, the saw, the polishing, and running by itself.
@@ -162,6 +163,6 @@ It's all in site/src. There are no images: every shape and texture is worked out
 | The simulation | exhibit runs the three stages, which are burial, ages and bench. specimen and bed make the cells by way of grave, aquifer proposes the flow, survey counts, and nature plays the visitor |
 | The curator | request has the six requests, and makeup the minerals' shares. cabinet keeps the fossils that are accepted. standards says what each request means |
 | The picture | picture draws the cutaway (landscape, earth, groundwater) or the workshop (saw, slab). Both show the specimen by stone and grain, which read its cells from remains. phase keeps their clocks small. slice draws the cabinet's fossils, and device finds the GPU |
-| The page | app has the frame loop, and trades orders and reports with the views through desk. attendant listens for use and brings nature back when lull says that it's time. advice and wording turn a report into words. The views are stage, panel, soaking, finishing, ledger, keys, commission (the request and its verdict) and showcase (the cabinet). The exhibit and the cabinet stay out of vars, which would slow every tick |
+| The page | app has the frame loop, and trades orders and reports with the views through desk. attendant listens for use and brings nature back when lull says that it's time. advice and wording turn a report into words. The views are stage, panel, soaking, finishing, ledger, keys, heading (a dialog's title), commission (the request and its verdict) and showcase (the cabinet). The exhibit and the cabinet stay out of vars, which would slow every tick |
 
 The page uses Stet's look, icons, dialog, shortcuts, data_table and zoomable. It leaves out tabs, since the stages come in order and can't be chosen; toasts, since the advice and the notice describe a state and should stay just while that lasts, with no timer or button of their own; and tooltips, since every control has its words beside it, or is the picture that it opens.

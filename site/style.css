@@ -105,6 +105,8 @@ aside .grade { font: italic 1.7rem var(--font-heading); color: var(--primary-tex
 .verdict ul { margin: 2px 0 0; padding: 0; list-style: none; font-size: 12.5px; line-height: 1.35; }
 .verdict li { margin: 0; }
 
+/* A title only has the focus so that its dialog opens at the top. */
+dialog h3:focus { outline: none; }
 dialog.help dl > * { padding-block: 4px; }
 dialog.ledger { width: min(46rem, 94vw); max-width: none; font-variant-numeric: tabular-nums; }
 

@@ -3,6 +3,7 @@ import widgets/dialog
 import widgets/shortcuts { Command }
 import ./ages { strongest }
 import ./exhibit { Order }
+import ./heading { Heading }
 import ./mineral { Mineral }
 import ./report { Report }
 
@@ -46,7 +47,7 @@ fn command(keys: Str, label: Str, order: Order) -> Command<Order> {
 
 pub view Help(report: Report, on.close) {
   <dialog.Dialog class="help" aria-label="How it works" on.close={on.close()}>
-    <h3>"How it works"</h3>
+    <Heading title="How it works"/>
     <p>
       "Groundwater seeps from left to right, and its minerals replace the specimen cell by cell. A cell keeps its texture only if it's replaced before it rots. One that rots leaves a hollow, which may fill with banded agate."
     </p>

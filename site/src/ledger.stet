@@ -3,6 +3,7 @@ import fields
 import extra/data_table
 import widgets/dialog
 import ./ground { Account }
+import ./heading { Heading }
 import ./mineral { Mineral }
 
 data Line { mineral: Text, brought: Int, dissolved: Int, deposited: Int, carried_away: Int }
@@ -30,7 +31,7 @@ pub view Ledger(accounts: List<Account>, on.close) {
   live table = data_table.table(lines(accounts), line => line.mineral, @columns)
 
   <dialog.Dialog class="ledger" aria-label="The mineral ledger" on.close={on.close()}>
-    <h3>"The mineral ledger"</h3>
+    <Heading title="The mineral ledger"/>
     <p>
       "Every microgram that the water has brought is still dissolved in it, has been deposited in the fossil, or has been carried away downstream."
     </p>

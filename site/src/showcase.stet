@@ -3,6 +3,7 @@ import icons { Icon }
 import widgets/dialog
 import ./desk
 import ./finishing { Label }
+import ./heading { Heading }
 import ./ledger { Ledger }
 import ./report { Report }
 import ./request { Request }
@@ -18,7 +19,7 @@ pub view Showcase(on.close) {
   <dialog.Dialog class="cabinet" aria-label="The curator's cabinet" on.close={on.close()}>
     <header>
       <hgroup>
-        <h3>"The curator's cabinet"</h3>
+        <Heading title="The curator's cabinet"/>
         <p>"{desk.labels.size} of {Request.all.size} places filled"</p>
       </hgroup>
       <button on.click={on.close()}>"Close"</button>
@@ -78,13 +79,13 @@ view CloseUp(title: Str, report: Report, on.close) {
   <dialog.Dialog class="close-up" aria-label={title} on.close={on.close()}>
     <FullSlice/>
     <aside>
+      <Heading title={title}/>
       <div class="next">
-        <button autofocus on.click={on.close()}>
+        <button on.click={on.close()}>
           <Icon name={icons.arrow_left}/>"Back to the cabinet"
         </button>
         <button on.click={@is_ledger_open = true}><Icon name={icons.scale}/>"Ledger"</button>
       </div>
-      <h3>{title}</h3>
       <Label report={report} is_on_bench={false}/>
     </aside>
   </dialog.Dialog>
