@@ -1,4 +1,5 @@
 import test_tabs { BrowserTab, css, wait }
+import ./exhibit
 import ./visitor { bury, open_exhibit }
 
 with test_tabs
@@ -32,4 +33,27 @@ test "holding P switches once, and holding S or W goes on stepping the strength"
   expect while_holding(tab, "p", 0)[0][2] == "Play"
   expect while_holding(tab, "s", 3)[3][1] == "Strength 8: brine"
   expect while_holding(tab, "w", 1)[1][1] == "Strength 6: strong"
+}
+
+test "no key but W and S changes a choice as it repeats, and each press of P counts" {
+  set_time_limit(12m)
+  tab = open_exhibit()
+  bury(tab)
+  soaking = Report { ..Report.of(exhibit.Exhibit(:bone)), stage: :soaking }
+  for pace in exhibit.Pace.all {
+    for it in commands(soaking) {
+      // Digging it up leaves no choices to look at.
+      if it.id is :choose_strength(_) | :dig_up { continue }
+      tab.click(pace.title)
+      wait(100ms)
+      seen = while_holding(tab, it.keys, 1)
+      expect (it.label, seen[1]) == (it.label, seen[0])
+    }
+  }
+
+  // These come within one frame, as they may on a slow computer.
+  for (presses, pace) in [(1, "Pause"), (2, "Pause"), (3, "Play"), (2, "Play")] {
+    for _ in 0..presses { tab.press("p") }
+    expect choices(tab)[2] == pace
+  }
 }
