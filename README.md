@@ -7,7 +7,7 @@ A museum exhibit in the browser, drawn by WebGPU. Bury a bone, a shell or a log,
 - **Saw it.** Hold to push the saw through, rub to polish, and zoom in on the slice.
 - **Show it.** The curator has six requests, each with a place in the cabinet. Take one on, meet its conditions, and your fossil goes on show.
 
-It runs itself, with one specimen after another, until a visitor gives an order or presses on the picture. Help lists the keys, which can press on the picture too. Of several fingers, the first one down leads. The clouds and the waves skip once in about 52 minutes, as their clock starts again.
+It runs itself, with one specimen after another, until a visitor gives an order or presses on the picture. Help lists the keys, which can press on the picture too. P switches once for each press, however long it's held, and holding W or S goes on stepping the strength. Of several fingers, the first one down leads. The clouds and the waves skip once in about 52 minutes, as their clock starts again.
 
 Nature comes back after 3 minutes with no press, key, wheel or pointer movement anywhere on the page, and goes on from where things stand. Its switch shows on, any dialog closes, and the zoom goes back out. A held press counts as use, and time in a hidden tab doesn't count. For the last 15 seconds there's a notice, which any use removes. A held press is a finger, the main button or Space. If nature is already on, there's only a notice when a dialog has been left open, and that's then closed.
 
@@ -145,6 +145,7 @@ These are **only tested**:
 - That each kind of use is heard, on the picture, on the panel and in a dialog, and that nature then takes over on time. Uses by a screen reader, and by a finger that's scrolling, are listened for but not tested.
 - That the notice is clear of the advice, the controls and a dialog, in 28 windows from 320 pixels wide up. In a narrow one it covers the clock.
 - That three fossils that aren't rinsed come out as they always have, cell for cell.
+- That no key but W and S changes the water or the pace as it repeats.
 - Pressing on the picture with a mouse, with several fingers and with the keys.
 - That the advice is clear of the zoom buttons, in sixty windows from 320 pixels wide up. To leave them room, the panel goes under the picture in any window up to 560 wide.
 - The page's text and the picture. Tests open the page on a software GPU, read the ledger and the panel, and look for each kind of thing by its color. The picture blends neighboring cells, so it follows them only to within a cell or so. It's up to two ticks behind while the ages pass, and up to date at a pause and on the bench.

@@ -98,7 +98,11 @@ view Page() {
   fn press(event: KeyEvent) {
     if desk.is_cabinet_open { return }
     report = desk.latest else return
-    if @listener.press(event, keys.commands(report)) is some(order) { desk.send(order) }
+    order = @listener.press(event, keys.commands(report)) else return
+
+    // A key that's held repeats its order, and this one would undo itself each time.
+    if event.repeat and order == :pause_or_play { return }
+    desk.send(order)
   }
 
   <main class="dark" on.keydown={press(event)}>

@@ -40,6 +40,7 @@ pub type Order =
   | choose_strength(Strength)
   | rinse
   | choose_pace(Pace)
+  | pause_or_play
   | dig_up
   | leave_to_machine
   | stop_machine
@@ -109,12 +110,16 @@ pub fn Exhibit.obey(edit self, order: Order) {
   claim if not starts_over {
     @water.mineral == (if order is :choose_mineral(it) { it } else { old @water.mineral })
       and @water.strength == (if order is :choose_strength(it) { it } else { old @water.strength })
-      and @pace == (if order is :choose_pace(it) { it } else { old @pace })
+      and @pace == match order {
+        :choose_pace(it) => it
+        :pause_or_play => if old @pace == :paused { Pace.steady } else { Pace.paused }
+        else => old @pace
+      }
   }
 
-  // Only "Play" or "Hurry" starts ages that are waiting.
-  claim @is_waiting
-    == (old @is_waiting and not starts_over and order is not :choose_pace(:steady | :fast))
+  // Only an order to play or to hurry starts ages that are waiting.
+  spec plays = order is :choose_pace(:steady | :fast) | :pause_or_play
+  claim @is_waiting == (old @is_waiting and not starts_over and not plays)
 
   // The machine is only started or stopped by its own orders, and no order does any of its work.
   claim if not starts_over and @bench is some(now) {
@@ -148,6 +153,7 @@ pub fn Exhibit.obey(edit self, order: Order) {
     :choose_strength(strength) => @water.strength = strength
     :rinse => if @bench is none and edit @ages is some(past) { past.rinse(@water) }
     :choose_pace(pace) => @choose_pace(pace)
+    :pause_or_play => @choose_pace(if @pace == :paused { :steady } else { :paused })
     :dig_up => @dig_up()
     :leave_to_machine => if edit @bench is some(bench) { bench.leave_to_machine() }
     :stop_machine => if edit @bench is some(bench) { bench.stop_machine() }

@@ -31,11 +31,7 @@ fn while_soaking(report: Report) -> List<Command<Order>> {
   waters + rinsing + [
     command("w", "Weaker water", :choose_strength(max(strength - 1, 0))),
     command("s", "Stronger water", :choose_strength(min(strength + 1, strongest))),
-    command(
-      "p",
-      "Pause or play",
-      :choose_pace(if report.pace == :paused { :steady } else { :paused }),
-    ),
+    command("p", "Pause or play", :pause_or_play),
     command("h", "Hurry", :choose_pace(:fast)),
     command("d", "Dig it up", :dig_up),
   ]
