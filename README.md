@@ -19,7 +19,7 @@ Nature comes back after 3 minutes with no press, key, wheel or pointer movement 
 
 "Rinse", or R, washes the other minerals out of the water at once, in the sand, the clay and the specimen. The chosen mineral takes their place in the same cell, microgram for microgram, but only until that cell's water has the chosen strength of it. So pure rain brings nothing. Any of the chosen mineral that's already there stays, and a change of strength arrives as slowly as ever.
 
-- **It can't reach a sealed pocket,** which keeps its old water. The ticket says "the specimen" with no exception, but the spec's rule that a sealed pocket receives nothing more comes first. So once any cell has sealed, the ledger may still give some of an old mineral as dissolved after a rinse.
+- **It can't reach a sealed pocket,** which keeps its old water.
 - **The ledger** gives what's washed out as carried away, and what takes its place as brought.
 - **It takes no time,** and changes no tissue and no stone. It works at any pace, and at a pause the ledger and the water's color change right away.
 - **It's only offered while the ages last.** Once they're over the button is disabled, and R does nothing and leaves Help's list. Like any order, it switches nature off. Nature never rinses.
@@ -56,6 +56,10 @@ The owner has decided to keep these.
 - Start over, Bury another and Dig it up don't ask first.
 - "Its waters" shows only the water that began each million years, so it leaves out springs and shorter spells.
 - A closed specimen's amount of each mineral counts dissolved and deposited together. What's dissolved inside can still turn to stone.
+- A rinse doesn't reach a sealed pocket. So once any cell has sealed, the ledger may still give some of an old mineral as dissolved after one. All the other choices under "Rinsing" stand too.
+- The tips keep their rules on a request, even one that wants a crust or rot. So they may advise against its hint.
+- A press may outlast the main button while another button is down.
+- Steps of strength within one frame may count as one.
 
 ## Its rules
 

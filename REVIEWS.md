@@ -1,5 +1,7 @@
 # Reviews
 
+The bug and the eight questions below are all settled. Each has been fixed, or is among the limits in README.md.
+
 ## 2027-01-09, after the rinse (f3ea022)
 
 **No bug found.**
