@@ -646,8 +646,8 @@ test "a press on the picture takes over from nature, at every stage" {
   expect press_takes_over(tab)
   tab.click("Dig it up")
   wait(200ms)
-  tab.click("Let the machine do it")
   for heading in ["Saw it open", "Polish the slice", "Its waters"] {
+    tab.press("m")
     expect becomes_true(20s, () => tab.is_visible(heading))
     expect press_takes_over(tab)
   }
