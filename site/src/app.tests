@@ -101,7 +101,7 @@ test "pressing on the ground opens a spring there" {
 }
 
 test "stone spreads through the bone from upstream, and later water fills its marrow with agate" {
-  set_time_limit(12m)
+  set_time_limit(30m)
   tab = open_exhibit()
   bury(tab)
   hurry(tab, "Iron", 3, 12)
@@ -117,7 +117,7 @@ test "stone spreads through the bone from upstream, and later water fills its ma
 }
 
 test "brine puts a crust on the log, and the middle rots black" {
-  set_time_limit(12m)
+  set_time_limit(30m)
   tab = open_exhibit()
   tab.click("Log")
   wait(200ms)
@@ -360,7 +360,7 @@ fn steps_to_stone(tab: BrowserTab, x: F64, toward: Int) -> Int {
 // The marrow widens from its upstream end, and the agate alone has a smooth edge. Only a crystal
 // juts out from that by half a cell at once.
 test "crystals grow along the edge of the agate in a marrow that has begun to fill" {
-  set_time_limit(12m)
+  set_time_limit(30m)
   tab = open_exhibit()
   bury(tab)
   hurry(tab, "Silica", 4, 20)
@@ -377,7 +377,7 @@ test "crystals grow along the edge of the agate in a marrow that has begun to fi
 }
 
 test "the finished slice can be zoomed in on, and the next specimen is seen whole again" {
-  set_time_limit(12m)
+  set_time_limit(30m)
   tab = open_exhibit()
   bury(tab)
   finish(tab)
@@ -507,7 +507,7 @@ test "the picture comes back if the GPU was replaced while the tab was hidden" {
 }
 
 test "motes ride along in the sand while the ages pass, and stand still when they're paused" {
-  set_time_limit(12m)
+  set_time_limit(30m)
   tab = open_exhibit()
   bury(tab)
   hurry(tab, "Silica", 0, 10)

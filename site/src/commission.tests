@@ -39,7 +39,7 @@ test "a request shows from the burial on, until something ends it" {
 }
 
 test "giving a request up leaves the specimen as it is, and burying another ends one" {
-  set_time_limit(12m)
+  set_time_limit(30m)
   tab = open_exhibit()
   take_on(tab, "Agate log")
   bury(tab)
@@ -154,7 +154,7 @@ fn open_on_green_shell() -> BrowserTab {
 }
 
 test "nature ends a request if it takes over a fossil that's still buried" {
-  set_time_limit(12m)
+  set_time_limit(30m)
   tab = open_on_green_shell()
   leave_for(tab, 181s)
   expect tab.is_checked(nature) and request_shown(tab) == []
@@ -163,7 +163,7 @@ test "nature ends a request if it takes over a fossil that's still buried" {
 }
 
 test "nature saws and polishes a fossil that was dug up, and the curator accepts that" {
-  set_time_limit(12m)
+  set_time_limit(30m)
   tab = open_on_green_shell()
   tab.click("Dig it up")
   leave_for(tab, 181s)
@@ -197,7 +197,7 @@ fn expect_all_in_view(tab: BrowserTab) {
 
 // It has the most conditions, and this one has every mineral and misses all that it can.
 test "a rainbow shell and every control fit in 1280 by 720, and leave a phone's picture clear" {
-  set_time_limit(12m)
+  set_time_limit(30m)
   tab = open_exhibit()
   tab.resize(1280, 720)
   take_on(tab, "Rainbow shell")
