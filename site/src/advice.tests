@@ -1,10 +1,11 @@
 import shading { vec2 }
-import ./ages { Strength, ticks_per_million_years }
+import ./ages { Strength }
 import ./exhibit { Exhibit, Pointer }
 import ./mineral { Mineral }
 import ./reach { Reach }
 import ./specimen { Specimen }
 import ./survey { Survey }
+import ./testing/play { in_usual_grave, soak }
 
 const over = "The ages are over. Dig it up and see."
 const closed = "The crust has closed. Nothing more can get inside."
@@ -47,35 +48,6 @@ test "it doesn't suggest copper to someone who has chosen it" {
   var report = Report { ..Report.of(Exhibit(:bone)), stage: :soaking, reach: :tissue(1) }
   report.water = ages.Water { mineral: :copper, strength: 3 }
   expect not for_visitor(report).contains("Copper")
-}
-
-// Four floods of sand, and then two of clay.
-pub fn in_usual_grave(specimen: Specimen) -> Exhibit {
-  var shown = Exhibit(specimen)
-  fill_usual_grave(edit shown)
-  shown
-}
-
-pub fn fill_usual_grave(edit shown: Exhibit) {
-  for _ in 0..4 { shown.obey(:flood) }
-  shown.obey(:choose_sediment(:clay))
-  for _ in 0..2 { shown.obey(:flood) }
-  while shown.stage() == :burying { shown.step(none) }
-}
-
-// Lets one water seep until the clock says `until` million years.
-pub fn soak(
-  edit shown: Exhibit,
-  mineral: Mineral,
-  strength: Strength,
-  until: Int,
-  pointer: Pointer? = none,
-) -> Report {
-  shown.obey(:choose_mineral(mineral))
-  shown.obey(:choose_strength(strength))
-  shown.obey(:choose_pace(:steady))
-  while shown.ages?.ticks != until * ticks_per_million_years { shown.step(pointer) }
-  Report.of(shown)
 }
 
 test "calcite at strength 4 gets its warning before there's a crust" {

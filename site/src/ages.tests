@@ -1,6 +1,6 @@
 import codec
 import sha256
-import ./cell { Cell }
+import ./testing/samples { unfilled_and_cut_off }
 
 const layer_loads = grid.width * bed.loads_per_cell
 
@@ -20,12 +20,6 @@ fn percent_kept(specimen: Specimen, strength: Strength, lid: bed.Sediment = :cla
   var ages = buried(specimen, lid)
   run(edit ages, :silica, strength, 2400)
   ages.survey.percent(ages.survey.copied)
-}
-
-// How many cells still have room for mineral, but lie in a sealed pocket.
-pub fn unfilled_and_cut_off(cells: [Cell]) -> Int {
-  is_cut_off = reach.cut_off(cells)
-  List.filled_by(count, at => at).count(at => is_cut_off[at] and not cells[at].is_solid())
 }
 
 test "every specimen can be won, with middling water under a lid of clay" (specimen: Specimen) {

@@ -1,6 +1,5 @@
-import ./advice { fill_usual_grave, in_usual_grave, soak }
-import ./curator { finished, taken_on }
 import ./makeup
+import ./testing/play { fill_usual_grave, finished, in_usual_grave, soak, taken_on }
 import ./wording
 
 // The minerals on the label of each fossil in the cabinet.

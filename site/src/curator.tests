@@ -1,42 +1,11 @@
 // Each request, played from its burial to its verdict. The figures are exact for these layers, and
 // vary by a point or two with others.
 import shading { vec2 }
-import ./advice { fill_usual_grave, for_visitor, soak }
+import ./advice { for_visitor }
 import ./exhibit { Exhibit, Pointer }
 import ./mineral { Mineral }
-import ./report { Report, Verdict }
-import ./request { Request }
-
-pub fn taken_on(request: Request) -> Exhibit {
-  var shown = Exhibit(:bone)
-  shown.obey(:take_on(request))
-  fill_usual_grave(edit shown)
-  shown
-}
-
-// Digs the fossil up, and has the machine saw and polish it. There's no verdict until that's done.
-pub fn finished(take shown: Exhibit) -> Exhibit {
-  shown.obey(:dig_up)
-  shown.obey(:leave_to_machine)
-  while shown.stage() != :finished {
-    expect Report.of(shown).verdict() is none
-    shown.step(none)
-  }
-
-  shown
-}
-
-fn standing(report: Report) -> List<Text> {
-  conditions = report.request?.conditions() else []
-  conditions.map(it => {
-    "{it.subject()} {it.figure(report.survey, report.ledger)}{if report.meets(it) { "" } else { " missed" }}"
-  })
-}
-
-pub fn judged(shown: Exhibit) -> (Verdict?, List<Text>) {
-  report = Report.of(finished(shown))
-  (report.verdict(), standing(report))
-}
+import ./report { Report }
+import ./testing/play { fill_usual_grave, judged, soak, standing, taken_on }
 
 test "however long a request waits, its ages go as they would have with no request" {
   set_time_limit(4m)

@@ -1,5 +1,5 @@
-import ./advice
 import ./nature { Nature }
+import ./testing/play { taken_on }
 
 fn soaking() -> Exhibit {
   var shown = Exhibit(:bone)
@@ -63,9 +63,7 @@ test "a visitor and nature can give any orders at once, and the books still bala
 }
 
 fn request_after(order: Order, is_dug_up: Bool) -> Request? {
-  var shown = Exhibit(:bone)
-  shown.obey(:take_on(:green_shell))
-  advice.fill_usual_grave(edit shown)
+  var shown = taken_on(:green_shell)
   if is_dug_up { shown.obey(:dig_up) }
   shown.obey(order)
   shown.request

@@ -1,13 +1,5 @@
+import ./testing/samples { ledger_of }
 import ./wording
-
-pub fn ledger_of(deposits: [Int]) -> List<Account> {
-  deposits.map(deposited => Account {
-    supplied: deposited + 7,
-    dissolved: 7,
-    deposited,
-    carried_away: 0,
-  })
-}
 
 fn listed(deposits: [Int]) -> List<Text> {
   portions(ledger_of(deposits)).map(it => "{it.mineral.title} {wording.share_of(it)}")

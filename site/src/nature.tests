@@ -1,4 +1,5 @@
 import ./specimen { Specimen }
+import ./testing/samples { unfilled_and_cut_off }
 
 // Leaves the exhibit alone until it reaches a stage, and returns how many seconds that took.
 fn leave_until(edit shown: Exhibit, stage: Stage) -> Int {
@@ -31,5 +32,5 @@ test "now and then it shows what brine does" {
   set_time_limit(3m)
   var shown = Exhibit(:bone, visit: 3)
   _ = leave_until(edit shown, :sawing)
-  expect ages.unfilled_and_cut_off(shown.ages?.ground.cells else []) > 300
+  expect unfilled_and_cut_off(shown.ages?.ground.cells else []) > 300
 }

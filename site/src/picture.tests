@@ -1,4 +1,4 @@
-import ./advice { in_usual_grave }
+import ./testing/play { in_usual_grave }
 
 test "digging up brings the picture's cells up to date, unless they already are" {
   var shown = in_usual_grave(:bone)

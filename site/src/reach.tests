@@ -1,4 +1,4 @@
-import ./survey { sealed_cell }
+import ./testing/samples { sealed_cell }
 
 const inside = grid.place(10, 10)
 

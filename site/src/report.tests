@@ -1,5 +1,5 @@
-import ./advice { in_usual_grave }
 import ./mineral { Mineral }
+import ./testing/play { in_usual_grave }
 
 test "the ledger has this very tick's figures, wherever a visitor pauses" {
   set_time_limit(3m)

@@ -1,12 +1,11 @@
 import ./cell
-import ./makeup { ledger_of }
+import ./exhibit { Exhibit }
+import ./report { Report }
+import ./testing/play { standing }
+import ./testing/samples { ledger_of }
 
-// Each condition as "Kept 81%, at least 90%: no".
-pub fn standing(request: Request, survey: Survey, ledger: [Account]) -> List<Text> {
-  request.conditions().map(it => {
-    answer = if it.is_met(survey, ledger) { "yes" } else { "no" }
-    "{it.subject()} {it.figure(survey, ledger)}, {it.target()}: {answer}"
-  })
+fn report_on(request: Request, survey: Survey, deposits: [Int] = []) -> Report {
+  Report { ..Report.of(Exhibit(request.specimen)), request, survey, ledger: ledger_of(deposits) }
 }
 
 test "the six requests ask for what the curator wants" {
@@ -24,27 +23,29 @@ test "the six requests ask for what the curator wants" {
     "Flawless bone (bone): Finest detail 82%",
   ]
 
+  expect Request.green_shell.conditions().map(it => it.target()) == ["at least 90%", "at least 70%"]
+  expect Request.agate_log.conditions().map(it => it.target()) == ["at least 75%", "under 25%"]
   expect Request.flawless_bone.hint().contains("spring")
 }
 
 test "a condition is met right on its target, and not a hair short of it" {
-  expect standing(:green_shell, Survey { copied: 900, fresh: 100 }, ledger_of([300, 0, 0, 700, 0]))
-    == ["Kept 90%, at least 90%: yes", "Copper 70%, at least 70%: yes"]
-  expect standing(:green_shell, Survey { copied: 899, fresh: 101 }, ledger_of([301, 0, 0, 699, 0]))
-    == ["Kept 89%, at least 90%: no", "Copper 69%, at least 70%: no"]
+  just = report_on(:green_shell, Survey { copied: 900, fresh: 100 }, deposits: [300, 0, 0, 700, 0])
+  expect standing(just) == ["Kept 90%", "Copper 70%"]
+
+  short = report_on(:green_shell, Survey { copied: 899, fresh: 101 }, deposits: [301, 0, 0, 699, 0])
+  expect standing(short) == ["Kept 89% missed", "Copper 69% missed"]
 }
 
 test "a quarter hollow isn't under 25%" {
   log = Survey { rotted: 75, copied: 25, hollow: 25 * cell.body_size }
-  expect standing(:agate_log, log, [])
-    == ["Rotted 75%, at least 75%: yes", "Hollow 25%, under 25%: no"]
-  expect standing(:agate_log, Survey { ..log, hollow: log.hollow - 1 }, [])[1]
-    == "Hollow 24%, under 25%: yes"
+  expect standing(report_on(:agate_log, log)) == ["Rotted 75%", "Hollow 25% missed"]
+  expect standing(report_on(:agate_log, Survey { ..log, hollow: log.hollow - 1 }))[1]
+    == "Hollow 24%"
 }
 
 test "one open cell keeps the crust from being closed" {
-  expect standing(:geode_bone, Survey { surface: 400, sealed: 399 }, [])[2]
-    == "Crust 99% sealed, closed: no"
-  expect standing(:geode_bone, Survey { surface: 400, sealed: 400 }, [])[2]
-    == "Crust 100% sealed, closed: yes"
+  expect standing(report_on(:geode_bone, Survey { surface: 400, sealed: 399 }))[2]
+    == "Crust 99% sealed missed"
+  expect standing(report_on(:geode_bone, Survey { surface: 400, sealed: 400 }))[2]
+    == "Crust 100% sealed"
 }

@@ -1,13 +1,12 @@
 // Rinses, played from the burial on. The figures are exact for these layers, and vary by a point or
 // two with others.
-import ./advice { fill_usual_grave, in_usual_grave, soak }
 import ./ages { Strength }
-import ./curator { finished, judged, taken_on }
 import ./exhibit { Exhibit }
 import ./ground { Account }
 import ./mineral { Mineral }
 import ./report { Report }
 import ./request { Measure }
+import ./testing/play { fill_usual_grave, finished, in_usual_grave, judged, soak, taken_on }
 
 fn rinse(edit shown: Exhibit, mineral: Mineral, strength: Strength) -> Report {
   shown.obey(:choose_mineral(mineral))

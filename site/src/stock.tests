@@ -1,12 +1,8 @@
+import ./testing/samples { sealed_cell }
+
 const spreading = Outflow { left: 100, right: 200, up: 50, down: 150 }
 
 fn open_ground() -> List<Cell> { List.filled(count, Cell.sediment()) }
-
-fn sealed_cell() -> Cell {
-  var sealed = Cell.fresh()
-  _ = sealed.absorb(:calcite, 9_000_000, 9_000_000, 0)
-  sealed
-}
 
 test "mineral seeps to each side by that side's share" {
   var stock = Stock()

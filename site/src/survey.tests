@@ -1,11 +1,4 @@
-import ./ages { unfilled_and_cut_off }
-import ./grid { count }
-
-pub fn sealed_cell() -> Cell {
-  var sealed = Cell.fresh()
-  _ = sealed.absorb(:calcite, 9_000_000, 9_000_000, 0)
-  sealed
-}
+import ./testing/samples { sealed_cell, unfilled_and_cut_off }
 
 test "a cell is cut off when it's walled in on all four sides, and not on three" (has_gap: Bool) {
   walls = if has_gap { 3 } else { 4 }
