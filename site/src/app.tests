@@ -1,12 +1,10 @@
 import test_tabs { BrowserTab, becomes_true, css, open_tab, wait }
-import ./looks {
-  brightness, is_blue, is_chalk, is_clay, is_felt, is_gold, is_gray, is_green, is_ivory, is_lake,
-  is_red, is_sand, is_sky, is_violet,
+import ./testing/looks {
+  brightness, color, count_along, is_blue, is_chalk, is_clay, is_felt, is_gold, is_gray, is_green,
+  is_ivory, is_lake, is_red, is_sand, is_sky, is_violet, look,
 }
-import ./visitor {
-  bury, color, count_along, finish, hurry, look, open_exhibit, percent_of_stone, press_at,
-  roughness, twinkles, work_done,
-}
+import ./testing/readings { all_zeros, line_in_ledger, percent_of_stone, read_ledger, work_done }
+import ./testing/visitor { bury, finish, hurry, machine, nature, open_exhibit, press_at, tab_to }
 
 with test_tabs
 
@@ -219,7 +217,7 @@ test "the saw cuts while it's pushed, and the slice shows its colors where it's 
   expect count_along(tab, 52.0, 32, 42, is_red) >= 5
     and count_along(tab, 52.0, 108, 118, is_gray) >= 9
 
-  tab.click("Let the machine do it")
+  tab.click(machine)
   wait(15s)
   look(tab)
   expect count_along(tab, 52.0, 108, 118, is_red) >= 5
@@ -259,11 +257,8 @@ test "the label lists the minerals, and the race bar's stone has their colors in
   bury(tab)
   hurry(tab, "Silica", 4, 2)
   hurry(tab, "Iron", 3, 14)
-  tab.click("Ledger")
-  deposits = tab.texts(css("tbody td:nth-child(4)"))
-    .map(text => text.replace(",", "").to_int() else panic("not a number"))
+  deposits = read_ledger(tab).map(it => it.deposited)
   (silica, iron) = (deposits[0] * 100 / deposits.sum(), deposits[2] * 100 / deposits.sum())
-  tab.click("Close")
   expect iron > silica > 10 and percent_of_stone(tab, "iron") == iron
 
   finish(tab)
@@ -313,6 +308,18 @@ test "a slice shows stone in the same place once that has been copied" {
   tab = open_exhibit()
   expect stone_in_slice(tab, 14) >= 8
   expect tab.texts(css(".figures span")) == ["8% kept in stone", "0% rotted", "91% not yet stone"]
+}
+
+// How much the brightness changes from one pixel to the next, on average, down a patch of the
+// canvas that's 100 pixels wide and 60 high.
+fn roughness(tab: BrowserTab, left: Int, top: Int) -> F64 {
+  var steps = List<Int>()
+  for x in left..left + 100 by 10 {
+    column = List.filled_by(61, k => brightness(tab.color_at(css("canvas"), F64(x), F64(top + k))))
+    for k in 1..column.size { steps.push((column[k] - column[k - 1]).abs()) }
+  }
+
+  F64(steps.sum()) / F64(steps.size)
 }
 
 // Leaves a log in rain for a time before iron copies it, and zooms in on the slice. The patch
@@ -432,15 +439,13 @@ test "the ledger accounts for every microgram, and has none of a mineral that wa
   tab.click("Ledger")
   expect tab.texts(css("thead th"))
     == ["Mineral", "Brought", "Dissolved", "Deposited", "Carried away"]
-  expect tab.texts(css("tbody tr:nth-child(3) td")) == ["Iron", "0", "0", "0", "0"]
+  expect line_in_ledger(tab, :iron) == all_zeros
 
-  copper = tab.texts(css("tbody tr:nth-child(4) td"))
-  amounts = copper[1..].map(text => text.replace(",", "").to_int() else panic("not a number"))
-  expect copper[0] == "Copper" and amounts.all(amount => amount > 0)
-  expect amounts[0] == amounts[1..].sum()
+  copper = line_in_ledger(tab, :copper)
+  expect copper.supplied == copper.dissolved + copper.deposited + copper.carried_away
 
   // So far, most of it is still on its way through the ground, and little has come out.
-  expect amounts[1] > amounts[2] > amounts[3]
+  expect copper.dissolved > copper.deposited > copper.carried_away > 0
 }
 
 test "nature buries the bone if nobody comes, and stops when somebody does" {
@@ -449,13 +454,13 @@ test "nature buries the bone if nobody comes, and stops when somebody does" {
   wait(5s)
   expect tab.texts(css("#buried")) == ["The lake is 0% filled in"]
   wait(2500ms)
-  expect tab.is_checked("Let nature take its course")
+  expect tab.is_checked(nature)
   tab.click("Clay")
   wait(5s)
-  expect not tab.is_checked("Let nature take its course")
+  expect not tab.is_checked(nature)
   expect tab.texts(css("#buried")) == ["The lake is 39% filled in"]
 
-  tab.click("Let nature take its course")
+  tab.click(nature)
   wait(12s)
   expect tab.is_visible("Choose the water")
 }
@@ -504,6 +509,16 @@ test "the picture comes back if the GPU was replaced while the tab was hidden" {
   wait(300ms)
   look(tab)
   expect is_ivory(color(tab, 72.0, 60.0)) and is_lake(color(tab, 72.0, 30.0))
+}
+
+// How many of the pixels along a row of sand have changed a lot after a moment.
+fn twinkles(tab: BrowserTab) -> Int {
+  look(tab)
+  before = List.filled_by(140, x => color(tab, F64(x), 22.0))
+  look(tab)
+  List
+    .filled_by(140, x => color(tab, F64(x), 22.0).b - before[x].b)
+    .count(change => change.abs() > 20)
 }
 
 test "motes ride along in the sand while the ages pass, and stand still when they're paused" {
@@ -594,7 +609,7 @@ test "the right button doesn't press on the picture" {
   set_time_limit(12m)
   tab = open_exhibit()
   tab.right_click(css("canvas"))
-  expect tab.is_checked("Let nature take its course")
+  expect tab.is_checked(nature)
 }
 
 // Each step puts one of three fingers down, or lifts it. Between them, the steps take every way
@@ -629,12 +644,12 @@ test "a finger that's lifted behind a dialog has let go" {
 
 // Switches nature on, and says whether a press in the middle of the picture switches it off.
 fn press_takes_over(tab: BrowserTab) -> Bool {
-  tab.click("Let nature take its course")
-  expect tab.is_checked("Let nature take its course")
+  tab.click(nature)
+  expect tab.is_checked(nature)
   tab.point_at(css(".stage"), 290.0, 230.0)
   tab.pointer_down()
   tab.pointer_up()
-  not tab.is_checked("Let nature take its course")
+  not tab.is_checked(nature)
 }
 
 test "a press on the picture takes over from nature, at every stage" {
@@ -653,7 +668,7 @@ test "a press on the picture takes over from nature, at every stage" {
   }
 }
 
-fn tab_to_picture(tab: BrowserTab) { visitor.tab_to(tab, css("canvas")) }
+fn tab_to_picture(tab: BrowserTab) { tab_to(tab, css("canvas")) }
 
 test "the keys can open a spring, at the place that the arrows have gone to" {
   set_time_limit(12m)
@@ -685,7 +700,7 @@ test "the keys can press on the picture at every stage, for as long as they're h
   // A second pours 6,600 loads, and the lake holds 81,792.
   hold_space(tab, 1s)
   expect tab.texts(css("#buried")) == ["The lake is 8% filled in"] and not is_pouring(tab)
-  expect not tab.is_checked("Let nature take its course")
+  expect not tab.is_checked(nature)
 
   bury(tab)
   tab.press("d")

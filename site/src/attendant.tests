@@ -1,19 +1,10 @@
 import test_tabs { BrowserTab, css, open_tab, wait }
-import ./looks { is_felt, is_ivory, is_lake }
-import ./visitor { bury, color, finish, hurry, look, open_exhibit }
+import ./testing/looks { color, is_felt, is_ivory, is_lake, look }
+import ./testing/readings { notice }
+import ./testing/visitor { bury, finish, hurry, leave_for, nature, open_exhibit }
+import ./testing/windows { windows_hiding }
 
 with test_tabs
-
-pub const nature = "Let nature take its course"
-pub const notice = "Nature takes over soon. Touch anything to carry on."
-
-// Few frames make a long wait cheap, and show that a slow computer's 3 minutes are no longer.
-pub fn leave_for(tab: BrowserTab, time: Duration) {
-  tab.set_frame_rate(1)
-  wait(time - 1s)
-  tab.set_frame_rate(10)
-  wait(1s)
-}
 
 test "nature closes the ledger and goes on with the same ages, 3 minutes after the last key" {
   set_time_limit(12m)
@@ -164,23 +155,6 @@ test "while nature is on there's no notice, unless there's a dialog to close" {
   expect tab.is_visible(notice) and tab.is_visible("How it works")
   wait(11s)
   expect tab.count(css("dialog")) == 0 and tab.is_checked(nature)
-}
-
-// The windows in which the notice is cut off, or lies over one of these.
-pub fn windows_hiding(tab: BrowserTab, selector: Str) -> List<(Int, Int)> {
-  var found = List<(Int, Int)>()
-  for width in [320, 390, 568, 720, 801, 1024, 1920] {
-    for height in [240, 390, 640, 1200] {
-      tab.resize(width, height)
-      box = tab.bounding_box(css(".notice"))
-      is_in_view = box.x >= 0.0 and box.y >= 0.0 and box.x + box.width <= F64(width)
-      if not is_in_view or tab.bounding_boxes(css(selector)).any(other => other.overlaps(box)) {
-        found.push((width, height))
-      }
-    }
-  }
-
-  found
 }
 
 test "the notice is clear of the advice, the controls and a dialog, in a window of any shape" {

@@ -1,7 +1,9 @@
 import test_tabs { BrowserTab, becomes_true, css, open_tab, wait }
-import ./attendant { leave_for, nature }
 import ./request { Request }
-import ./visitor { bury, fill_lake, finish, hurry, open_exhibit, take_on }
+import ./testing/readings { all_zeros, read_ledger, verdict }
+import ./testing/visitor {
+  bury, fill_lake, finish, hurry, leave_for, nature, open_exhibit, take_on,
+}
 
 with test_tabs
 
@@ -9,10 +11,6 @@ fn request_shown(tab: BrowserTab) -> List<Text> {
   wait(200ms)
   tab.texts(css(".request h2"))
 }
-
-pub fn conditions(tab: BrowserTab) -> List<Text> { tab.texts(css(".request b, .request small")) }
-
-pub fn verdict(tab: BrowserTab) -> List<Text> { tab.texts(css(".verdict p, .verdict li")) }
 
 fn places_filled(tab: BrowserTab) -> List<Text> {
   tab.click("Cabinet")
@@ -67,12 +65,7 @@ fn is_waiting(tab: BrowserTab) -> Bool {
   time_shown(tab) == ["0 million years", "Choose the first water, then press Play.", "Pause"]
 }
 
-fn is_ledger_all_zeros(tab: BrowserTab) -> Bool {
-  tab.click("Ledger")
-  figures = tab.texts(css("tbody td:not(:first-child)"))
-  tab.click("Close")
-  figures == List.filled(20, "0")
-}
+fn is_ledger_all_zeros(tab: BrowserTab) -> Bool { read_ledger(tab).all(it => it == all_zeros) }
 
 test "a visitor who takes their time over Agate log's hint still has it accepted" {
   set_time_limit(30m)

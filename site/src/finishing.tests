@@ -1,10 +1,8 @@
 import test_tabs { BrowserTab, becomes_true, css, wait }
-import ./attendant { nature }
-import ./visitor { bury, open_exhibit, press_at, take_on, work_done }
+import ./testing/readings { work_done }
+import ./testing/visitor { bury, machine, nature, open_exhibit, press_at, take_on }
 
 with test_tabs
-
-const machine = "Let the machine do it"
 
 fn open_on_nature_sawing() -> BrowserTab {
   tab = open_exhibit()

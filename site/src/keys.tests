@@ -1,6 +1,6 @@
 import test_tabs { BrowserTab, css, wait }
 import ./exhibit
-import ./visitor { bury, open_exhibit }
+import ./testing/visitor { bury, open_exhibit }
 
 with test_tabs
 

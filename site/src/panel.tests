@@ -1,7 +1,8 @@
 import test_tabs { BoundingBox, BrowserTab, becomes_true, css, open_blank_tab, wait }
-import ./commission { verdict }
 import ./request { Request }
-import ./visitor { bury, finish, hurry, is_in_view, open_exhibit, opens_at_top, take_on }
+import ./testing/readings { verdict }
+import ./testing/visitor { bury, finish, hurry, machine, open_exhibit, tab_to, take_on }
+import ./testing/windows { is_in_view, opens_at_top }
 
 with test_tabs
 
@@ -62,7 +63,7 @@ fn tour(is_touch_screen: Bool) -> List<BoundingBox> {
   tab.click("Dig it up")
   wait(200ms)
   controls.append(inspect(tab, ["Help"]))
-  tab.click("Let the machine do it")
+  tab.click(machine)
   wait(20s)
   expect verdict(tab).size == 6 and tab.count(css(".minerals li")) == 5
   controls.append(inspect(tab, ["Help"]))
@@ -142,7 +143,7 @@ test "the keys reach both ends of a dialog that's too long for its window" {
       expect becomes_true(2s, () => is_in_view(tab, part))
     }
 
-    visitor.tab_to(tab, "Close")
+    tab_to(tab, "Close")
     tab.press("enter")
     expect tab.count(css("dialog")) == 0 and tab.is_focused(name)
   }

@@ -1,10 +1,9 @@
 import test_tabs { BrowserTab, TestColor, becomes_true, css, open_tab, wait }
-import ./attendant { leave_for, nature, notice }
-import ./commission { conditions, verdict }
-import ./looks { is_felt, is_green }
-import ./visitor {
-  bury, finish, hurry, look, open_exhibit, opens_at_top, percent_of_stone, tab_to, take_on,
-}
+import ./ground { Account }
+import ./testing/looks { is_felt, is_green, look }
+import ./testing/readings { conditions, notice, percent_of_stone, read_ledger, verdict }
+import ./testing/visitor { bury, finish, hurry, leave_for, nature, open_exhibit, tab_to, take_on }
+import ./testing/windows { opens_at_top, windows_hiding }
 
 with test_tabs
 
@@ -150,14 +149,11 @@ fn make_mixed_shell(tab: BrowserTab) {
 }
 
 // What a label says, its waters, and the ledger that goes with it.
-fn papers(tab: BrowserTab, panel: Str) -> List<Text> {
+fn papers(tab: BrowserTab, panel: Str) -> (List<Text>, Int, List<Account>) {
   label = tab.texts(css("{panel} .bench :is(h2, p, li)"))
   waters = tab.count(css("{panel} .history .copper"))
-  tab.click(css("{panel} button", text: "Ledger"))
-  ledger = tab.texts(css("tbody td"))
-  expect label.size > 8 and ledger.size == 25
-  tab.click(css(".ledger button", text: "Close"))
-  label + ledger + ["{waters}"]
+  expect label.size > 8
+  (label, waters, read_ledger(tab, panel: panel))
 }
 
 const close_up = ".close-up canvas"
@@ -206,7 +202,7 @@ test "a fossil on show is as it was on the bench, and looking at it leaves the n
   tab.click("Look closer: Green shell")
   leave_for(tab, 170s)
   expect tab.is_visible(notice) and tab.count(css(".close-up")) == 1
-  expect attendant.windows_hiding(tab, "dialog") == []
+  expect windows_hiding(tab, "dialog") == []
   leave_for(tab, 15s)
   expect tab.count(css("dialog")) == 0 and tab.is_checked(nature)
   expect tab.is_visible("Choose the water") and tab.attribute("Play", "aria-pressed") == "true"

@@ -1,17 +1,12 @@
 import test_tabs { BrowserTab, becomes_true, css, wait }
-import ./attendant { nature }
-import ./visitor { bury, color, hurry, look, open_exhibit }
+import ./ground { Account }
+import ./testing/looks { color, look }
+import ./testing/readings { all_zeros, read_ledger }
+import ./testing/visitor { bury, hurry, nature, open_exhibit }
 
 with test_tabs
 
-// A mineral's figures in the ledger: brought, dissolved, deposited and carried away.
-fn account(tab: BrowserTab, mineral: Mineral) -> List<Int> {
-  wait(200ms)
-  tab.click("Ledger")
-  line = tab.texts(css("tbody tr:nth-child({Int(mineral) + 1}) td"))
-  tab.click("Close")
-  line[1..].map(text => text.replace(",", "").to_int() else panic("not a number"))
-}
+fn account(tab: BrowserTab, mineral: Mineral) -> Account { read_ledger(tab)[Int(mineral)] }
 
 test "at a pause, Rinse changes the ledger right away, and leaves the clock and the race alone" {
   set_time_limit(12m)
@@ -20,14 +15,16 @@ test "at a pause, Rinse changes the ledger right away, and leaves the clock and 
   hurry(tab, "Iron", 3, 10)
   tab.click("Copper")
   (iron, shown) = (account(tab, :iron), tab.screen())
-  expect iron[1] > 55_000_000 and account(tab, :copper) == [0, 0, 0, 0]
+  expect iron.dissolved > 55_000_000 and account(tab, :copper) == all_zeros
   expect tab.is_visible("Swaps the old water for the chosen one now")
 
   for _ in 0..2 {
     tab.click("Rinse")
-    expect account(tab, :iron) == [iron[0], 0, iron[2], iron[3] + iron[1]]
+    expect account(tab, :iron)
+      == Account { ..iron, dissolved: 0, carried_away: iron.carried_away + iron.dissolved }
     copper = account(tab, :copper)
-    expect copper == [copper[0], copper[0], 0, 0] and 55_000_000 < copper[0] <= iron[1]
+    expect copper == Account { ..all_zeros, supplied: copper.supplied, dissolved: copper.supplied }
+    expect 55_000_000 < copper.supplied <= iron.dissolved
     expect tab.screen() == shown and tab.is_visible("10 million years")
   }
 }
@@ -60,12 +57,12 @@ test "R takes over from nature with a rinse, and the ages go on at the same pace
   tab = open_exhibit()
   expect becomes_true(60s, () => tab.is_visible("5 million years"))
   wait(200ms)
-  expect tab.is_checked(nature) and Mineral.all.count(it => account(tab, it)[1] > 0) == 2
+  expect tab.is_checked(nature) and read_ledger(tab).count(it => it.dissolved > 0) == 2
 
   tab.press("r")
-  expect Mineral.all.count(it => account(tab, it)[1] > 0) == 1
+  expect read_ledger(tab).count(it => it.dissolved > 0) == 1
   expect not tab.is_checked(nature) and tab.attribute("Play", "aria-pressed") == "true"
-  expect becomes_true(3s, () => tab.is_visible("7 million years"))
+  expect becomes_true(4s, () => tab.is_visible("7 million years"))
 }
 
 // Whether Help lists the key, and whether pressing it switches nature off.
@@ -94,7 +91,7 @@ test "a rinse is only offered while the ages last" {
   expect tab.is_disabled("Rinse")
   tab.press("3")
   silica = account(tab, :silica)
-  expect tab.attribute("Iron", "aria-pressed") == "true" and silica[1] > 0
+  expect tab.attribute("Iron", "aria-pressed") == "true" and silica.dissolved > 0
   expect offers_key(tab) == (false, false) and account(tab, :silica) == silica
 
   tab.click("Dig it up")

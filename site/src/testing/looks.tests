@@ -1,5 +1,43 @@
-// What each kind of thing looks like in the picture.
-import test_tabs { TestColor }
+// Reads the picture back, and says what each kind of thing looks like in it.
+import test_tabs { BrowserTab, TestColor, css, wait }
+
+// The GPU is drawn in software, so a tab only draws when it's looked at.
+pub fn look(tab: BrowserTab) {
+  tab.set_gpu_drawing(true)
+  wait(200ms)
+  tab.set_gpu_drawing(false)
+}
+
+// Where a place in the grid is on the canvas. That shows 116 cells from top to bottom, or 140 from
+// side to side once a bone is on the bench.
+pub fn pixel(tab: BrowserTab, x: F64, y: F64) -> (F64, F64) {
+  canvas = tab.bounding_box(css("canvas"))
+  if tab.count(css(".bench")) > 0 {
+    closer = canvas.width / 140.0
+    return (canvas.width / 2.0 + (x - 72.0) * closer, canvas.height / 2.0 + (y - 52.0) * closer)
+  }
+
+  scale = canvas.height / 116.0
+  (canvas.width / 2.0 + (x - 72.0) * scale, (y + 23.0) * scale)
+}
+
+pub fn color(tab: BrowserTab, x: F64, y: F64) -> TestColor {
+  (left, top) = pixel(tab, x, y)
+  tab.color_at(css("canvas"), left, top)
+}
+
+// How many of the pixels along a row of the grid look a certain way.
+pub fn count_along(
+  tab: BrowserTab,
+  y: F64,
+  from: Int,
+  to: Int,
+  looks: fn(TestColor) -> Bool,
+) -> Int {
+  List.filled_by(to - from, k => color(tab, F64(from + k), y)).count(looks)
+}
+
+// ## Colors
 
 pub fn brightness(color: TestColor) -> Int { (color.r + color.g + color.b) / 3 }
 
