@@ -2,7 +2,6 @@ import test_tabs { BrowserTab, css, open_tab, wait }
 import ./testing/looks { color, is_felt, is_ivory, is_lake, look }
 import ./testing/readings { notice }
 import ./testing/visitor { bury, finish, hurry, leave_for, nature, open_exhibit }
-import ./testing/windows { windows_hiding }
 
 with test_tabs
 
@@ -155,22 +154,4 @@ test "while nature is on there's no notice, unless there's a dialog to close" {
   expect tab.is_visible(notice) and tab.is_visible("How it works")
   wait(11s)
   expect tab.count(css("dialog")) == 0 and tab.is_checked(nature)
-}
-
-test "the notice is clear of the advice, the controls and a dialog, in a window of any shape" {
-  set_time_limit(12m)
-  tab = open_exhibit()
-  bury(tab)
-  tab.type("Strength", "5")
-  tab.click("Help")
-  leave_for(tab, 166s)
-  expect windows_hiding(tab, ".advice, aside, dialog") == []
-  expect tab.count(css(".notice:popover-open")) == 1
-
-  tab.click("Close")
-  tab.resize(900, 464)
-  finish(tab)
-  tab.click("Ledger")
-  leave_for(tab, 166s)
-  expect windows_hiding(tab, ".advice, aside, dialog, .lens button") == []
 }

@@ -4,6 +4,24 @@ import ./testing/visitor { bury, open_exhibit }
 
 with test_tabs
 
+test "the keys bury the bone and choose its water, and Help lists them" {
+  set_time_limit(12m)
+  tab = open_exhibit()
+  tab.click("Help")
+  expect tab.has_text(css("dialog"), "Send a flood")
+  tab.click("Close")
+  for _ in 0..6 { tab.press("f") }
+  wait(7s)
+  for key in ["4", "s", "s", "w", "p"] {
+    tab.press(key)
+    wait(200ms)
+  }
+
+  expect tab.texts(css("[aria-pressed=true] b")) == ["Copper"]
+  expect tab.texts(css("#strength")) == ["Strength 5: strong"]
+  expect tab.attribute("Pause", "aria-pressed") == "true"
+}
+
 // The mineral, the strength and the pace.
 fn choices(tab: BrowserTab) -> List<Text> {
   wait(200ms)

@@ -6,6 +6,48 @@ import ./testing/visitor { bury, hurry, nature, open_exhibit }
 
 with test_tabs
 
+// What the slider and the line of advice say about a water.
+fn verdict_on(tab: BrowserTab, mineral: Str, strength: Int) -> List<Text> {
+  tab.click(mineral)
+  tab.type("Strength", "{strength}")
+  wait(200ms)
+  tab.texts(css("#strength")) + tab.texts(css(".advice"))
+}
+
+test "the slider and the advice agree on where each mineral's water turns strong" {
+  set_time_limit(12m)
+  tab = open_exhibit()
+  bury(tab)
+  for (mineral, gentle) in [
+    ("Calcite", 3), ("Copper", 3), ("Iron", 4), ("Manganese", 4), ("Silica", 4),
+  ] {
+    expect verdict_on(tab, mineral, gentle) == [
+      "Strength {gentle}: gentle",
+      "Change the water to change the color. Press on the ground to open a spring.",
+    ]
+
+    expect verdict_on(tab, mineral, gentle + 1) == [
+      "Strength {gentle + 1}: strong",
+      "This water will crust the outside. Weaker water would keep the way in open.",
+    ]
+  }
+}
+
+test "the advice follows a bone that's saved after a patch of it has sealed" {
+  set_time_limit(12m)
+  tab = open_exhibit()
+  bury(tab)
+  hurry(tab, "Copper", 10, 2)
+  hurry(tab, "Iron", 3, 28)
+  expect tab.texts(css(".advice")) == ["Rot is close. Copper in the water would hold it back."]
+
+  hurry(tab, "Iron", 3, 20)
+  expect tab.texts(css(".advice"))
+    == ["The race is run, but the water can still fill hollows with agate."]
+}
+
+// ## Rinsing
+
 fn account(tab: BrowserTab, mineral: Mineral) -> Account { read_ledger(tab)[Int(mineral)] }
 
 test "at a pause, Rinse changes the ledger right away, and leaves the clock and the race alone" {

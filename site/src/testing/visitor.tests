@@ -19,6 +19,15 @@ pub fn open_exhibit(is_touch_screen: Bool = false) -> BrowserTab {
   tab
 }
 
+// A page with no GPU stays at the burial, and is much quicker to test.
+pub fn open_touch_screen_without_gpu() -> BrowserTab {
+  tab = open_blank_tab()
+  tab.add_touch_screen()
+  tab.visit("/")
+  wait(200ms)
+  tab
+}
+
 pub fn press_at(tab: BrowserTab, x: F64, y: F64) {
   (left, top) = pixel(tab, x, y)
   tab.point_at(css("canvas"), left, top)
