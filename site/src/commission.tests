@@ -168,38 +168,3 @@ test "nature saws and polishes a fossil that was dug up, and the curator accepts
   expect request_shown(tab) == [] and tab.attribute("Log", "aria-pressed") == "true"
   expect places_filled(tab) == ["1 of 6 places filled"]
 }
-
-fn expect_all_in_view(tab: BrowserTab) {
-  tab.resize(1280, 720)
-  (request, panel) = (tab.bounding_box(css(".request")), tab.bounding_box(css("aside")))
-  for (area, parts) in [(request, ".request > *"), (panel, "aside h1, aside button, aside input")] {
-    for box in tab.bounding_boxes(css(parts)) {
-      expect box.y >= area.y and box.y + box.height <= area.y + area.height <= 720.0
-    }
-  }
-
-  for (width, height) in [(320, 568), (375, 667), (390, 844), (568, 320), (844, 390)] {
-    tab.resize(width, height)
-    (picture, box) = (tab.bounding_box(css(".stage")), tab.bounding_box(css(".request")))
-    expect not picture.overlaps(box) and not box.overlaps(tab.bounding_box(css(".advice")))
-    expect picture.height > 280.0 and not tab.overflows_horizontally(css(".request"))
-  }
-
-  tab.resize(1280, 720)
-}
-
-// It has the most conditions, and this one has every mineral and misses all that it can.
-test "a rainbow shell and every control fit in 1280 by 720, and leave a phone's picture clear" {
-  set_time_limit(30m)
-  tab = open_exhibit()
-  tab.resize(1280, 720)
-  take_on(tab, "Rainbow shell")
-  expect_all_in_view(tab)
-  bury(tab)
-  for mineral in ["Manganese", "Calcite", "Iron", "Copper"] { hurry(tab, mineral, 1, 1) }
-  hurry(tab, "Silica", 4, 10)
-  expect_all_in_view(tab)
-  finish(tab)
-  expect verdict(tab).size == 6 and tab.count(css(".minerals li")) == 5
-  expect_all_in_view(tab)
-}

@@ -9,10 +9,12 @@ import ./testing/windows { windows_hiding }
 
 with test_tabs
 
+// ## 1280 by 720
+
 // All that's in an area shows in a window of 1280 by 720, and the wheel moves none of it.
 fn expect_to_fit(tab: BrowserTab, area: Str) {
   tab.resize(1280, 720)
-  parts = css("{area} :is(h1, h2, h3, p, li, dt, button, input)")
+  parts = css("{area} :is(h1, h2, h3, p, ul, li, dt, button, input)")
   (frame, boxes) = (tab.bounding_box(css(area)), tab.bounding_boxes(parts))
   expect frame.y >= 0.0 and frame.y + frame.height <= 720.0
   expect boxes.filter(it => it.y < frame.y or it.y + it.height > frame.y + frame.height) == []
@@ -20,45 +22,58 @@ fn expect_to_fit(tab: BrowserTab, area: Str) {
   expect tab.bounding_boxes(parts) == boxes and not tab.overflows_horizontally(css(area))
 }
 
-test "a rainbow shell, its controls, Help and its label fit a touch screen of 1280 by 720" {
-  set_time_limit(30m)
-  tab = open_exhibit(is_touch_screen: true)
-  take_on(tab, "Rainbow shell")
-  bury(tab)
-  hurry(tab, "Iron", 3, 10)
-  for area in [".request", "aside"] { expect_to_fit(tab, area) }
-  tab.click("Help")
-  expect_to_fit(tab, "dialog")
-  tab.click("Close")
-  finish(tab)
-  expect verdict(tab)[0] == "Not quite"
-  for area in [".request", "aside"] { expect_to_fit(tab, area) }
+test "each request fits a touch screen of 1280 by 720" {
+  set_time_limit(12m)
+  tab = open_touch_screen_without_gpu()
+  for request in Request.all {
+    take_on(tab, request.title)
+    expect_to_fit(tab, ".request")
+  }
 }
 
 // The stages are the same in any window, and a small one is much quicker to draw.
 fn shrink(tab: BrowserTab) { tab.resize(640, 400) }
 
-// Expects the panel and these dialogs to fit, and returns the boxes of all their controls.
-fn inspect(tab: BrowserTab, dialogs: [Str]) -> List<BoundingBox> {
+// On a short phone the request scrolls away with the panel, so it's scrolled back first.
+fn expect_request_to_leave_phone_clear(tab: BrowserTab) {
+  for (width, height) in [(320, 568), (375, 667), (390, 844), (568, 320), (844, 390)] {
+    tab.resize(width, height)
+    tab.scroll_by(css(".request"), 0.0, -3000.0)
+    (picture, box) = (tab.bounding_box(css(".stage")), tab.bounding_box(css(".request")))
+    expect not picture.overlaps(box) and not box.overlaps(tab.bounding_box(css(".advice")))
+    expect picture.height > 280.0 and not tab.overflows_horizontally(css(".request"))
+  }
+}
+
+// Expects the panel, these dialogs and any request to fit, and returns the boxes of their controls.
+fn inspect(tab: BrowserTab, dialogs: [Str], has_request: Bool = true) -> List<BoundingBox> {
   expect_to_fit(tab, "aside")
   var controls = tab.bounding_boxes(css("button, input"))
   for name in dialogs {
     tab.click(name)
     expect_to_fit(tab, "dialog")
+    (frame, close) = (tab.bounding_box(css("dialog")), tab.bounding_box("Close"))
+    expect close.y + close.height + 10.0 < frame.y + frame.height
     controls.append(tab.bounding_boxes(css("dialog button")))
     tab.click("Close")
+  }
+
+  if has_request {
+    expect_to_fit(tab, ".request")
+    expect_request_to_leave_phone_clear(tab)
   }
 
   shrink(tab)
   controls
 }
 
-// Goes through every stage, to a label that has every mineral and misses all that it can. It
-// returns the controls that it saw on the way.
+// Goes through every stage of the request that has the most conditions, to a label that has every
+// mineral and misses all that it can. It returns the controls that it saw on the way.
 fn tour(is_touch_screen: Bool) -> List<BoundingBox> {
   tab = open_exhibit(is_touch_screen: is_touch_screen)
-  var controls = inspect(tab, ["Help", "Cabinet"])
+  var controls = inspect(tab, ["Help", "Cabinet"], has_request: false)
   take_on(tab, "Rainbow shell")
+  controls.append(inspect(tab, []))
   bury(tab)
   for mineral in ["Manganese", "Calcite", "Iron", "Copper"] { hurry(tab, mineral, 1, 1) }
   hurry(tab, "Silica", 4, 10)
@@ -74,15 +89,7 @@ fn tour(is_touch_screen: Bool) -> List<BoundingBox> {
   controls
 }
 
-test "each request fits a touch screen of 1280 by 720" {
-  set_time_limit(12m)
-  tab = open_touch_screen_without_gpu()
-  for request in Request.all {
-    take_on(tab, request.title)
-    expect_to_fit(tab, ".request")
-  }
-}
-
+// It also sees that the request is clear of the picture on five sizes of phone.
 test "every stage and dialog fits in 1280 by 720, and no control is smaller for a finger" {
   set_time_limit(40m)
   (for_mouse, for_finger) = (tour(false), tour(true))
@@ -91,6 +98,8 @@ test "every stage and dialog fits in 1280 by 720, and no control is smaller for 
     expect box.width >= for_mouse[k].width and box.height >= for_mouse[k].height
   }
 }
+
+// ## Windows of any shape
 
 test "the advice is clear of the zoom buttons, in a window of any shape" {
   set_time_limit(12m)

@@ -141,13 +141,3 @@ test "a rinse is only offered while the ages last" {
   expect offers_key(tab) == (false, false) and not tab.is_visible("Rinse")
   expect account(tab, :silica) == silica
 }
-
-test "all of Help still fits in 1280 by 720, at the stage that has the most keys" {
-  set_time_limit(12m)
-  tab = open_exhibit()
-  tab.resize(1280, 720)
-  bury(tab)
-  tab.click("Help")
-  (help, close) = (tab.bounding_box(css("dialog")), tab.bounding_box("Close"))
-  expect close.y + close.height + 10.0 < help.y + help.height <= 720.0
-}
