@@ -88,6 +88,7 @@ test "a visitor who takes their time over Agate log's hint still has it accepted
   expect tab.texts(css(".request b")) == ["Rotted 80%", "Hollow 16%"]
 }
 
+// This is the first fossil in README.md, so keep the two in step.
 test "a green shell that waited for its copper has no silica, and waits again after Start over" {
   set_time_limit(40m)
   tab = open_exhibit()
@@ -99,7 +100,17 @@ test "a green shell that waited for its copper has no silica, and waits again af
   tab.press("h")
   expect becomes_true(26s, () => tab.is_visible("60 million years"))
   finish(tab)
-  expect tab.is_visible("98% kept in stone") and tab.texts(css(".minerals li")) == ["Copper 100%"]
+  expect tab.texts(css(".bench :is(h2, p:not(.figures), .figures span, li)")) == [
+    "Fossil shell, 60 million years",
+    "A museum piece",
+    "The curator accepts it",
+    "98% kept in stone",
+    "1% rotted",
+    "73% turned to stone soon enough to keep its finest detail.",
+    "under 1% hollow",
+    "Copper 100%",
+    "Its waters",
+  ]
 
   tab.click("Start over")
   wait(200ms)
@@ -117,6 +128,25 @@ test "a green shell that waited for its copper has no silica, and waits again af
   expect is_ledger_all_zeros(tab)
   tab.press("p")
   expect becomes_true(3s, () => tab.is_visible("1 million years"))
+}
+
+test "a bone that's dug up while the ages wait is unfinished, and they wait again on the next try" {
+  set_time_limit(30m)
+  tab = open_exhibit()
+  take_on(tab, "Flawless bone")
+  fill_lake(tab)
+  expect is_waiting(tab)
+  finish(tab)
+  expect tab.texts(css(".bench h2, .grade"))
+    == ["Fossil bone, 0 million years", "Unfinished", "Its waters"]
+  expect verdict(tab) == ["Not quite", "Finest detail 0% (wanted at least 82%)"]
+  expect tab.count(css(".minerals li")) == 0 and tab.count(css(".history i")) == 0
+
+  tab.click("Try again")
+  wait(200ms)
+  fill_lake(tab)
+  wait(3s)
+  expect is_waiting(tab)
 }
 
 test "the ages start by themselves once a request is given up, and nature starts ones that wait" {

@@ -1,5 +1,6 @@
 import test_tabs { BrowserTab, css, wait }
 import ./exhibit
+import ./testing/readings { choices }
 import ./testing/visitor { bury, open_exhibit }
 
 with test_tabs
@@ -22,10 +23,32 @@ test "the keys bury the bone and choose its water, and Help lists them" {
   expect tab.attribute("Pause", "aria-pressed") == "true"
 }
 
-// The mineral, the strength and the pace.
-fn choices(tab: BrowserTab) -> List<Text> {
-  wait(200ms)
-  tab.texts(css("[aria-pressed=true] b, #strength, [aria-label=Time] [aria-pressed=true]"))
+test "C and S choose the sediment, and the button and the advice follow" {
+  set_time_limit(12m)
+  tab = open_exhibit()
+  for (key, title, name) in [("c", "Clay", "clay"), ("s", "Sand", "sand")] {
+    tab.press(key)
+    wait(200ms)
+    expect tab.texts(css(".choice[aria-pressed=true] b, aside .primary"))
+      == [title, "Send a flood of {name}"]
+    expect tab.texts(css(".advice")) == ["Press on the lake to pour {name} there, or send a flood."]
+  }
+}
+
+test "S and W step the strength, and stop at brine and at pure rain" {
+  set_time_limit(12m)
+  tab = open_exhibit()
+  bury(tab)
+  for (key, presses, strength) in [
+    ("s", 7, "10: brine"), ("w", 8, "2: thin"), ("w", 3, "0: pure rain"),
+  ] {
+    for _ in 0..presses {
+      tab.press(key)
+      wait(200ms)
+    }
+
+    expect tab.texts(css("#strength")) == ["Strength {strength}"]
+  }
 }
 
 // The choices once a key has gone down, and after each of its repeats.

@@ -1,6 +1,7 @@
 // The choices that the panel offers.
-import test_tabs { BrowserTab, css, wait }
-import ./testing/visitor { bury, hurry, open_exhibit }
+import test_tabs { BrowserTab, becomes_true, css, wait }
+import ./testing/readings { choices }
+import ./testing/visitor { bury, fill_lake, hurry, open_exhibit }
 
 with test_tabs
 
@@ -39,4 +40,23 @@ test "choosing anything that's already chosen changes nothing" {
   bury(tab)
   hurry(tab, "Iron", 3, 4)
   expect choose_again(tab) == 2
+}
+
+test "Start over keeps the specimen, and forgets the layers, the water and the pace" {
+  set_time_limit(12m)
+  tab = open_exhibit()
+  fill_lake(tab)
+  tab.click("Iron")
+  tab.type("Strength", "7")
+  tab.click("Hurry")
+  expect choices(tab) == ["Iron", "Strength 7: strong", "Hurry"]
+
+  tab.click("Start over")
+  wait(200ms)
+  expect tab.texts(css(".segmented [aria-pressed=true], [aria-pressed=true] b, #buried"))
+    == ["Bone", "Sand", "The lake is 0% filled in"]
+
+  fill_lake(tab)
+  expect choices(tab) == ["Silica", "Strength 4: gentle", "Play"]
+  expect becomes_true(3s, () => tab.is_visible("1 million years"))
 }

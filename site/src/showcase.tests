@@ -148,6 +148,39 @@ fn make_mixed_shell(tab: BrowserTab) {
   expect verdict(tab) == ["The curator accepts it"]
 }
 
+// The verdict, the share that's kept and the minerals, on the label of a fossil in the open
+// cabinet.
+fn label_on_show(tab: BrowserTab, request: Str) -> List<Text> {
+  tab.click("Look closer: {request}")
+  label = tab.texts(css(".close-up :is(.verdict p, .figures span:first-child, .minerals li)"))
+  tab.click("Back to the cabinet")
+  label
+}
+
+test "two fossils on show have their own labels, though one's request was given up afterward" {
+  set_time_limit(40m)
+  tab = open_exhibit()
+  take_on(tab, "Geode bone")
+  bury(tab)
+  hurry(tab, "Silica", 6, 60)
+  finish(tab)
+  expect verdict(tab) == ["The curator accepts it"]
+  tab.click("Give it up")
+  wait(200ms)
+  expect verdict(tab) == [] and tab.is_visible("A fine specimen")
+
+  take_on(tab, "Green shell")
+  bury(tab)
+  hurry(tab, "Copper", 3, 40)
+  finish(tab)
+  tab.click("Cabinet")
+  expect tab.is_visible("2 of 6 places filled")
+  expect label_on_show(tab, "Geode bone")
+    == ["The curator accepts it", "88% kept in stone", "Silica 100%"]
+  expect label_on_show(tab, "Green shell")
+    == ["The curator accepts it", "96% kept in stone", "Copper 100%"]
+}
+
 // What a label says, its waters, and the ledger that goes with it.
 fn papers(tab: BrowserTab, panel: Str) -> (List<Text>, Int, List<Account>) {
   label = tab.texts(css("{panel} .bench :is(h2, p, li)"))

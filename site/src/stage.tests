@@ -2,7 +2,7 @@
 import test_tabs { BrowserTab, becomes_true, css, wait }
 import ./testing/looks { color, is_green, look }
 import ./testing/readings { work_done }
-import ./testing/visitor { bury, hurry, nature, open_exhibit, tab_to }
+import ./testing/visitor { bury, finish, hurry, leave_for, nature, open_exhibit, tab_to }
 
 with test_tabs
 
@@ -44,6 +44,30 @@ test "a press on the picture takes over from nature, at every stage" {
     tab.press("m")
     expect becomes_true(20s, () => tab.is_visible(heading))
     expect press_takes_over(tab)
+  }
+}
+
+// Neither is a press on the picture. Nature would have buried the next specimen after 20 seconds.
+test "zooming in with the wheel or the keys takes over from nature, and keeps the slice" {
+  set_time_limit(12m)
+  tab = open_exhibit()
+  bury(tab)
+  finish(tab)
+  for has_wheel in [true, false] {
+    tab.click(nature)
+    wait(200ms)
+    expect tab.is_checked(nature)
+    if has_wheel {
+      tab.scroll_by(css(".glass"), 0.0, -200.0)
+    } else {
+      tab.press_in("Zoom in", "enter")
+    }
+
+    wait(200ms)
+    expect not tab.is_checked(nature)
+    leave_for(tab, 30s)
+    expect tab.is_visible("Fossil bone, 0 million years")
+    tab.click("Show all")
   }
 }
 

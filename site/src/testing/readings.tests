@@ -5,6 +5,12 @@ import ../mineral { Mineral }
 
 pub const notice = "Nature takes over soon. Touch anything to carry on."
 
+// The mineral, the strength and the pace.
+pub fn choices(tab: BrowserTab) -> List<Text> {
+  wait(200ms)
+  tab.texts(css("[aria-pressed=true] b, #strength, [aria-label=Time] [aria-pressed=true]"))
+}
+
 pub fn conditions(tab: BrowserTab) -> List<Text> { tab.texts(css(".request b, .request small")) }
 
 pub fn verdict(tab: BrowserTab) -> List<Text> { tab.texts(css(".verdict p, .verdict li")) }
