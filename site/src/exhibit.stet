@@ -1,11 +1,11 @@
 // The whole exhibit, apart from its picture. It runs on the CPU, so it outlasts a lost GPU.
 import shading { Vec2, vec2 }
-import ./ages { Ages, Strength, Water, has_rinsed }
+import ./ages { Ages, Strength, Water }
 import ./bed { Sediment }
-import ./bench { Bench, has_rested, has_switched }
+import ./bench { Bench }
 import ./burial { Burial }
+import ./changes
 import ./grid
-import ./ground { leads_to, only_brings }
 import ./mineral { Mineral }
 import ./request { Request }
 import ./specimen { Specimen }
@@ -69,14 +69,7 @@ pub type Exhibit {
   // No tick is left over to run during a pause.
   claim 0 <= @owed < steps_per_second
   // Nothing that a visitor or nature does gets around the ground's rules.
-  claim every method except [obey] { goes_on(old self, self) }
-
-// It's the same visit, and a specimen that was buried is still there, in the same ground.
-spec fn goes_on(before: Exhibit, after: Exhibit) -> Bool {
-  after.visit == before.visit
-    and after.specimen == before.specimen
-    and if before.ages is some(was) { after.ages is some(now) and leads_to(was.ground, now.ground) }
-}
+  claim every method except [obey] { changes.goes_on(old self, self) }
 
 pub fn Exhibit.new(specimen: Specimen, visit: Int = 0, request: Request? = none) -> Exhibit {
   require if request is some(it) { it.specimen == specimen }
@@ -85,58 +78,12 @@ pub fn Exhibit.new(specimen: Specimen, visit: Int = 0, request: Request? = none)
 }
 
 pub fn Exhibit.obey(edit self, order: Order) {
-  spec is_another = order is :choose_specimen(it) and it != old @specimen
-  spec starts_over = order is :start(_) | :start_over | :take_on(_) or is_another
-  spec rinses = order == :rinse and old @bench is none and old @ages?.is_over() == false
-
-  // Only starting over replaces the specimen. No other order changes its layers, and only a rinse
-  // changes its ground.
-  claim if starts_over {
-    @visit == old @visit + 1 and @ages is none
-  } else {
-    goes_on(old self, self)
-      and identical(@burial.bed, old @burial.bed)
-      and (rinses or @ages?.ground == old @ages?.ground)
-  }
-
-  // A rinse is with the chosen water, at any pace, and does nothing unless the ages are passing.
-  claim if rinses {
-    old @ages is some(was) and @ages is some(now) and has_rinsed(@water, was, now)
-  } else if order == :rinse {
-    identical(self, old self)
-  }
-
-  // A choice is kept until the next one, and changes no other.
-  claim if not starts_over {
-    @water.mineral == (if order is :choose_mineral(it) { it } else { old @water.mineral })
-      and @water.strength == (if order is :choose_strength(it) { it } else { old @water.strength })
-      and @pace == match order {
-        :choose_pace(it) => it
-        :pause_or_play => if old @pace == :paused { Pace.steady } else { Pace.paused }
-        else => old @pace
-      }
-  }
-
-  // Only an order to play or to hurry starts ages that are waiting.
-  spec plays = order is :choose_pace(:steady | :fast) | :pause_or_play
-  claim @is_waiting == (old @is_waiting and not starts_over and not plays)
-
-  // The machine is only started or stopped by its own orders, and no order does any of its work.
-  claim if not starts_over and @bench is some(now) {
-    if old @bench is some(was) {
-      is_running = order == :leave_to_machine or (was.is_automatic and order != :stop_machine)
-      has_switched(is_running, was, now)
-    } else {
-      not now.is_automatic
-    }
-  }
-
-  // A request lasts until one of these ends it. Once the fossil is dug up, nature can't change it,
-  // so it's still the visitor's own work.
-  spec is_ended =
-    order is :start(_) | :give_up or is_another or (order == :hand_to_nature and old @bench is none)
-  claim @request
-    == if order is :take_on(it) { some(it) } else if is_ended { none } else { old @request }
+  claim changes.ground_lasts(order, old self, self)
+  claim changes.choices_last(order, old self, self)
+  claim changes.rinses_while_ages_last(order, old self, self)
+  claim changes.wait_lasts_until_play(order, old self, self)
+  claim changes.machine_follows_orders(order, old self, self)
+  claim changes.request_lasts_until_ended(order, old self, self)
 
   match order {
     :start(specimen) => self = Exhibit(specimen, visit: @visit + 1)
@@ -174,28 +121,10 @@ fn Exhibit.dig_up(edit self) {
 
 pub fn Exhibit.step(edit self, pointer: Pointer?) {
   claim @water == old @water and @request == old @request
-
-  // On a request, the ages wait at a pause, before any time has passed. That's the one time that
-  // the pace changes unasked.
-  claim if @request is not none and old @ages is none and @ages is some(now) {
-    @is_waiting and @pace == :paused and now.ticks == 0
-  } else {
-    @is_waiting == old @is_waiting and @pace == old @pace
-  }
-
-  // Only the chosen mineral comes in, and time stands still at a pause and on the bench.
-  claim if old @ages is some(was) {
-    @ages is some(now)
-      and only_brings(@water.mineral, was.ground, now.ground)
-      and if @pace == :paused or old @bench is not none { identical(now, was) }
-  }
-
-  // A stopped machine stays stopped, and then only a press saws or polishes.
-  claim if old @bench is some(was) and not was.is_automatic {
-    @bench is some(now)
-      and not now.is_automatic
-      and (pointer?.is_pressed == true or has_rested(was, now))
-  }
+  claim changes.pauses_only_to_wait(old self, self)
+  claim changes.only_chosen_mineral_comes(old self, self)
+  claim changes.time_stops_at_pause_and_on_bench(old self, self)
+  claim changes.stopped_machine_rests(pointer, old self, self)
 
   pressed_at = if pointer is some(seen) and seen.is_pressed { seen.at } else { none }
   if edit @bench is some(bench) {
