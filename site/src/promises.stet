@@ -15,14 +15,18 @@ import ./standards { answers, earns_place, part, reaches, whole }
 import ./survey { Survey }
 import ./wording { reads_as }
 
-// What a visitor takes each line to mean while the ages pass. Any tip about the water tells them
-// that there's still tissue to save.
-spec fn is_true(line: Str, past: Ages) -> Bool {
+// ## The advice
+
+// What a visitor takes each line to mean during the ages. Any tip about the water tells them that
+// there's still tissue to save.
+spec fn is_true(line: Str, is_waiting: Bool, past: Ages) -> Bool {
   cells = past.ground.cells
-  is_open = not past.is_over() and not is_closed(cells)
+  is_passing = not is_waiting and not past.is_over()
+  is_open = is_passing and not is_closed(cells)
   match line {
-    "The ages are over. Dig it up and see." => past.is_over()
-    "The crust has closed. Nothing more can get inside." => not past.is_over() and is_closed(cells)
+    "Choose the first water, then press Play." => is_waiting
+    "The ages are over. Dig it up and see." => not is_waiting and past.is_over()
+    "The crust has closed. Nothing more can get inside." => is_passing and is_closed(cells)
     "There's nothing left for the water to fill. Dig it up and see." =>
       is_open and not reaches_tissue(cells) and not reaches_hollow(cells)
     "The race is run, but the water can still fill hollows with agate." =>
@@ -35,8 +39,7 @@ pub proof fn advice_is_true(shown: Exhibit) {
   claim if Report.of(shown) returns report {
     if advice.for_visitor(report) returns line {
       if shown.stage() == :soaking and shown.ages is some(past) {
-        (line == "Choose the first water, then press Play.") == shown.is_waiting
-          and (shown.is_waiting or is_true(line, past))
+        is_true(line, shown.is_waiting, past)
       }
     }
   }
@@ -75,12 +78,18 @@ pub proof fn tip_is_timely(shown: Exhibit) {
   }
 }
 
-// The ledger has a line for each mineral, which is this ground's as it is on this very tick.
+// ## The ledger and the figures
+
+// It has a line for each mineral, which is this ground's as it is on this very tick.
+spec fn is_ledger_of(ground: Ground, ledger: [Account]) -> Bool {
+  ledger.size == mineral_count
+    and every k in 0..mineral_count { ledger[k].describes(ground.stocks[k]) }
+}
+
 pub proof fn ledger_is_true(shown: Exhibit) {
   claim if Report.of(shown) returns report {
     if shown.ages is some(past) {
-      report.ledger.size == mineral_count
-        and every k in 0..mineral_count { report.ledger[k].describes(past.ground.stocks[k]) }
+      is_ledger_of(past.ground, report.ledger)
     } else {
       report.ledger.is_empty()
     }
@@ -103,21 +112,18 @@ pub proof fn seal_is_true(past: Ages) {
   }
 }
 
-// The survey and the ledger are this ground's.
-spec fn are_of(survey: Survey, ledger: [Account], ground: Ground) -> Bool {
-  survey.counts(ground.cells)
-    and ledger.size == mineral_count
-    and every k in 0..mineral_count { ledger[k].describes(ground.stocks[k]) }
-}
+// ## The curator's requests
 
+// A true survey and a true ledger give each measure just as standards.stet defines it.
 proof fn measure_is_true(measure: Measure, survey: Survey, ledger: [Account], ground: Ground) {
-  require are_of(survey, ledger, ground)
+  require survey.counts(ground.cells) and is_ledger_of(ground, ledger)
   claim part(measure, ground) >= 0 and whole(measure, ground) >= 0
   claim if measure.percent(survey, ledger) returns percent {
     percent == part(measure, ground) * 100 / max(whole(measure, ground), 1)
   }
 
-  prove ledger.sum(it => it.deposited) == whole(:share(:silica), ground)
+  // Every mineral's share is of the same whole, which is all of the stone.
+  prove ledger.sum(it => it.deposited) == ground.stocks.sum(stock => stock.deposited.sum())
 }
 
 // Rounding a share down never changes whether it reaches a target.
@@ -128,7 +134,7 @@ proof fn target_is_true(
   ledger: [Account],
   ground: Ground,
 ) {
-  require are_of(survey, ledger, ground) and 1 <= target <= 100
+  require survey.counts(ground.cells) and is_ledger_of(ground, ledger) and 1 <= target <= 100
   claim if measure.percent(survey, ledger) returns percent {
     (percent >= target) == reaches(ground, measure, target)
   }
