@@ -1,7 +1,6 @@
 // The page: it passes orders and the pointer to the exhibit, steps it, and draws it on each frame.
 import browser
 import graphics
-import widgets/shortcuts
 import ./attendant { Notice }
 import ./cabinet { Cabinet }
 import ./commission { Commission }
@@ -93,19 +92,7 @@ fn Show.draw_cabinet(edit self, seconds: F64) {
 }
 
 view Page() {
-  var listener = shortcuts.Listener()
-
-  fn press(event: KeyEvent) {
-    if desk.is_cabinet_open { return }
-    report = desk.latest else return
-    order = @listener.press(event, keys.commands(report)) else return
-
-    // A key that's held repeats its order, and this one would undo itself each time.
-    if event.repeat and order == :pause_or_play { return }
-    desk.send(order)
-  }
-
-  <main class="dark" on.keydown={press(event)}>
+  <main class="dark" on.keydown={keys.press(event)}>
     <Stage report={desk.latest} has_gpu={device.has_gpu}/>
     if desk.latest is some(report) {
       <Commission report={report}/>

@@ -60,7 +60,7 @@ task hand_back {
 
   desk.close_dialog()
   stage.zoom_out()
-  desk.leave_to_nature(true)
+  desk.hand_to_nature()
 }
 
 // The popover has to be its parent's only child, to be shown above a dialog.

@@ -2,12 +2,26 @@
 import widgets/dialog
 import widgets/shortcuts { Command }
 import ./ages { strongest }
+import ./desk
 import ./exhibit { Order }
 import ./heading { Heading }
 import ./mineral { Mineral }
 import ./report { Report }
 
-pub fn commands(report: Report) -> List<Command<Order>> {
+var listener = shortcuts.Listener()
+
+// Sends the order for a key that has gone down anywhere on the page, if it has one.
+pub fn press(event: KeyEvent) {
+  if desk.is_cabinet_open { return }
+  report = desk.latest else return
+  order = @listener.press(event, commands(report)) else return
+  if not event.repeat or can_repeat(order) { desk.send(order) }
+}
+
+// A key that's held repeats its order, but P's would undo itself each time.
+fn can_repeat(order: Order) -> Bool { order != :pause_or_play }
+
+fn commands(report: Report) -> List<Command<Order>> {
   match report.stage {
     :burying => [
       command("s", "Choose sand", :choose_sediment(:sand)),

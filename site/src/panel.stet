@@ -28,7 +28,7 @@ pub view Panel(report: Report) {
           type="checkbox"
           role="switch"
           checked={desk.is_left_to_nature}
-          on.change={desk.leave_to_nature(checked)}
+          on.change={if checked { desk.hand_to_nature() } else { desk.take_over() }}
         />
         "Let nature take its course"
       </label>

@@ -52,11 +52,8 @@ fn move_marker(across: F32, down: F32) {
   follow(:keyboard, @marker)
 }
 
-// A tap may be over before the next frame, so this can't be left to the pointer that a step sees.
-fn take_over() { desk.send(:stop_machine) }
-
 fn press_marker() {
-  take_over()
+  desk.take_over_by_hand()
   press(:keyboard, @marker)
 }
 
@@ -90,10 +87,11 @@ pub view Stage(report: Report?, has_gpu: Bool?) {
   task keep_slice {
     run while @zoom.scale > 1
 
-    desk.leave_to_nature(false)
+    desk.take_over()
   }
 
-  <div class="stage" on.pointerdown={if is_press(event) { take_over() }}>
+  // A tap may be over before the next frame, so taking over can't be left to what a step sees.
+  <div class="stage" on.pointerdown={if is_press(event) { desk.take_over_by_hand() }}>
     <canvas
       role="application"
       aria-label="The specimen, in the ground or on the bench"
