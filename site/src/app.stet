@@ -93,7 +93,7 @@ fn Show.draw_cabinet(edit self, seconds: F64) {
 
 view Page() {
   <main class="dark" on.keydown={keys.press(event)}>
-    <Stage report={desk.latest} has_gpu={device.has_gpu}/>
+    <Stage report={desk.latest}/>
     if desk.latest is some(report) {
       <Commission report={report}/>
       <Panel report={report}/>

@@ -17,3 +17,8 @@ task find_gpu {
     await sleep(2s)
   }
 }
+
+// It goes over each canvas. It's a span, since a canvas may be in a button.
+pub view NoGpu() {
+  if @has_gpu == false { <span class="no-gpu">"This page needs WebGPU."</span> }
+}

@@ -57,11 +57,18 @@ fn Picture.update_remains(edit self, exhibit: Exhibit) {
   if exhibit.ages is some(past) { @remains.show(past) } else { @remains.show_fresh() }
 }
 
-pub fn Picture.draw(self, canvas: HTMLCanvasElement, exhibit: Exhibit, view: Camera2d) {
+// Draws one frame. `draw` is given the size of a pixel, in cells, to blur its edges by.
+fn render(canvas: HTMLCanvasElement, view: Camera2d, draw: fn(edit g.RenderPass, F32)) {
   frame = g.Frame.new(canvas)
   blur = view.size.y / F32(frame.height)
   frame.render_to_screen(black, (edit pass) => {
     pass.camera = view
+    draw(edit pass, blur)
+  })
+}
+
+pub fn Picture.draw(self, canvas: HTMLCanvasElement, exhibit: Exhibit, view: Camera2d) {
+  render(canvas, view, (edit pass, blur) => {
     if lifted(exhibit) < 1 { @cutaway.draw(edit pass, @remains, blur) }
     if exhibit.bench is not none { @workshop.draw(edit pass, @remains, blur) }
   })
@@ -83,10 +90,5 @@ pub fn SlicePicture.move_lamp(edit self, fossil: Exhibit, pointer: Vec2?, second
 }
 
 pub fn SlicePicture.draw(self, canvas: HTMLCanvasElement, view: Camera2d) {
-  frame = g.Frame.new(canvas)
-  blur = view.size.y / F32(frame.height)
-  frame.render_to_screen(black, (edit pass) => {
-    pass.camera = view
-    @workshop.draw(edit pass, @remains, blur)
-  })
+  render(canvas, view, (edit pass, blur) => @workshop.draw(edit pass, @remains, blur))
 }

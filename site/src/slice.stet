@@ -6,17 +6,16 @@ import shading { Vec2 }
 import extra/zoomable { Zoom }
 import ./cabinet { Cabinet }
 import ./desk
-import ./device
+import ./device { NoGpu }
 import ./exhibit { Exhibit }
+import ./lens { Lens, in_world, zoomed_by }
 import ./picture { SlicePicture }
 import ./request { Request }
-import ./stage { Lens }
 
 var place_canvases = Map<Request, HTMLCanvasElement>()
 var close_up_canvas: HTMLCanvasElement? = none
 
-// The close-up has its own zoom, so looking leaves the present specimen and nature alone. `hover`
-// runs from (0, 0) to (1, 1) across its canvas.
+// The close-up has its own zoom, so looking leaves the present specimen and nature alone.
 var zoom = Zoom.new()
 var hover: Vec2? = none
 
@@ -41,8 +40,8 @@ fn show(edit drawn: SlicePicture, request: Request, fossil: Exhibit, seconds: F3
   if not canvas.is_connected { return }
   graphics.resize_to_display(canvas, most_pixels: picture.most_pixels)
   whole = picture.camera(canvas, fossil)
-  camera = if is_close { stage.zoomed_by(@zoom, whole) } else { whole }
-  pointer = if is_close { @hover.map(at => camera.top_left + at * camera.size) } else { none }
+  camera = if is_close { zoomed_by(@zoom, whole) } else { whole }
+  pointer = if is_close { @hover.map(at => in_world(at, camera)) } else { none }
   drawn.move_lamp(fossil, pointer, seconds)
   drawn.draw(canvas, camera)
 }
@@ -64,8 +63,4 @@ pub view FullSlice() {
     <Lens seen={edit @zoom} pointer_at={edit @hover}/>
     <NoGpu/>
   </div>
-}
-
-view NoGpu() {
-  if device.has_gpu == false { <span class="no-gpu">"This page needs WebGPU."</span> }
 }

@@ -1,10 +1,12 @@
 // The canvas, with the text that lies over it, and what the pointer is doing there.
 import browser
 import shading { Camera2d, Vec2, vec2 }
-import extra/zoomable { Zoom, Zoomable }
+import extra/zoomable { Zoom }
 import ./advice
 import ./desk
+import ./device { NoGpu }
 import ./exhibit { Pointer }
+import ./lens { Lens, in_world, place_of, zoomed_by }
 import ./lull { Presser }
 import ./report { Report }
 
@@ -40,10 +42,6 @@ fn leave(by: Presser) {
   release(by)
 }
 
-fn place_of(event: PointerEvent) -> Vec2 {
-  vec2(F32(event.x / max(event.width, 1.0)), F32(event.y / max(event.height, 1.0)))
-}
-
 // Another button, or Ctrl on a Mac, opens the browser's menu, which may swallow the release.
 fn is_press(event: PointerEvent) -> Bool { event.button == 0 and not event.ctrl }
 
@@ -60,21 +58,15 @@ fn press_marker() {
 // Where the pointer is in the world, if it's over the canvas. Of several fingers, it's the first.
 pub fn pointer(camera: Camera2d) -> Pointer? {
   at = @presses.first()?.at else try @hover
-  Pointer { at: camera.top_left + at * camera.size, is_pressed: not @presses.is_empty() }
+  Pointer { at: in_world(at, camera), is_pressed: not @presses.is_empty() }
 }
 
 // The part of the camera's view that the visitor has zoomed in on.
 pub fn zoomed(camera: Camera2d) -> Camera2d { zoomed_by(@zoom, camera) }
 
-pub fn zoomed_by(lens: Zoom, camera: Camera2d) -> Camera2d {
-  size = camera.size / F32(lens.scale)
-  middle = camera.top_left + vec2(F32(lens.x), F32(lens.y)) * camera.size
-  Camera2d { top_left: middle - size / 2, size }
-}
-
 pub fn zoom_out() { @zoom = Zoom.new() }
 
-pub view Stage(report: Report?, has_gpu: Bool?) {
+pub view Stage(report: Report?) {
   live is_finished = report?.stage == :finished
 
   task start_zoomed_out {
@@ -112,26 +104,10 @@ pub view Stage(report: Report?, has_gpu: Bool?) {
     ></canvas>
     <i class="marker" style.left="{@marker.x * 100}%" style.top="{@marker.y * 100}%"></i>
     if @is_finished { <Lens seen={edit @zoom} pointer_at={edit @hover}/> }
-    if has_gpu == false { <p class="no-gpu">"This page needs WebGPU."</p> }
-    if has_gpu == true and report is some(latest) {
+    <NoGpu/>
+    if device.has_gpu == true and report is some(latest) {
       if latest.stage == :soaking { <p class="clock">"{latest.million_years} million years"</p> }
       <p class="advice" role="status">{advice.for_visitor(latest)}</p>
     }
   </div>
-}
-
-// The frame is empty, and only gathers the gestures. The shaders draw the zoomed slice, which keeps
-// it sharp.
-pub view Lens(edit seen: Zoom, edit pointer_at: Vec2?) {
-  <Zoomable
-    class="lens"
-    label="The polished slice"
-    zoom={edit @seen}
-    fills={true}
-    wheel_zooms={true}
-    on.pointermove={@pointer_at = place_of(event)}
-    on.pointerleave={@pointer_at = none}
-  >
-    <div class="glass"></div>
-  </Zoomable>
 }
