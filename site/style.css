@@ -2,6 +2,7 @@
 @palette { color: #d9a441; gray: warm }
 
 :root { --font-size: 14px; --font-heading: "Iowan Old Style", Palatino, Georgia, serif; }
+:root { --brass: #c9a45c; --bright-brass: #f3d9a0; --brass-edge: color-mix(in srgb, var(--brass) 53.3%, transparent); }
 html, body { height: 100%; overflow: hidden; }
 
 .sand { --tint: #d8b073; }
@@ -82,8 +83,8 @@ aside .grade { font: italic 1.7rem var(--font-heading); color: var(--primary-tex
 
 .request, .verdict { --mark: #b0866a; }
 .met { --mark: #6fd39a; }
-.request { grid-area: 2 / 1; container-type: inline-size; display: grid; grid-template-columns: auto 1fr auto; align-items: center; gap: 6px 14px; max-height: 36dvh; padding: 8px 14px 10px; overflow-y: auto; border-top: 1px solid #c9a45c88; background: #1f1710; }
-.request h2 { margin: 0; font: 500 1.2rem var(--font-heading); letter-spacing: 0; text-transform: none; color: #f3d9a0; }
+.request { grid-area: 2 / 1; container-type: inline-size; display: grid; grid-template-columns: auto 1fr auto; align-items: center; gap: 6px 14px; max-height: 36dvh; padding: 8px 14px 10px; overflow-y: auto; border-top: 1px solid var(--brass-edge); background: #1f1710; }
+.request h2 { margin: 0; font: 500 1.2rem var(--font-heading); letter-spacing: 0; text-transform: none; color: var(--bright-brass); }
 .request p { margin: 0; font-size: 13px; line-height: 1.3; color: #d3c8b6; }
 .request ul { grid-column: 1 / -1; display: grid; grid-template-columns: repeat(auto-fit, minmax(144px, 1fr)); gap: 4px; margin: 0; padding: 0; list-style: none; font-size: 13px; line-height: 1.3; font-variant-numeric: tabular-nums; }
 .request li { position: relative; margin: 0; padding: 3px 0 3px 6px; border-left: 3px solid var(--mark); border-radius: 3px; background: color-mix(in srgb, var(--mark) 14%, transparent); white-space: nowrap; }
@@ -112,10 +113,10 @@ dialog.ledger { width: min(46rem, 94vw); max-width: none; font-variant-numeric: 
 
 /* The cabinet is a walnut case with brass trim, in a dark gallery that hides the exhibit. */
 dialog.cabinet::backdrop, dialog.close-up::backdrop { background: radial-gradient(ellipse at 50% 30%, #2a221b, #080605 75%); backdrop-filter: none; }
-dialog.cabinet { --brass: #c9a45c; width: min(1200px, 100vw - 8px); max-width: none; padding: 0 14px 14px; scroll-padding-top: 80px; border: 1px solid #7a5a30; border-radius: 8px; background: repeating-linear-gradient(90deg, #0000 0 5px, #00000014 5px 6px, #0000 6px 17px, #ffffff05 17px 20px), linear-gradient(#47291a, #2b180f); box-shadow: inset 0 0 0 3px #1a0e08, inset 0 0 0 4px #c9a45c55, 0 20px 60px black; }
-.cabinet > header { position: sticky; top: 0; z-index: 1; display: flex; flex-wrap: nowrap; align-items: center; gap: 8px; margin: 0 -14px 10px; padding: 8px 16px; border-bottom: 1px solid #c9a45c88; background: linear-gradient(#52311e, #382013); box-shadow: 0 2px 8px #000a; }
+dialog.cabinet { width: min(1200px, 100vw - 8px); max-width: none; padding: 0 14px 14px; scroll-padding-top: 80px; border: 1px solid #7a5a30; border-radius: 8px; background: repeating-linear-gradient(90deg, #0000 0 5px, #00000014 5px 6px, #0000 6px 17px, #ffffff05 17px 20px), linear-gradient(#47291a, #2b180f); box-shadow: inset 0 0 0 3px #1a0e08, inset 0 0 0 4px color-mix(in srgb, var(--brass) 33.3%, transparent), 0 20px 60px black; }
+.cabinet > header { position: sticky; top: 0; z-index: 1; display: flex; flex-wrap: nowrap; align-items: center; gap: 8px; margin: 0 -14px 10px; padding: 8px 16px; border-bottom: 1px solid var(--brass-edge); background: linear-gradient(#52311e, #382013); box-shadow: 0 2px 8px #000a; }
 .cabinet hgroup { flex: 1; display: flex; flex-flow: row wrap; align-items: baseline; gap: 0 16px; }
-.cabinet hgroup h3 { margin: 0; font: 500 1.5rem var(--font-heading); letter-spacing: 0.02em; color: #f3d9a0; text-shadow: 0 1px 0 black; }
+.cabinet hgroup h3 { margin: 0; font: 500 1.5rem var(--font-heading); letter-spacing: 0.02em; color: var(--bright-brass); text-shadow: 0 1px 0 black; }
 .cabinet hgroup p { margin: 0; color: #dcc7a1; }
 .places { display: grid; grid-template-columns: repeat(auto-fill, minmax(min(290px, 100%), 1fr)); gap: 12px; margin: 0; padding: 0; list-style: none; }
 .place { display: flex; flex-direction: column; margin: 0; border: 1px solid var(--brass); border-radius: 3px; background: #16110d; box-shadow: 0 0 0 2px #1a0e08; overflow: hidden; }
@@ -124,25 +125,25 @@ dialog.cabinet { --brass: #c9a45c; width: min(1200px, 100vw - 8px); max-width: n
 .niche::after { content: ""; position: absolute; inset: 0; background: radial-gradient(ellipse 26px 4px at 50% 0, #fff6dc 70%, #0000), radial-gradient(ellipse 42% 95% at 50% 0, #ffdf9a38, #0000), linear-gradient(115deg, #0000 12%, #ffffff0c 12% 20%, #0000 20% 23%, #ffffff08 23% 25%, #0000 25%); box-shadow: inset 0 0 22px black; pointer-events: none; }
 button.niche { display: block; width: 100%; padding: 0; border-radius: 0; cursor: zoom-in; }
 button.niche canvas { pointer-events: none; }
-button.niche > svg { position: absolute; right: 8px; bottom: 8px; width: 20px; height: 20px; color: #f3d9a0; }
+button.niche > svg { position: absolute; right: 8px; bottom: 8px; width: 20px; height: 20px; color: var(--bright-brass); }
 button.niche:hover canvas { filter: brightness(1.15); }
-button.niche:focus-visible::after { outline: 3px solid #f3d9a0; outline-offset: -3px; }
+button.niche:focus-visible::after { outline: 3px solid var(--bright-brass); outline-offset: -3px; }
 .vacant { display: grid; place-content: center; justify-items: center; gap: 6px; font: italic 0.95rem var(--font-heading); color: #b5a98f; }
 .vacant svg { width: 68px; height: 68px; stroke-width: 0.6; stroke-dasharray: 1 1.2; }
-.placard { flex: 1; display: grid; grid-template: auto auto 1fr / 1fr auto; align-items: center; gap: 5px 8px; padding: 8px 12px 10px; border-top: 3px solid; border-image: linear-gradient(90deg, #6d5226, #f3d9a0, #6d5226) 1; }
-.placard h4 { margin: 0; font: 500 1.2rem var(--font-heading); color: #f3d9a0; }
+.placard { flex: 1; display: grid; grid-template: auto auto 1fr / 1fr auto; align-items: center; gap: 5px 8px; padding: 8px 12px 10px; border-top: 3px solid; border-image: linear-gradient(90deg, #6d5226, var(--bright-brass), #6d5226) 1; }
+.placard h4 { margin: 0; font: 500 1.2rem var(--font-heading); color: var(--bright-brass); }
 .placard button { grid-area: 1 / 2; }
 .placard p, .wants { grid-column: span 2; align-self: start; margin: 0; font-size: 12.5px; line-height: 1.3; }
 .placard p { color: #c4b8a5; }
 .wants { display: flex; flex-wrap: wrap; gap: 3px; padding: 0; list-style: none; }
-.wants li { margin: 0; padding: 1px 6px; border-radius: 3px; font-size: 12px; background: #c9a45c26; }
-dialog.close-up[open] { display: grid; grid-template: 100% / minmax(0, 1fr) var(--beside); gap: 0; width: calc(100vw - 8px); max-width: none; height: 100dvh; padding: 0; overflow: hidden; border: 1px solid #c9a45c; border-radius: 8px; background: #16110d; }
+.wants li { margin: 0; padding: 1px 6px; border-radius: 3px; font-size: 12px; background: color-mix(in srgb, var(--brass) 14.9%, transparent); }
+dialog.close-up[open] { display: grid; grid-template: 100% / minmax(0, 1fr) var(--beside); gap: 0; width: calc(100vw - 8px); max-width: none; height: 100dvh; padding: 0; overflow: hidden; border: 1px solid var(--brass); border-radius: 8px; background: #16110d; }
 dialog.close-up > * { margin: 0; }
-.close-up h3 { margin: 0; font: 500 1.55rem var(--font-heading); color: #f3d9a0; }
+.close-up h3 { margin: 0; font: 500 1.55rem var(--font-heading); color: var(--bright-brass); }
 .close-up .next button { flex: auto; }
 
 /* The notice has the picture's top right corner, and even a tall dialog stays clear of that. */
-.notice { position: fixed; inset: 4px calc(var(--beside) + 8px) auto auto; max-width: calc(100% - var(--beside) - 16px); margin: 0; padding: 3px 12px; border: none; border-radius: 12px; font-size: 14px; line-height: 18px; color: black; background: #f3d9a0; text-align: center; pointer-events: none; }
+.notice { position: fixed; inset: 4px calc(var(--beside) + 8px) auto auto; max-width: calc(100% - var(--beside) - 16px); margin: 0; padding: 3px 12px; border: none; border-radius: 12px; font-size: 14px; line-height: 18px; color: black; background: var(--bright-brass); text-align: center; pointer-events: none; }
 dialog { --above: 32px; inset-block: var(--above) 4px; max-height: calc(100dvh - var(--above) - 4px); }
 @media (max-width: 800px) {
   /* The notice may take two lines here. */
