@@ -16,6 +16,7 @@ import ./survey { Survey }
 pub const last_tick = 3000
 pub const ticks_per_million_years = 50
 
+// A strength is a step of the slider. The ground itself only knows micrograms.
 pub const strongest = 10
 pub type Strength = Int where 0 <= it <= strongest
 pub data Water { mineral: Mineral, strength: Strength }
@@ -42,9 +43,9 @@ const spring_boost = 4
 const spring_radius: F32 = 7
 
 // `body` is the specimen's cells, and `losses` is how fast each cell of the grid decays.
-// `groundwater` is the strength of the water around the specimen, which lags behind the choice.
-// `history` has the water that began each million years. `rinses` tells the picture that the water
-// has changed though no time has passed.
+// `groundwater` is the micrograms in a cell of the water around the specimen, which lags behind the
+// choice. `history` has the water that began each million years. `rinses` tells the picture that
+// the water has changed though no time has passed.
 pub type Ages {
   pub readonly ground: Ground,
   pub readonly aquifer: Aquifer,
@@ -181,7 +182,7 @@ fn Ages.move_water(edit self, water: Water, spring: Vec2?) {
   for mineral in Mineral.all {
     invariant only_brings(water.mineral, old @ground, @ground)
 
-    if @ground.stocks[Int(mineral)].supplied > 0 { @ground.seep(mineral, @aquifer.outflows) }
+    if @ground.stocks[Int(mineral)].brought > 0 { @ground.seep(mineral, @aquifer.outflows) }
   }
 
   for y in 0..grid.height {

@@ -54,7 +54,7 @@ test "pure water leaves nothing, and the ages come to an end" {
   var ages = buried(:shell)
   run(edit ages, :silica, 0, last_tick + 5)
   expect ages.ticks == last_tick and ages.survey.percent(ages.survey.rotted) == 100
-  expect ages.ground.account(:silica).supplied == 0
+  expect ages.ground.account(:silica).brought == 0
 }
 
 test "a spring brings mineral to where it's opened, and only downstream of there" {
@@ -63,8 +63,8 @@ test "a spring brings mineral to where it's opened, and only downstream of there
     ages.tick(Water { mineral: :copper, strength: 0 }, shading.vec2(72.0, 32.0))
   }
 
-  expect ages.ground.strength_at(grid.place(80, 32)) > 3000
-  expect ages.ground.strength_at(grid.place(55, 32)) == 0
+  expect ages.ground.dissolved_at(grid.place(80, 32)) > 3000
+  expect ages.ground.dissolved_at(grid.place(55, 32)) == 0
 }
 
 test "in pure water each cell of tissue decays at its own rate, which no limit has cut short" (

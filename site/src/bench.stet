@@ -18,7 +18,7 @@ pub const pad_radius: F32 = 13
 const polished_enough: F32 = 0.85
 
 // `progress` through the job and each cell's `shine` go from 0.0 to 1.0. `hand` is where the
-// visitor is pressing, or where the machine is if it's been left to work by itself.
+// visitor is pressing, or where the machine is while that's running.
 pub type Bench {
   specimen: Specimen,
   body: List<Place>,
@@ -26,7 +26,7 @@ pub type Bench {
   progress: F32 = 0.0,
   pub readonly shine: List<F32>,
   pub readonly hand: Vec2? = none,
-  pub readonly is_automatic: Bool = false,
+  pub readonly is_machine_running: Bool = false,
   steps: Int = 0,
 }
 
@@ -34,13 +34,13 @@ pub fn Bench.new(specimen: Specimen, take body: List<Place>) -> Bench {
   Bench { specimen, body, shine: List.filled(grid.count, 0.0) }
 }
 
-pub fn Bench.leave_to_machine(edit self) { @is_automatic = true }
+pub fn Bench.leave_to_machine(edit self) { @is_machine_running = true }
 
-pub fn Bench.stop_machine(edit self) { @is_automatic = false }
+pub fn Bench.stop_machine(edit self) { @is_machine_running = false }
 
 // The machine is running or stopped, and the work is just where it was.
-pub spec fn has_switched(is_automatic: Bool, before: Bench, after: Bench) -> Bool {
-  identical(after, Bench { ..before, is_automatic })
+pub spec fn has_switched(is_running: Bool, before: Bench, after: Bench) -> Bool {
+  identical(after, Bench { ..before, is_machine_running: is_running })
 }
 
 // Nothing has been sawn or polished. The lifting, the parting and a slice's last corners need no
@@ -65,11 +65,11 @@ pub fn Bench.percent(self) -> Int {
 }
 
 pub fn Bench.step(edit self, pressed_at: Vec2?) {
-  claim @is_automatic == old @is_automatic
-  claim if not @is_automatic and pressed_at is none { has_rested(old self, self) }
+  claim @is_machine_running == old @is_machine_running
+  claim if not @is_machine_running and pressed_at is none { has_rested(old self, self) }
 
   @steps += 1
-  @hand = if @is_automatic and pressed_at is none { @machine_hand() } else { pressed_at }
+  @hand = if @is_machine_running and pressed_at is none { @machine_hand() } else { pressed_at }
   match @job {
     :lifting => @work(1 / lifting_steps, :sawing)
     :sawing => if @hand is not none { @work(1 / sawing_steps, :parting) }

@@ -77,8 +77,9 @@ pub fn Cell.decay(edit self, loss: Size) {
 // The amount of mineral in the water outside at which pores crust over at the mineral's own rate.
 const brine = 34_000
 
-// Takes some of the mineral that's dissolved in the cell's water, and returns how much. `strength`
-// is that of the water outside, and `growth` is how fast crystals can grow in the cell's hollow.
+// Takes some of the mineral that's dissolved in the cell's water, and returns how much. `outside`
+// is the micrograms in a cell of the water outside, and `growth` is how fast crystals can grow in
+// the cell's hollow.
 //
 // Copying goes twice as fast in water that's twice as strong, but crusting goes sixteen times as
 // fast. That's why strong water seals a specimen before it has soaked through.
@@ -86,7 +87,7 @@ pub fn Cell.absorb(
   edit self,
   mineral: Mineral,
   dissolved: Size,
-  strength: Size,
+  outside: Size,
   growth: Rate,
 ) -> Size {
   claim result <= dissolved and @stone() == old @stone() + result
@@ -98,8 +99,8 @@ pub fn Cell.absorb(
   filled = min(share(dissolved - copied, growth), @hollow)
 
   // The water outside counts for a little too, so that brine seals even the sheltered side.
-  wetting = (dissolved * 5 + strength) / 6
-  excess = wetting * strength / brine * strength / brine * strength / brine
+  wetting = (dissolved * 5 + outside) / 6
+  excess = wetting * outside / brine * outside / brine * outside / brine
   blocked = min(share(excess, mineral.crusts), @pores)
   crusted = min(blocked, dissolved - copied - filled)
 

@@ -1,8 +1,8 @@
-// Keeps a cell in water of one strength, and returns how many ticks it took to be done.
-fn soak_until(edit cell: Cell, strength: Size, loss: Size, is_done: fn(Cell) -> Bool) -> Int {
+// Keeps a cell in water that has these micrograms, and returns how many ticks it took to be done.
+fn soak_until(edit cell: Cell, dissolved: Size, loss: Size, is_done: fn(Cell) -> Bool) -> Int {
   var ticks = 0
   while not is_done(cell) {
-    _ = cell.absorb(:iron, strength, strength, 0)
+    _ = cell.absorb(:iron, dissolved, dissolved, 0)
     cell.decay(loss)
     ticks += 1
   }

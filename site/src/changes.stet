@@ -72,10 +72,10 @@ pub spec fn wait_lasts_until_play(order: Order, before: Exhibit, after: Exhibit)
 pub spec fn machine_follows_orders(order: Order, before: Exhibit, after: Exhibit) -> Bool {
   if not starts_over(order, before) and after.bench is some(now) {
     if before.bench is some(was) {
-      is_running = order == :leave_to_machine or (was.is_automatic and order != :stop_machine)
+      is_running = order == :leave_to_machine or (was.is_machine_running and order != :stop_machine)
       has_switched(is_running, was, now)
     } else {
-      not now.is_automatic
+      not now.is_machine_running
     }
   }
 }
@@ -115,9 +115,9 @@ pub spec fn time_stops_at_pause_and_on_bench(before: Exhibit, after: Exhibit) ->
 
 // A stopped machine stays stopped, and then only a press saws or polishes.
 pub spec fn stopped_machine_rests(pointer: Pointer?, before: Exhibit, after: Exhibit) -> Bool {
-  if before.bench is some(was) and not was.is_automatic {
+  if before.bench is some(was) and not was.is_machine_running {
     after.bench is some(now)
-      and not now.is_automatic
+      and not now.is_machine_running
       and (pointer?.is_pressed == true or has_rested(was, now))
   }
 }

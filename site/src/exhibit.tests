@@ -58,7 +58,7 @@ test "a visitor and nature can give any orders at once, and the books still bala
 
   past = shown.ages else return
   for stock in past.ground.stocks {
-    expect stock.supplied == stock.dissolved.sum() + stock.deposited.sum() + stock.carried_away
+    expect stock.brought == stock.dissolved.sum() + stock.deposited.sum() + stock.carried_away
   }
 }
 

@@ -13,7 +13,7 @@ pub view Finishing(report: Report) {
       if report.stage == :sawing { "Saw it open" } else { "Polish the slice" }
     </h2>
     <progress max="100" value={report.work_done} aria-label="Work done"></progress>
-    <button disabled={report.is_automatic} on.click={send(:leave_to_machine)}>
+    <button disabled={report.is_machine_running} on.click={send(:leave_to_machine)}>
       <Icon name={icons.cog}/>"Let the machine do it"
     </button>
   </section>

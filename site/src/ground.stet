@@ -35,7 +35,7 @@ spec fn keeps_fates(before: Ground, after: Ground) -> Bool {
 // Nothing that has been brought in, deposited or carried away is ever struck off.
 spec fn keeps_books(before: Ground, after: Ground) -> Bool {
   every k in 0..mineral_count {
-    after.stocks[k].supplied >= before.stocks[k].supplied
+    after.stocks[k].brought >= before.stocks[k].brought
       and after.stocks[k].carried_away >= before.stocks[k].carried_away
       and every at in 0..count {
         after.stocks[k].deposited[at] >= before.stocks[k].deposited[at]
@@ -66,7 +66,7 @@ pub spec fn stays_closed(before: Ground, after: Ground) -> Bool {
 // Nothing has come in from outside, and nothing has gone out.
 pub spec fn keeps_totals(before: Ground, after: Ground) -> Bool {
   every k in 0..mineral_count {
-    after.stocks[k].supplied == before.stocks[k].supplied
+    after.stocks[k].brought == before.stocks[k].brought
       and after.stocks[k].carried_away == before.stocks[k].carried_away
   }
 }
@@ -74,7 +74,7 @@ pub spec fn keeps_totals(before: Ground, after: Ground) -> Bool {
 // No mineral but this one has come in from outside.
 pub spec fn only_brings(mineral: Mineral, before: Ground, after: Ground) -> Bool {
   every k in 0..mineral_count {
-    k == Int(mineral) or after.stocks[k].supplied == before.stocks[k].supplied
+    k == Int(mineral) or after.stocks[k].brought == before.stocks[k].brought
   }
 }
 
@@ -99,30 +99,30 @@ spec fn only_changes(at: Place, before: Ground, after: Ground) -> Bool {
 pub fn Ground.new(take cells: List<Cell>) -> Ground {
   require cells.size == count and cells.all(cell => cell.stone() == 0)
   claim result.cells == old cells
-  claim every stock in result.stocks { stock.supplied == 0 }
+  claim every stock in result.stocks { stock.brought == 0 }
 
   Ground { cells, stocks: List.filled(mineral_count, Stock()) }
 }
 
 // One mineral's line in the ledger.
-pub data Account { supplied: Int, dissolved: Int, deposited: Int, carried_away: Int }
+pub data Account { brought: Int, dissolved: Int, deposited: Int, carried_away: Int }
 
 // Each figure is what counting it up, cell by cell, would give.
 pub spec fn Account.describes(self, stock: Stock) -> Bool {
-  @supplied == stock.supplied
+  @brought == stock.brought
     and @dissolved == stock.dissolved.sum()
     and @deposited == stock.deposited.sum()
     and @carried_away == stock.carried_away
 }
 
 pub fn Ground.account(self, mineral: Mineral) -> Account {
-  claim result.supplied == result.dissolved + result.deposited + result.carried_away
+  claim result.brought == result.dissolved + result.deposited + result.carried_away
   claim result.describes(@stocks[Int(mineral)])
 
   stock = @stocks[Int(mineral)]
   Account {
-    supplied: stock.supplied,
-    dissolved: stock.supplied - stock.in_stone - stock.carried_away,
+    brought: stock.brought,
+    dissolved: stock.brought - stock.in_stone - stock.carried_away,
     deposited: stock.in_stone,
     carried_away: stock.carried_away,
   }
@@ -132,8 +132,8 @@ pub fn Ground.ledger(self) -> List<Account> { Mineral.all.map(mineral => @accoun
 
 // Water that's poured only ever enters the sediment, and has to seep into the specimen from there.
 pub fn Ground.pour(edit self, mineral: Mineral, at: Place, amount: Size) {
-  claim @stocks[Int(mineral)].supplied
-    == old @stocks[Int(mineral)].supplied + if @cells[at].fabric == :sediment { amount } else { 0 }
+  claim @stocks[Int(mineral)].brought
+    == old @stocks[Int(mineral)].brought + if @cells[at].fabric == :sediment { amount } else { 0 }
   claim @stocks[Int(mineral)].carried_away == old @stocks[Int(mineral)].carried_away
   claim only_moves(mineral, old self, self) and only_changes(at, old self, self)
 
@@ -148,7 +148,7 @@ pub fn Ground.drain(edit self, at: Place, share: Rate) {
   claim every k in 0..mineral_count {
     (before, after) = (old @stocks[k], @stocks[k])
     lost = if @cells[at].fabric == :sediment { before.dissolved[at] * share / 1000 } else { 0 }
-    after.supplied == before.supplied
+    after.brought == before.brought
       and after.dissolved[at] == before.dissolved[at] - lost
       and after.carried_away == before.carried_away + lost
   }
@@ -190,7 +190,7 @@ pub spec fn only_swaps(mineral: Mineral, before: Ground, after: Ground) -> Bool 
     and (every k in 0..mineral_count { now[k].deposited == was[k].deposited })
     and only_brings(mineral, before, after)
     and now[Int(mineral)].carried_away == was[Int(mineral)].carried_away
-    and now[Int(mineral)].supplied - was[Int(mineral)].supplied
+    and now[Int(mineral)].brought - was[Int(mineral)].brought
       <= now.sum(stock => stock.carried_away) - was.sum(stock => stock.carried_away)
 }
 
@@ -230,7 +230,7 @@ fn Ground.rinse_cell(edit self, mineral: Mineral, at: Place, level: Size) {
   claim only_swaps(mineral, old self, self) and only_changes(at, old self, self)
 
   chosen = @stocks[Int(mineral)].dissolved[at]
-  washed_out = @strength_at(at) - chosen
+  washed_out = @dissolved_at(at) - chosen
   for other in Mineral.all {
     if other != mineral { @stocks[Int(other)].drain(at, 1000) }
   }
@@ -247,7 +247,7 @@ pub spec fn has_decayed(before: Cell, after: Cell, loss: Int) -> Bool {
 }
 
 // Runs one tick of the race in a cell, which loses `loss` of its freshness unless its water
-// protects it. `groundwater` is the strength of the water that's flowing past.
+// protects it. `groundwater` is the micrograms in a cell of the water that's flowing past.
 pub fn Ground.react(edit self, at: Place, loss: Size, groundwater: Size) {
   claim keeps_totals(old self, self) and only_changes(at, old self, self)
 
@@ -259,32 +259,30 @@ pub fn Ground.react(edit self, at: Place, loss: Size, groundwater: Size) {
     @cells[at].freshness == max(old @cells[at].freshness - loss, 0)
   }
 
-  (strength, growth) = (@strength_beside(at, groundwater), @growth_at(at))
+  (outside, growth) = (@dissolved_outside(at, groundwater), @growth_at(at))
   @cells[at].decay(loss * (1000 - @protection_at(at)) / 1000)
-  for mineral in Mineral.all { @deposit(mineral, at, strength, growth) }
+  for mineral in Mineral.all { @deposit(mineral, at, outside, growth) }
 }
 
-fn Ground.deposit(edit self, mineral: Mineral, at: Place, strength: Size, growth: Rate) {
+fn Ground.deposit(edit self, mineral: Mineral, at: Place, outside: Size, growth: Rate) {
   edit stock = @stocks[Int(mineral)]
   if stock.dissolved[at] == 0 { return }
-  stock.deposit(at, @cells[at].absorb(mineral, stock.dissolved[at], strength, growth))
+  stock.deposit(at, @cells[at].absorb(mineral, stock.dissolved[at], outside, growth))
 }
 
-// All the mineral that's in a cell's water.
-pub fn Ground.strength_at(self, at: Place) -> Size { @stocks.sum(stock => stock.dissolved[at]) }
+// The micrograms of all the minerals in a cell's water.
+pub fn Ground.dissolved_at(self, at: Place) -> Size { @stocks.sum(stock => stock.dissolved[at]) }
 
-// A crust only forms where the specimen meets the sediment. It goes by the strength of the
-// groundwater, or of the water right there if that's stronger, as it is by a spring or where
+// A crust only forms where the specimen meets the sediment. It goes by the micrograms in the
+// groundwater, or in the water right there if that has more, as it does by a spring or where
 // mineral has piled up.
-fn Ground.strength_beside(self, at: Place, groundwater: Size) -> Size {
-  var strongest: Size = 0
+fn Ground.dissolved_outside(self, at: Place, groundwater: Size) -> Size {
+  var most: Size = 0
   for next in grid.neighbors(at) {
-    if @cells[next].fabric == :sediment {
-      strongest = max(strongest, max(groundwater, @strength_at(next)))
-    }
+    if @cells[next].fabric == :sediment { most = max(most, max(groundwater, @dissolved_at(next))) }
   }
 
-  strongest
+  most
 }
 
 const growth_per_wall = 14

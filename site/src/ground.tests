@@ -14,16 +14,16 @@ fn square(reach: Int) -> List<Place> {
   List.filled_by(side * side, k => grid.place(10 - reach + k % side, 10 - reach + k / side))
 }
 
-// Tops up the water all around the specimen to one strength, for some ticks.
-fn bathe(edit ground: Ground, mineral: Mineral, strength: Size, ticks: Int, loss: Size = 0) {
+// Tops up the water all around the specimen to `level` micrograms in each cell, for some ticks.
+fn bathe(edit ground: Ground, mineral: Mineral, level: Size, ticks: Int, loss: Size = 0) {
   outflows = List.filled(count, spreading)
   for _ in 0..ticks {
     for at in square(3) {
-      ground.pour(mineral, at, max(strength - ground.stocks[Int(mineral)].dissolved[at], 0))
+      ground.pour(mineral, at, max(level - ground.stocks[Int(mineral)].dissolved[at], 0))
     }
 
     ground.seep(mineral, outflows)
-    for at in square(2) { ground.react(at, loss, strength) }
+    for at in square(2) { ground.react(at, loss, level) }
   }
 }
 
@@ -40,7 +40,7 @@ test "once brine has sealed the outside, later water never reaches the middle" {
   bathe(edit ground, :silica, 20_000, 60, loss: 20_000)
   expect ground.cells[middle - 2].is_sealed() and ground.cells[middle - 2].fabric == :copied
   expect square(1).all(at => ground.stocks[0].dissolved[at] + ground.stocks[0].deposited[at] == 0)
-  expect ground.account(:silica).supplied > 0
+  expect ground.account(:silica).brought > 0
 }
 
 test "copper in the water slows decay, and iron doesn't" {
@@ -57,8 +57,8 @@ test "nothing can be poured straight into the specimen" {
   ground.pour(:iron, 0, 800)
   ground.drain(0, 250)
   expect ground.account(:iron)
-    == Account { supplied: 800, dissolved: 600, deposited: 0, carried_away: 200 }
-  expect ground.account(:copper).supplied == 0
+    == Account { brought: 800, dissolved: 600, deposited: 0, carried_away: 200 }
+  expect ground.account(:copper).brought == 0
 }
 
 // What's left in a cell's water, of silica, iron and copper, after a rinse with copper.
@@ -92,8 +92,8 @@ test "a rinse goes cell by cell, and the books have it as carried away and broug
   ground.rinse(:copper, 500)
   expect ground.stocks[Int(Mineral.copper)].dissolved[..3] == [500, 100, 0]
   expect [ground.account(:iron), ground.account(:copper)] == [
-    Account { supplied: 1000, dissolved: 0, deposited: 0, carried_away: 1000 },
-    Account { supplied: 600, dissolved: 600, deposited: 0, carried_away: 0 },
+    Account { brought: 1000, dissolved: 0, deposited: 0, carried_away: 1000 },
+    Account { brought: 600, dissolved: 600, deposited: 0, carried_away: 0 },
   ]
 }
 
@@ -107,7 +107,7 @@ test "a rinse reaches the middle of the specimen, unless brine has sealed that i
   ground.rinse(:copper, 20_000)
 
   (iron, copper) = (Int(Mineral.iron), Int(Mineral.copper))
-  expect ground.cells == before.cells and ground.account(:copper).supplied > 0
+  expect ground.cells == before.cells and ground.account(:copper).brought > 0
   for at in square(1) {
     had = before.stocks[iron].dissolved[at]
     expect had > 0 and not ground.cells[at].is_sealed()

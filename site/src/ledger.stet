@@ -13,7 +13,7 @@ Line is fields.Fields
 fn lines(accounts: [Account]) -> List<Line> {
   List.filled_by(accounts.size, k => Line {
     mineral: Mineral.all[k].title,
-    brought: accounts[k].supplied,
+    brought: accounts[k].brought,
     dissolved: accounts[k].dissolved,
     deposited: accounts[k].deposited,
     carried_away: accounts[k].carried_away,

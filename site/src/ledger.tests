@@ -20,7 +20,7 @@ test "the ledger accounts for every microgram, and has none of a mineral that wa
   expect line_in_ledger(tab, :iron) == all_zeros
 
   copper = line_in_ledger(tab, :copper)
-  expect copper.supplied == copper.dissolved + copper.deposited + copper.carried_away
+  expect copper.brought == copper.dissolved + copper.deposited + copper.carried_away
 
   // So far, most of it is still on its way through the ground, and little has come out.
   expect copper.dissolved > copper.deposited > copper.carried_away > 0
@@ -35,7 +35,7 @@ test "the ages go on behind the ledger and Help, and a spring brings nothing at 
   before = line_in_ledger(tab, :silica)
   wait(5s)
   expect tab.texts(css(".clock")) == ["4 million years"]
-  expect line_in_ledger(tab, :silica).supplied > before.supplied
+  expect line_in_ledger(tab, :silica).brought > before.brought
   tab.click("Close")
 
   tab.click("Help")

@@ -27,7 +27,7 @@ pub data Report {
   ledger: List<Account>,
   history: List<Water>,
   work_done: Int,
-  is_automatic: Bool,
+  is_machine_running: Bool,
 }
 
 pub fn Report.of(shown: Exhibit) -> Report {
@@ -47,7 +47,7 @@ pub fn Report.of(shown: Exhibit) -> Report {
     ledger: shown.ages?.ground.ledger() else [],
     history: shown.ages?.history else [],
     work_done: shown.bench.map(bench => bench.percent()) else 0,
-    is_automatic: shown.bench?.is_automatic == true,
+    is_machine_running: shown.bench?.is_machine_running == true,
   }
 }
 

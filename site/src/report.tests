@@ -9,7 +9,7 @@ test "the ledger has this very tick's figures, wherever a visitor pauses" {
     shown.step(none)
     stock = shown.ages?.ground.stocks[Int(Mineral.iron)] else panic("it has been buried")
     expect Report.of(shown).ledger[Int(Mineral.iron)] == Account {
-      supplied: stock.supplied,
+      brought: stock.brought,
       dissolved: stock.dissolved.sum(),
       deposited: stock.deposited.sum(),
       carried_away: stock.carried_away,

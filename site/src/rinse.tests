@@ -33,9 +33,8 @@ test "a rinse swaps a bone's iron for copper at once, and a second one changes n
   (iron, copper) = (account(before, :iron), account(after, :copper))
   expect account(after, :iron)
     == Account { ..iron, dissolved: 0, carried_away: iron.carried_away + iron.dissolved }
-  expect (copper.dissolved, copper.deposited, copper.carried_away) == (copper.supplied, 0, 0)
-  expect (millions(iron.dissolved), millions(copper.supplied), percent(after, :kept))
-    == (58, 58, 31)
+  expect (copper.dissolved, copper.deposited, copper.carried_away) == (copper.brought, 0, 0)
+  expect (millions(iron.dissolved), millions(copper.brought), percent(after, :kept)) == (58, 58, 31)
   expect after == Report { ..before, water: after.water, pace: :paused, ledger: after.ledger }
   expect rinse(edit shown, :copper, 3) == after
 }
@@ -69,7 +68,7 @@ test "a shell that's left in silica until 10 is only green enough if it's rinsed
   before = soak(edit shown, :silica, 4, until: 10)
   after = rinse(edit shown, :copper, 3)
   gone = account(after, :silica).carried_away - account(before, :silica).carried_away
-  expect (millions(gone), millions(account(after, :copper).supplied)) == (66, 55)
+  expect (millions(gone), millions(account(after, :copper).brought)) == (66, 55)
   _ = soak(edit shown, :copper, 3, until: 60)
   expect judged(shown) == (some(:accepted), ["Kept 99%", "Copper 76%"])
 }
@@ -80,7 +79,7 @@ test "a rinse with pure rain leaves nothing dissolved, so much more of a shell r
   _ = soak(edit plain, :silica, 4, until: 10)
   var rinsed = copy plain
   after = rinse(edit rinsed, :iron, 0)
-  expect after.ledger.all(it => it.dissolved == 0) and account(after, :iron).supplied == 0
+  expect after.ledger.all(it => it.dissolved == 0) and account(after, :iron).brought == 0
 
   ends = [soak(edit rinsed, :iron, 0, until: 60), soak(edit plain, :iron, 0, until: 60)]
   expect ends.map(it => percent(it, :kept)) == [24, 64]
@@ -104,11 +103,11 @@ test "a closed geode keeps its old water through a rinse, and never gets any of 
   var shown = in_usual_grave(:bone)
   before = soak(edit shown, :silica, 6, until: 45)
   past = shown.ages else panic("it has been buried")
-  inside = past.body.sum(at => past.ground.strength_at(at))
+  inside = past.body.sum(at => past.ground.dissolved_at(at))
   expect before.reach == :nothing and inside > 0
 
   after = rinse(edit shown, :copper, 3)
-  expect account(after, :silica).dissolved == inside and account(after, :copper).supplied > 0
+  expect account(after, :silica).dissolved == inside and account(after, :copper).brought > 0
   expect account(soak(edit shown, :copper, 3, until: 50), :copper).deposited == 0
 }
 

@@ -65,8 +65,8 @@ test "at a pause, Rinse changes the ledger right away, and leaves the clock and 
     expect account(tab, :iron)
       == Account { ..iron, dissolved: 0, carried_away: iron.carried_away + iron.dissolved }
     copper = account(tab, :copper)
-    expect copper == Account { ..all_zeros, supplied: copper.supplied, dissolved: copper.supplied }
-    expect 55_000_000 < copper.supplied <= iron.dissolved
+    expect copper == Account { ..all_zeros, brought: copper.brought, dissolved: copper.brought }
+    expect 55_000_000 < copper.brought <= iron.dissolved
     expect tab.screen() == shown and tab.is_visible("10 million years")
   }
 }

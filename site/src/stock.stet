@@ -11,16 +11,16 @@ pub data Outflow { left: Rate = 0, right: Rate = 0, up: Rate = 0, down: Rate = 0
 pub type Stock {
   pub readonly dissolved: List<Size>,
   pub readonly deposited: List<Size>,
-  pub readonly supplied: Size = 0,
+  pub readonly brought: Size = 0,
   pub readonly in_stone: Size = 0,
   pub readonly carried_away: Size = 0,
 } where dissolved.size == count and deposited.size == count
   // All that the water ever brought is dissolved, deposited or carried away.
-  claim @supplied == @dissolved.sum() + @deposited.sum() + @carried_away
+  claim @brought == @dissolved.sum() + @deposited.sum() + @carried_away
   claim @in_stone == @deposited.sum()
 
 pub fn Stock.new() -> Stock {
-  claim result.supplied == 0
+  claim result.brought == 0
   claim every at in 0..count { result.deposited[at] == 0 }
 
   Stock { dissolved: List.filled(count, 0), deposited: List.filled(count, 0) }
@@ -33,7 +33,7 @@ pub spec fn Stock.held_in(self, pocket: [Bool]) -> Int {
 
 // Adds mineral from outside to a cell's water.
 pub fn Stock.pour(edit self, at: Place, amount: Size) {
-  claim @supplied == old @supplied + amount and @carried_away == old @carried_away
+  claim @brought == old @brought + amount and @carried_away == old @carried_away
   claim @dissolved == (old @dissolved).with_item_at(at, old @dissolved[at] + amount)
   claim @deposited == old @deposited
   claim every pocket: List<Bool> {
@@ -41,7 +41,7 @@ pub fn Stock.pour(edit self, at: Place, amount: Size) {
   }
 
   add(edit @dissolved, at, amount)
-  @supplied += amount
+  @brought += amount
 }
 
 // Lets a share of the mineral in a cell's water flow out of the world.
@@ -49,7 +49,7 @@ pub fn Stock.drain(edit self, at: Place, share: Rate) {
   claim @carried_away == old @carried_away + old @dissolved[at] * share / 1000
   claim @dissolved
     == (old @dissolved).with_item_at(at, old @dissolved[at] - old @dissolved[at] * share / 1000)
-  claim @supplied == old @supplied and @deposited == old @deposited
+  claim @brought == old @brought and @deposited == old @deposited
   claim every pocket: List<Bool> {
     if pocket.get(at) == false { @held_in(pocket) == (old self).held_in(pocket) }
   }
@@ -64,7 +64,7 @@ pub fn Stock.deposit(edit self, at: Place, amount: Size) {
   require amount <= @dissolved[at]
   claim @dissolved == (old @dissolved).with_item_at(at, old @dissolved[at] - amount)
   claim @deposited == (old @deposited).with_item_at(at, old @deposited[at] + amount)
-  claim @supplied == old @supplied and @carried_away == old @carried_away
+  claim @brought == old @brought and @carried_away == old @carried_away
   claim every pocket: List<Bool> { @held_in(pocket) == (old self).held_in(pocket) }
 
   add(edit @dissolved, at, -amount)
@@ -76,7 +76,7 @@ pub fn Stock.deposit(edit self, at: Place, amount: Size) {
 // do. Whatever they are, nothing is made or lost, and nothing enters or leaves a sealed cell.
 pub fn Stock.seep(edit self, cells: [Cell], outflows: [Outflow]) {
   require cells.size == count and outflows.size == count
-  claim @supplied == old @supplied and @carried_away == old @carried_away
+  claim @brought == old @brought and @carried_away == old @carried_away
   claim @deposited == old @deposited
   claim every pocket: List<Bool> {
     if is_sealed(cells, pocket) { @held_in(pocket) == (old self).held_in(pocket) }

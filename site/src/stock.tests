@@ -44,6 +44,6 @@ test "the books show what was poured, deposited and drained" {
   stock.pour(7, 1000)
   stock.deposit(7, 200)
   stock.drain(7, 250)
-  expect (stock.supplied, stock.dissolved[7], stock.deposited[7], stock.carried_away)
+  expect (stock.brought, stock.dissolved[7], stock.deposited[7], stock.carried_away)
     == (1000, 600, 200, 200)
 }

@@ -29,7 +29,7 @@ pub fn percent_of_stone(tab: BrowserTab, mineral: Str) -> Int {
 
 // ## The ledger
 
-pub const all_zeros = Account { supplied: 0, dissolved: 0, deposited: 0, carried_away: 0 }
+pub const all_zeros = Account { brought: 0, dissolved: 0, deposited: 0, carried_away: 0 }
 
 // A mineral's line in a ledger that's open.
 pub fn line_in_ledger(tab: BrowserTab, mineral: Mineral) -> Account {
@@ -38,7 +38,7 @@ pub fn line_in_ledger(tab: BrowserTab, mineral: Mineral) -> Account {
   figures = line[1..].map(text => text.replace(",", "").to_int() else panic("not a number"))
   expect figures.map(it => it.with_commas()) == line[1..]
   Account {
-    supplied: figures[0],
+    brought: figures[0],
     dissolved: figures[1],
     deposited: figures[2],
     carried_away: figures[3],

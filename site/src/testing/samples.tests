@@ -19,7 +19,7 @@ pub fn unfilled_and_cut_off(cells: [Cell]) -> Int {
 // A ledger with these deposits, in the order of `Mineral.all`.
 pub fn ledger_of(deposits: [Int]) -> List<Account> {
   deposits.map(deposited => Account {
-    supplied: deposited + 7,
+    brought: deposited + 7,
     dissolved: 7,
     deposited,
     carried_away: 0,
