@@ -35,8 +35,10 @@ pub const dose = 2500
 // About how long new water takes to reach the specimen.
 const arrival_ticks = 150
 
-// The flow is slow to work out, so that's done once in this many ticks.
+// The flow is slow to work out, so that's done on just one tick in each round. Any tick would do,
+// but another would change every fossil, so these two have to stay as they are.
 const round_ticks = 10
+const flow_tick = 4
 
 // A spring is this many steps stronger than the water around it.
 const spring_boost = 4
@@ -137,7 +139,7 @@ pub fn Ages.tick(edit self, water: Water, spring: Vec2? = none) {
   if @is_over() { return }
   if @ticks % ticks_per_million_years == 0 { @history.push(water) }
   @groundwater = (@groundwater * (arrival_ticks - 1) + water.strength * dose) / arrival_ticks
-  if (@ticks + 1) % round_ticks == round_ticks / 2 { @aquifer.update(@ground.cells) }
+  if @ticks % round_ticks == flow_tick { @aquifer.update(@ground.cells) }
 
   @move_water(water, spring)
   race(edit @ground, @body, @losses, @groundwater)

@@ -20,6 +20,10 @@ const step_seconds = 1.0 / F64(exhibit.steps_per_second)
 // A hidden tab gets no frames, and a slow computer mustn't fall ever further behind.
 const longest_frame = 0.1
 
+// On most screens a frame is one step long, give or take. Starting a quarter of a step in keeps
+// that jitter from giving one frame no steps and the next one two.
+const head_start = step_seconds / 4.0
+
 task play {
   run while stage.screen is some(canvas)
 
@@ -53,7 +57,7 @@ data Show {
   cabinet: Cabinet = Cabinet(),
   picture: Picture? = none,
   gallery: Gallery? = none,
-  unspent: F64 = step_seconds / 4.0,
+  unspent: F64 = head_start,
 }
 
 fn Show.frame(edit self, canvas: HTMLCanvasElement, seconds: F64) {

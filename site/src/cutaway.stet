@@ -16,8 +16,15 @@ import ./shapes { coverage }
 import ./specimen { Specimen }
 import ./stone { Spot }
 
+// The flow changes slowly, so it's only sent to the GPU once in this many ticks.
+const flow_ticks = 30
+
+// The layers, and the water, can only have changed if one of these counts has.
+data BedVersion { visit: Int, loads: Int }
+data WaterVersion { visit: Int, ticks: Int, rinses: Int }
+
 // `wetness` goes from 0.0 to 1.0 as the ages begin. The `shown_` fields say what the GPU was last
-// given, as the visit and how far it had got.
+// given.
 pub type Cutaway {
   earth: Earth,
   groundwater: Groundwater,
@@ -27,8 +34,8 @@ pub type Cutaway {
   silt: Silt = Silt { color: earth.silt_color(:sand) },
   landscape: Landscape = landscape.lakeside,
   time: Phase = 0.0,
-  shown_bed: (Int, Int)? = none,
-  shown_water: (Int, Int, Int)? = none,
+  shown_bed: BedVersion? = none,
+  shown_water: WaterVersion? = none,
 }
 
 pub fn Cutaway.new() -> Cutaway { Cutaway { earth: Earth(), groundwater: Groundwater() } }
@@ -55,12 +62,10 @@ pub fn Cutaway.update(edit self, exhibit: Exhibit, seconds: F32) {
 }
 
 fn Cutaway.follow_ages(edit self, exhibit: Exhibit, past: Ages, seconds: F32) {
-  now = (exhibit.visit, past.ticks, past.rinses)
+  now = WaterVersion { visit: exhibit.visit, ticks: past.ticks, rinses: past.rinses }
   if @shown_water != now {
     @groundwater.show_minerals(past)
-
-    // The flow changes slowly.
-    if @wetness == 0 or (@shown_water?.1 else 0) / 30 != past.ticks / 30 {
+    if @wetness == 0 or (@shown_water?.ticks else 0) / flow_ticks != past.ticks / flow_ticks {
       @groundwater.show_flow(past)
     }
   }
@@ -78,8 +83,9 @@ fn Cutaway.follow_ages(edit self, exhibit: Exhibit, past: Ages, seconds: F32) {
 
 fn Cutaway.follow_burial(edit self, exhibit: Exhibit, seconds: F32) {
   burial = exhibit.burial
-  if @shown_bed != (exhibit.visit, burial.bed.loads) { @earth.show(burial.bed) }
-  @shown_bed = (exhibit.visit, burial.bed.loads)
+  now = BedVersion { visit: exhibit.visit, loads: burial.bed.loads }
+  if @shown_bed != now { @earth.show(burial.bed) }
+  @shown_bed = now
 
   ease = saturate(seconds * 6)
   @silt = Silt {

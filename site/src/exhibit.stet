@@ -46,7 +46,8 @@ pub type Order =
   | stop_machine
 
 // `visit` counts the specimens that came before this one. `ages` begin once the lake has been
-// filled, and on a request it then `is_waiting` for someone to start them.
+// filled, and on a request it then `is_waiting` for someone to start them. A step may be worth only
+// part of a tick, so `owed` is the time that's due and not yet run, in sixtieths of a tick.
 pub type Exhibit {
   pub readonly visit: Int,
   pub readonly specimen: Specimen,

@@ -28,7 +28,7 @@ pub view Label(report: Report, is_on_bench: Bool = true) {
     <p class="grade">{@words.grade}</p>
     <Judgment report={report}/>
     <Race report={report}/>
-    <p id={if is_on_bench { "detail" } else { "cabinet-detail" }}>
+    <p class="detail">
       "{@words.finest_detail} turned to stone soon enough to keep its finest detail."
     </p>
     <p class="hollow">"{@words.hollow} hollow"</p>

@@ -6,7 +6,7 @@ import ./testing/visitor { bury, finish, hurry, open_exhibit }
 with test_tabs
 
 // The grade, the figures and the line about detail.
-fn label(tab: BrowserTab) -> List<Text> { tab.texts(css(".grade, .figures span, #detail")) }
+fn label(tab: BrowserTab) -> List<Text> { tab.texts(css(".grade, .figures span, .detail")) }
 
 test "a whole bone that's dug up at once is unfinished, and no ghost" {
   set_time_limit(12m)

@@ -61,7 +61,6 @@ test "a shell that's left in silica until 10 is only green enough if it's rinsed
   _ = soak(edit shown, :copper, 3, until: 60)
   expect judged(shown) == (some(:not_quite), ["Kept 99%", "Copper 41% missed"])
 
-  // Trying again lays other layers, which put two figures a point off the ticket's 65 and 77.
   shown = finished(shown)
   shown.obey(:start_over)
   fill_usual_grave(edit shown)

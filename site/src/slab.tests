@@ -45,7 +45,7 @@ test "the saw cuts while it's pushed, and the slice shows its colors where it's 
   expect tab.texts(css(".bench h2, .grade"))
     == ["Fossil bone, 36 million years", "A fine specimen", "Its waters"]
 
-  expect tab.texts(css("#detail")) == ["66% turned to stone soon enough to keep its finest detail."]
+  expect tab.texts(css(".detail")) == ["66% turned to stone soon enough to keep its finest detail."]
 
   tab.click("Bury another")
   look(tab)
@@ -108,14 +108,14 @@ test "a log that's copied while it's fresh shows the cells of its wood" {
   set_time_limit(12m)
   tab = open_exhibit()
   expect detail_after_rain(tab, 1) > 14.0
-  expect tab.texts(css("#detail")) == ["51% turned to stone soon enough to keep its finest detail."]
+  expect tab.texts(css(".detail")) == ["51% turned to stone soon enough to keep its finest detail."]
 }
 
 test "a log that's copied just before it would have rotted is much less sharp" {
   set_time_limit(12m)
   tab = open_exhibit()
   expect detail_after_rain(tab, 21) < 7.0
-  expect tab.texts(css("#detail"))
+  expect tab.texts(css(".detail"))
     == ["under 1% turned to stone soon enough to keep its finest detail."]
 }
 
